@@ -1,0 +1,71 @@
+// What the kernel says, in /proc, about processes and their locks.
+import file_details
+import io
+import unix
+import ./rules { Mode }
+
+pub data FileId { device: Int, inode: Int }
+
+pub fn FileId.of(metadata: unix.Metadata) -> FileId {
+  FileId { device: metadata.device, inode: metadata.inode }
+}
+
+// `owner` is the process that took the lock, which may have exited since.
+pub data Flock { file: FileId, mode: Mode, owner: Int }
+pub data LockedDescriptor { number: i32, flock: Flock }
+
+// Returns this process's descriptors that carry an flock, in order of their numbers.
+pub fn own_locked_descriptors() -> List<LockedDescriptor> { locked_descriptors("/proc/self") }
+
+// The kernel lists a lock in fdinfo only for the open file that took it, and for copies of that
+// descriptor. Opening the same file again shows no lock, so this can't be faked.
+fn locked_descriptors(process: Path) -> List<LockedDescriptor> {
+  var found = List<LockedDescriptor>()
+  for name in io.list_names("{process}/fdinfo") {
+    number = i32.of(name.to_int() else continue) else continue
+
+    // A descriptor may have been closed since the listing, as the listing's own always is.
+    info = io.read("{process}/fdinfo/{name}") catch io.Error { reason: :missing, .. } { continue }
+    flock = flock_in_fdinfo(info.utf8_lossy()) else continue
+
+    // On btrfs, the device in a lock's line isn't the one that stat gives for the same file.
+    link: Path = "{process}/fd/{name}"
+    metadata = file_details.metadata(link.any_links(), true) else continue
+    found.push(LockedDescriptor { number, flock: Flock { ..flock, file: FileId.of(metadata) } })
+  }
+
+  found.sorted_by(descriptor => descriptor.number)
+}
+
+fn flock_in_fdinfo(info: Str) -> Flock? {
+  for line in info.lines() {
+    if parse_flock(line.strip_prefix("lock:") else continue) is some(flock) { return flock }
+  }
+
+  none
+}
+
+// Reads a line such as "1: FLOCK  ADVISORY  WRITE 2370 fe:00:9977933 0 EOF". Returns none for
+// another kind of lock, and for a request that's still waiting.
+fn parse_flock(line: Str) -> Flock? {
+  [_, "FLOCK", _, access, owner, file, ..] = line.words().list() else return none
+  [major, minor, inode] = file.split(':').list() else return none
+  mode: Mode = match access {
+    "READ" => :shared
+    "WRITE" => :exclusive
+    else => return none
+  }
+
+  device =
+    device_number(try u32.of(try major.parse_digits(16)), try u32.of(try minor.parse_digits(16)))
+  Flock {
+    file: FileId { device, inode: Int.wrap(try inode.to_u64()) },
+    mode,
+    owner: try owner.to_int(),
+  }
+}
+
+// Packs the two numbers as stat does. Linux's majors have 12 bits.
+fn device_number(major: u32, minor: u32) -> Int {
+  Int(minor) % 0x100 + Int(major) * 0x100 + Int(minor) / 0x100 * 0x10_0000
+}

@@ -1,0 +1,23 @@
+const fdinfo_header = "pos:\t0\nflags:\t0100002\nmnt_id:\t32\nino:\t77\n"
+
+test "an flock is read from a descriptor's fdinfo" {
+  expect flock_in_fdinfo(fdinfo_header + "lock:\t1: FLOCK  ADVISORY  WRITE 2370 fe:00:77 0 EOF\n")
+    == Flock { file: FileId { device: 0xfe00, inode: 77 }, mode: :exclusive, owner: 2370 }
+  expect flock_in_fdinfo(fdinfo_header + "lock:\t1: FLOCK  ADVISORY  READ 0 103:1a2:77 0 EOF\n")
+    == Flock { file: FileId { device: 0x11_03a2, inode: 77 }, mode: :shared, owner: 0 }
+}
+
+test "an open file with no flock holds nothing" {
+  rest = each(
+    "",
+    "lock:\t1: POSIX  ADVISORY  WRITE 2370 fe:00:77 0 EOF\n",
+    "lock:\t1: OFDLCK ADVISORY  WRITE -1 fe:00:77 0 EOF\n",
+    "lock:\t1: LEASE  ACTIVE    READ 2370 fe:00:77 0 EOF\n",
+  )
+
+  expect flock_in_fdinfo(fdinfo_header + rest) is none
+}
+
+test "a request that's still waiting isn't a lock" {
+  expect parse_flock("1: -> FLOCK  ADVISORY  WRITE 2371 fe:00:77 0 EOF") is none
+}
