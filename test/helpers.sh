@@ -1,0 +1,52 @@
+# Sourced by each script. Puts nestlock on the PATH, with a folder that ranks the locks a, b and c.
+mkdir bin locks
+ln -s "$PROGRAM" bin/nestlock
+printf 'a\nb\nc\n' > locks/ranks
+
+# Waits until a file exists, for at most 30 s.
+cat > bin/await <<'END'
+#!/bin/sh
+for _ in $(seq 1500); do
+  [ -e "$1" ] && exit 0
+  sleep 0.02
+done
+echo "gave up waiting for $1" >&2
+exit 99
+END
+
+# `hold X` creates X.in, and exits once X.out exists.
+cat > bin/hold <<'END'
+#!/bin/sh
+touch "$1.in"
+await "$1.out"
+END
+
+# Fails unless a command exits with the given code. Its standard error is left in the file `errors`.
+cat > bin/exits <<'END'
+#!/bin/sh
+expected=$1
+shift
+"$@" 2> "errors.$$"
+code=$?
+if [ "$code" != "$expected" ]; then
+  echo "expected exit code $expected, not $code, from: $*" >&2
+  cat "errors.$$" >&2
+  exit 98
+fi
+mv "errors.$$" errors
+END
+
+chmod +x bin/await bin/hold bin/exits
+export PATH="$PWD/bin:$PATH" NESTLOCK_DIR="$PWD/locks"
+unset NESTLOCK_CHAIN
+
+# Fails unless the last `exits` printed this text.
+said() {
+  grep -qF -- "$1" errors || { echo "expected \"$1\" in:"; cat errors; exit 1; } >&2
+}
+
+# Saves standard input as an executable shell script.
+script() {
+  { printf '#!/bin/sh\nset -e\n'; cat; } > "$1"
+  chmod +x "$1"
+}
