@@ -5,9 +5,9 @@ import file_details
 import io
 import system
 import ./descriptors { Descriptors }
-import ./procfs { FileId }
+import ./procfs { FileId, Flock }
 import ./ranking { Ranking }
-import ./rules { Hold }
+import ./rules { Hold, Mode }
 
 // Scripts name descriptors up to 9 themselves, and shells pick from 10 up and from 63 down.
 const lowest_lock_descriptor = 100
@@ -22,6 +22,35 @@ pub fn read_ranking(folder: Path) -> Ranking {
 }
 
 fn file_name(hold: Hold) -> Text { "{hold.lock}.{hold.level}.lock" }
+
+fn hold_on_file(name: Str, mode: Mode) -> Hold? {
+  (lock, some(digits)) = (try name.strip_suffix(".lock")).cut_last('.') else return none
+  hold = Hold { lock, level: try u32.of(try digits.to_int()), mode }
+  if file_name(hold) == name { hold } else { none }
+}
+
+// `owner` is the process that acquired the hold.
+pub data OwnedHold { hold: Hold, owner: Int }
+
+// Returns the holds that these flocks amount to, leaving out those on any other files. Files are
+// compared by identity, so the folder may be reached through a link or a bind mount.
+pub fn holds_among(folder: Path, flocks: [Flock]) -> List<OwnedHold> {
+  var holds = List<OwnedHold>()
+  if flocks.is_empty() { return holds }
+
+  var names = Map<FileId, Text>()
+  for name in io.list_names(folder) {
+    if not name.ends_with(".lock") { continue }
+    names[FileId.of(file_details.metadata("{folder}/{name}", false) else continue)] = name
+  }
+
+  for flock in flocks {
+    hold = hold_on_file(names.get(flock.file) else continue, flock.mode) else continue
+    holds.push_unique(OwnedHold { hold, owner: flock.owner })
+  }
+
+  holds
+}
 
 // Waits for the hold, or fails with TimedOut. It then lasts until this process, and every process
 // that inherits its descriptor, has exited. Nothing ever unlocks it, since that would also take it

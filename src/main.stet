@@ -5,6 +5,8 @@ import settings
 import system
 import ./command
 import ./lock_folder
+import ./messages
+import ./procfs
 import ./rules { Mode }
 
 const refused_code: u8 = 123
@@ -57,8 +59,11 @@ fn Options.request(self) -> Request {
 
 fn run_locked(folder: Path, request: Request) -> u8 {
   ranking = lock_folder.read_ranking(folder)
-  hold = rules.decide(ranking, [], request.lock, request.mode) catch _ {
-    return io.report(refused_code, "nestlock: refused: {request.lock} isn't in the ranking")
+  flocks = procfs.own_locked_descriptors().map(descriptor => descriptor.flock)
+  held = lock_folder.holds_among(folder, flocks).map(each => each.hold)
+  hold = rules.decide(ranking, held, request.lock, request.mode) catch refusal {
+    io.print_error("nestlock: refused: {messages.refusal(refusal, request.lock, ranking)}")
+    return refused_code
   }
 
   lock_folder.acquire(folder, hold, request.timeout) catch lock_folder.TimedOut {} {

@@ -10,7 +10,11 @@ pub type Mode = shared | exclusive
 pub data Hold { lock: Text, level: Size, mode: Mode }
 pub Hold is Json
 
-pub type Refusal = undeclared | out_of_rank(held: Text) | exclusive_beneath_shared
+pub type Refusal =
+  | undeclared
+  | out_of_rank(held: Text)
+  | exclusive_beneath_shared
+  | unsupported(Hold)
 
 // Whether the kernel would keep one of these waiting for the other.
 pub fn Hold.conflicts_with(self, other: Hold) -> Bool {
@@ -48,7 +52,7 @@ spec fn is_allowed(locks: [Text], held: [Hold], lock: Text, mode: Mode) -> Bool 
 
 // Returns the hold to wait for, or fails with a Refusal.
 pub fn decide(ranking: Ranking, held: [Hold], lock: Text, mode: Mode) -> Hold {
-  claim succeeds == is_allowed(ranking.locks, held, lock, mode)
+  claim succeeds == (is_unbroken(held) and is_allowed(ranking.locks, held, lock, mode))
   claim if succeeds {
     result.lock == lock and result.mode == mode and result.is_supported_by(held)
   }
@@ -56,6 +60,10 @@ pub fn decide(ranking: Ranking, held: [Hold], lock: Text, mode: Mode) -> Hold {
   // A child never waits for a file that its callers have locked.
   claim if succeeds {
     every hold in held { hold.lock != lock or hold.level < result.level }
+  }
+
+  for hold in held {
+    if not hold.is_supported_by(held) { fail Refusal.unsupported(hold) }
   }
 
   rank = ranking.rank(lock) else fail Refusal.undeclared

@@ -36,3 +36,8 @@ test "holds conflict on one file, unless both are shared" {
   expect not exclusive("a", 0).conflicts_with(exclusive("a", 1))
   expect not exclusive("a", 0).conflicts_with(exclusive("b", 0))
 }
+
+test "a reentry counts for nothing without the hold beneath it" {
+  held: List<Hold> = each([exclusive("a", 1)], [sharing("a", 0), exclusive("a", 1)])
+  expect decide(abc(), held, "b", :shared) fails :unsupported(Hold { lock: "a", level: 1, .. })
+}
