@@ -1,4 +1,5 @@
 // What the kernel says, in /proc, about processes and their locks.
+import error
 import file_details
 import io
 import unix
@@ -68,4 +69,47 @@ fn parse_flock(line: Str) -> Flock? {
 // Packs the two numbers as stat does. Linux's majors have 12 bits.
 fn device_number(major: u32, minor: u32) -> Int {
   Int(minor) % 0x100 + Int(major) * 0x100 + Int(minor) / 0x100 * 0x10_0000
+}
+
+// `parent` is 0 at the top of the tree, or of a container.
+pub data Status { pid: Int, parent: Int }
+
+// Process IDs come from /proc throughout, since it may belong to another PID namespace.
+pub fn own_status() -> Status {
+  parse_status(io.read("/proc/self/stat"))
+    else fail error.other("/proc/self/stat isn't as Linux writes it")
+}
+
+// Returns none if the process has exited, or is hidden from this user.
+pub fn status(pid: Int) -> Status? { parse_status(try read_if_visible("/proc/{pid}/stat")) }
+
+// The second field is the program's name in parentheses, and may contain anything.
+fn parse_status(stat: [u8]) -> Status? {
+  fields = (try stat.cut_last(')').1).words().list()
+  Status { pid: try stat.cut(' ').0.to_int(), parent: try (try fields.get(1)).to_int() }
+}
+
+// Returns the IDs of the processes above this one, nearest first, as far as the first of `stops`.
+pub fn ancestors(own: Status, stops: [Int]) -> List<Int> {
+  var pids = List<Int>(), pid = own.parent
+
+  // An ID that's reused during the walk could lead back to one that has been seen.
+  while pid != 0 and not pids.has(pid) {
+    pids.push(pid)
+    if stops.has(pid) { break }
+    pid = status(pid)?.parent else break
+  }
+
+  pids
+}
+
+// Returns no words if the process has exited, or is hidden from this user.
+pub fn command_line(pid: Int) -> List<Text> {
+  bytes = read_if_visible("/proc/{pid}/cmdline") else return []
+  if bytes.is_empty() { return [] }
+  (bytes.strip_suffix([0]) else bytes).split(0).map(word => word.utf8_lossy())
+}
+
+fn read_if_visible(path: Path) -> List<u8>? {
+  io.read(path) catch io.Error { reason: :missing | :denied, .. } { none }
 }

@@ -21,3 +21,9 @@ test "an open file with no flock holds nothing" {
 test "a request that's still waiting isn't a lock" {
   expect parse_flock("1: -> FLOCK  ADVISORY  WRITE 2371 fe:00:77 0 EOF") is none
 }
+
+test "a process's name can't pass for its parent's ID" {
+  name = each("sh", "a) R 1 (b", "two\nlines")
+  expect parse_status("41 ({name}) S 40 41 7 34816 41 4194304 0\n")
+    == Status { pid: 41, parent: 40 }
+}
