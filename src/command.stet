@@ -9,8 +9,11 @@ import system
 const cannot_run_code: u8 = 126
 const not_found_code: u8 = 127
 
+pub type CommandLine = List<Text> where it.size > 0
+
 // Returns the exit code that a shell would report.
-pub fn run(program: Str, arguments: [Text], variables: [exec.EnvVar]) -> u8 {
+pub fn run(command_line: CommandLine, variables: [exec.EnvVar]) -> u8 {
+  program = command_line[0]
   options = exec.Start {
     input: :inherit,
     output: :inherit,
@@ -21,7 +24,7 @@ pub fn run(program: Str, arguments: [Text], variables: [exec.EnvVar]) -> u8 {
   }
 
   // If the wrapper is killed, a detached command carries on, and keeps the lock.
-  match exec.start_detached(exec.any_program(program, arguments), options) {
+  match exec.start_detached(exec.any_program(program, command_line[1..]), options) {
     :started(child) => wait_for(child)
     :not_runnable =>
       io.report(cannot_run_code, "nestlock: {program}: it isn't a program, and has no #! line")

@@ -21,6 +21,10 @@ pub fn read_ranking(folder: Path) -> Ranking {
   }
 }
 
+pub fn identity(folder: Path) -> FileId {
+  FileId.of(file_details.metadata(folder, true) else fail io.error(folder, :missing))
+}
+
 fn file_name(hold: Hold) -> Text { "{hold.lock}.{hold.level}.lock" }
 
 fn hold_on_file(name: Str, mode: Mode) -> Hold? {

@@ -4,9 +4,9 @@ import io
 import settings
 import system
 import ./command
+import ./inheritance { Inheritance }
 import ./lock_folder
 import ./messages
-import ./procfs
 import ./rules { Mode }
 
 const refused_code: u8 = 123
@@ -32,7 +32,7 @@ Options is cli.Cli {
   command as "COMMAND"
 }
 
-data Request { lock: Text, mode: Mode, timeout: Duration, program: Text, arguments: List<Text> }
+data Request { lock: Text, mode: Mode, timeout: Duration, command_line: command.CommandLine }
 
 fn Options.request(self) -> Request {
   var words = @command.texts()
@@ -52,27 +52,45 @@ fn Options.request(self) -> Request {
     lock: @lock,
     mode: if @shared { :shared } else { :exclusive },
     timeout: @timeout else forever,
-    program: words[0],
-    arguments: words[1..],
+    command_line: words,
   }
 }
 
 fn run_locked(folder: Path, request: Request) -> u8 {
   ranking = lock_folder.read_ranking(folder)
-  flocks = procfs.own_locked_descriptors().map(descriptor => descriptor.flock)
-  held = lock_folder.holds_among(folder, flocks).map(each => each.hold)
-  hold = rules.decide(ranking, held, request.lock, request.mode) catch refusal {
-    io.print_error("nestlock: refused: {messages.refusal(refusal, request.lock, ranking)}")
+  inherited = inheritance.discover(folder) catch inheritance.DamagedVariable {} {
+    io.print_error("nestlock: refused: {messages.damaged_variable}")
     return refused_code
   }
 
-  lock_folder.acquire(folder, hold, request.timeout) catch lock_folder.TimedOut {} {
-    return io.report(timed_out_code, "nestlock: timed out waiting for {request.lock}")
+  if inherited.chain.unproven_link() is some(link) {
+    return refuse(messages.unproven(link.hold.lock), inherited, request)
   }
 
-  // The path is absolute, so that it still works after a script changes its working folder.
-  variables = [exec.any_env("NESTLOCK_DIR", io.real_path(folder))]
-  command.run(request.program, request.arguments, variables)
+  hold = rules.decide(ranking, inherited.chain.held, request.lock, request.mode) catch refusal {
+    return refuse(messages.refusal(refusal, request.lock, ranking), inherited, request)
+  }
+
+  lock_folder.acquire(folder, hold, request.timeout) catch lock_folder.TimedOut {} {
+    print_with_chain("timed out waiting for {request.lock}", inherited, request)
+    return timed_out_code
+  }
+
+  command.run(request.command_line, [
+    // The path is absolute, so that it still works after a script changes its working folder.
+    exec.any_env("NESTLOCK_DIR", io.real_path(folder)),
+    inherited.variable(hold, request.command_line),
+  ])
+}
+
+fn refuse(reason: Str, inherited: Inheritance, request: Request) -> u8 {
+  print_with_chain("refused: {reason}", inherited, request)
+  refused_code
+}
+
+fn print_with_chain(headline: Str, inherited: Inheritance, request: Request) {
+  lines = inherited.chain.lines(inherited.callers, request.lock, request.mode)
+  io.print_error(messages.report(headline, lines))
 }
 
 fn main() -> u8 {

@@ -13,6 +13,17 @@ pub fn refusal(reason: Refusal, lock: Str, ranking: Ranking) -> Text {
   }
 }
 
+pub const damaged_variable = "NESTLOCK_CHAIN isn't a chain of scripts"
+
+pub fn unproven(lock: Str) -> Text {
+  "no inherited descriptor proves the hold on {lock}. Either a program in between closed it, or "
+    + "NESTLOCK_CHAIN was copied here and should be unset"
+}
+
+pub fn report(headline: Str, chain_lines: [Text]) -> Text {
+  "nestlock: {headline}\nchain of scripts, outermost first:\n  {chain_lines.join("\n  ")}"
+}
+
 fn ranked(lock: Str, ranking: Ranking) -> Text {
   if ranking.rank(lock) is some(rank) { "{lock} (rank {rank})" } else { "{lock} (not ranked)" }
 }

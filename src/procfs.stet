@@ -2,10 +2,12 @@
 import error
 import file_details
 import io
+import json { Json }
 import unix
 import ./rules { Mode }
 
 pub data FileId { device: Int, inode: Int }
+pub FileId is Json
 
 pub fn FileId.of(metadata: unix.Metadata) -> FileId {
   FileId { device: metadata.device, inode: metadata.inode }

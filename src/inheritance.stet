@@ -1,0 +1,75 @@
+// Finds out what this process has inherited, and words it for the next one.
+import exec
+import json
+import ./chain { Callers, Chain, Link }
+import ./lock_folder { OwnedHold }
+import ./procfs { FileId }
+import ./rules { Hold }
+import ./script { Script }
+
+// `callers` are the scripts between the chain's last link and this wrapper, whose ID is `wrapper`.
+pub data Inheritance { chain: Chain, callers: Callers, wrapper: Int }
+
+pub data DamagedVariable {}
+
+pub fn discover(folder: Path) -> Inheritance {
+  folder_id = lock_folder.identity(folder)
+  own = procfs.own_status()
+  flocks = procfs.own_locked_descriptors().map(descriptor => descriptor.flock)
+  inherited = lock_folder.holds_among(folder, flocks)
+
+  var links = links_in_variable()
+  ancestors =
+    procfs.ancestors(own, links.filter(link => link.folder == folder_id).map(link => link.wrapper))
+  for owned in inherited {
+    if not links.any(link => link.folder == folder_id and link.hold == owned.hold) {
+      links.push(rebuilt_link(folder_id, owned))
+    }
+  }
+
+  Inheritance {
+    callers: callers(own, ancestors, links),
+    chain: Chain { folder: folder_id, links, held: inherited.map(owned => owned.hold) },
+    wrapper: own.pid,
+  }
+}
+
+fn links_in_variable() -> List<Link> {
+  text = Env.get("NESTLOCK_CHAIN") else return []
+  if text.is_empty() { return [] }
+  json.try_decode<List<Link>>(text) else fail DamagedVariable {}
+}
+
+// For a hold that the variable doesn't mention, as after `env -i` or beneath flock(1).
+fn rebuilt_link(folder: FileId, owned: OwnedHold) -> Link {
+  caller = Script.of_process(procfs.status(owned.owner)?.parent else owned.owner)
+  Link { folder, hold: owned.hold, callers: [caller], wrapper: owned.owner, program: none }
+}
+
+fn callers(own: procfs.Status, ancestors: [Int], links: [Link]) -> Callers {
+  for depth, pid in ancestors {
+    previous = links.last_where(link => link.wrapper == pid) else continue
+    if depth > 0 {
+      return ancestors[..depth].reversed().map(caller => Script.of_process(caller))
+    }
+
+    // The previous wrapper's command has become this process, as with `exec nestlock`.
+    if previous.program is some(name) { return [Script { name, pid: own.pid }] }
+    break
+  }
+
+  [Script.of_process(own.parent)]
+}
+
+// Returns the variable for a command that runs with this hold.
+pub fn Inheritance.variable(self, hold: Hold, command_line: [Text]) -> exec.EnvVar {
+  link = Link {
+    folder: @chain.folder,
+    hold,
+    callers: @callers,
+    wrapper: @wrapper,
+    program: script.name_of(command_line),
+  }
+
+  exec.any_env("NESTLOCK_CHAIN", json.encode(@chain.links + [link]))
+}

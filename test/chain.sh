@@ -1,0 +1,39 @@
+#!/bin/sh
+# A refusal shows the chain of scripts, and where each lock was first acquired.
+set -e
+. "$(dirname "$0")/helpers.sh"
+
+printed() { sed 's/pid [0-9]*/pid N/g' errors > got; diff -u - got; }
+
+echo 'echo $$ > release.pid; nestlock b ./pack' | script release
+echo './stage' | script pack
+echo 'nestlock c ./sign' | script stage
+echo 'exec nestlock --shared b ./compile' | script sign
+echo 'nestlock a true' | script compile
+exits 123 ./release
+said "./release (pid $(cat release.pid)) first acquired b"
+printed <<'END'
+nestlock: refused: out of rank: a (rank 1) can't be taken while b (rank 2) is held
+chain of scripts, outermost first:
+  ./release (pid N) first acquired b (exclusive)
+  ./pack (pid N)
+  ./stage (pid N) first acquired c (exclusive)
+  ./sign (pid N) reentered b (shared), first acquired by ./release (pid N)
+  ./compile (pid N) asks for a (exclusive)
+END
+
+# The descriptors are enough to rebuild the chain, and to enforce the ranking.
+echo 'nestlock b env -u NESTLOCK_CHAIN ./compile' | script clean
+exits 123 ./clean
+printed <<'END'
+nestlock: refused: out of rank: a (rank 1) can't be taken while b (rank 2) is held
+chain of scripts, outermost first:
+  ./clean (pid N) first acquired b (exclusive)
+  ./compile (pid N) asks for a (exclusive)
+END
+
+# Each folder has its own ranking, and its holds pass through another's wrapper.
+cp -r locks vendor
+nestlock c nestlock --dir vendor a nestlock --dir locks -t 0s c true
+exits 123 nestlock c nestlock --dir vendor a nestlock --dir locks a true
+said "first acquired a (exclusive) in another folder of locks"
