@@ -19,9 +19,14 @@ pub fn discover(folder: Path) -> Inheritance {
   inherited = lock_folder.holds_among(folder, flocks)
 
   var links = links_in_variable()
-  ancestors =
-    procfs.ancestors(own, links.filter(link => link.folder == folder_id).map(link => link.wrapper))
-  for owned in inherited {
+
+  // A wrapper in the chain has already looked at the processes above it.
+  wrappers = links.filter(link => link.folder == folder_id).map(link => link.wrapper)
+  ancestors = procfs.ancestors(own, wrappers)
+
+  // An ancestor's hold joins the chain even if neither the variable nor its descriptor got here, as
+  // under sudo. The request is then refused, where it might otherwise wait for that ancestor.
+  for owned in inherited + lock_folder.holds_among(folder, procfs.flocks_of(ancestors)) {
     if not links.any(link => link.folder == folder_id and link.hold == owned.hold) {
       links.push(rebuilt_link(folder_id, owned))
     }

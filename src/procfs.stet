@@ -20,6 +20,26 @@ pub data LockedDescriptor { number: i32, flock: Flock }
 // Returns this process's descriptors that carry an flock, in order of their numbers.
 pub fn own_locked_descriptors() -> List<LockedDescriptor> { locked_descriptors("/proc/self") }
 
+// Returns the flocks that these processes have. One that has exited has none.
+pub fn flocks_of(pids: [Int]) -> List<Flock> {
+  var flocks = List<Flock>(), hidden = List<Int>()
+  for pid in pids {
+    descriptors = locked_descriptors("/proc/{pid}") catch e {
+      if e.reason is :denied { hidden.push(pid) } else if e.reason is not :missing { fail e }
+      continue
+    }
+
+    flocks.append(descriptors.map(descriptor => descriptor.flock))
+  }
+
+  if hidden.is_empty() { return flocks }
+
+  // Another user's descriptors can't be read, but anyone may see which process took each lock.
+  all = (read_if_visible("/proc/locks") else return flocks).utf8_lossy()
+  flocks
+    + all.lines().filter_map(line => parse_flock(line)).filter(flock => hidden.has(flock.owner))
+}
+
 // The kernel lists a lock in fdinfo only for the open file that took it, and for copies of that
 // descriptor. Opening the same file again shows no lock, so this can't be faked.
 fn locked_descriptors(process: Path) -> List<LockedDescriptor> {

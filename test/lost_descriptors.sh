@@ -1,0 +1,30 @@
+#!/bin/sh
+# A script that lost its callers' descriptors is refused, and isn't left waiting for them.
+set -e
+. "$(dirname "$0")/helpers.sh"
+
+# Python closes a child's descriptors unless it's told not to.
+cat > closing.py <<'END'
+import subprocess, sys
+sys.exit(subprocess.run(sys.argv[1:]).returncode)
+END
+
+lost() {
+  exits 123 "$@" touch ran
+  said "no inherited descriptor proves the hold on b"
+  test ! -e ran
+}
+
+lost nestlock b python3 closing.py nestlock -t 20s b
+lost nestlock b python3 closing.py env -u NESTLOCK_CHAIN nestlock -t 20s b
+lost nestlock b python3 closing.py env -u NESTLOCK_CHAIN nestlock -t 20s a
+lost flock --close locks/b.0.lock nestlock -t 20s b
+
+# Only the innermost hold is lost here.
+lost nestlock b nestlock b bash -c 'exec 101>&-; NESTLOCK_CHAIN= nestlock -t 20s b "$@"' bash
+
+# Without its capabilities, root can't read its ancestors' descriptors, as if it were another user.
+if [ "$(id -u)" = 0 ] && [ "$(stat -f -c %T .)" != btrfs ] && setpriv --bounding-set=-all true; then
+  lost nestlock b python3 closing.py env -u NESTLOCK_CHAIN setpriv --bounding-set=-all nestlock -t 20s b
+  nestlock b setpriv --bounding-set=-all nestlock -t 0s b true
+fi
