@@ -1,0 +1,36 @@
+// Finds requests that would wait for each other forever.
+//
+// The ranking alone can't rule that out, since a held lock may be reentered beneath a later one.
+// Inside a hold on a, one child may reenter a and ask for b, while its sibling takes b and reenters
+// a.
+import json { Json }
+import ./rules { Hold }
+
+// A request that has to wait. Its callers' holds can't end while it does, since it inherited them.
+pub data Waiter { held: List<Hold>, wanted: Hold, chain_lines: List<Text> }
+pub Waiter is Json
+
+fn Waiter.waits_for(self, other: Waiter) -> Bool {
+  other.held.any(hold => hold.conflicts_with(@wanted))
+}
+
+// Returns the others in a circle of waiters: `own` would wait for the first, each waits for the
+// next, and the last waits for `own`. Returns none if `own` wouldn't be in a circle.
+pub fn circle(own: Waiter, others: [Waiter]) -> List<Waiter>? {
+  // A breadth-first search, in which each path holds indexes into `others`.
+  var paths = Deque<List<Size>>(), is_reached = List.filled(others.size, false)
+  paths.push_back([])
+  while paths.pop_front() is some(path) {
+    last = if path.last() is some(index) { others[index] } else { own }
+    if not path.is_empty() and last.waits_for(own) { return path.map(index => others[index]) }
+
+    for index, other in others {
+      if not is_reached[index] and last.waits_for(other) {
+        is_reached[index] = true
+        paths.push_back(path + [index])
+      }
+    }
+  }
+
+  none
+}
