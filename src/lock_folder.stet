@@ -12,8 +12,6 @@ import ./rules { Hold, Mode }
 // Scripts name descriptors up to 9 themselves, and shells pick from 10 up and from 63 down.
 const lowest_lock_descriptor = 100
 
-pub data TimedOut {}
-
 pub fn read_ranking(folder: Path) -> Ranking {
   path: Path = "{folder}/ranks"
   Ranking.parse(io.read_text(path)) catch ranking.BadLine(line) {
@@ -56,23 +54,24 @@ pub fn holds_among(folder: Path, flocks: [Flock]) -> List<OwnedHold> {
   holds
 }
 
-// Waits for the hold, or fails with TimedOut. It then lasts until this process, and every process
-// that inherits its descriptor, has exited. Nothing ever unlocks it, since that would also take it
-// from a descendant that's still running.
-pub fn acquire(folder: Path, hold: Hold, timeout: Duration) {
+// Waits for the hold, and returns false if the time runs out. It then lasts until this process, and
+// every process that inherits its descriptor, has exited. Nothing ever unlocks it, since that would
+// also take it from a descendant that's still running.
+pub fn acquire(folder: Path, hold: Hold, timeout: Duration) -> Bool {
   path: Path = "{folder}/{file_name(hold)}"
   started = Clock.monotonic()
   loop {
     file = io.open_to_write(path, durable: false)
     remaining = max(timeout - (Clock.monotonic() - started), 0s)
     file.lock(remaining, shared: hold.mode is :shared) catch io.Error { reason: :busy, .. } {
-      fail TimedOut {}
+      return false
     }
 
     // A file that was removed during the wait no longer keeps anyone out.
     locked = file_details.metadata_of(file)
     if file_details.metadata(path, true) is some(current) and current.is_same_file(locked) {
-      return pass_down(file, FileId.of(locked))
+      pass_down(file, FileId.of(locked))
+      return true
     }
   }
 }

@@ -4,10 +4,12 @@ import io
 import settings
 import system
 import ./command
-import ./inheritance { Inheritance }
+import ./deadlock { Waiter }
+import ./inheritance
 import ./lock_folder
 import ./messages
 import ./rules { Mode }
+import ./waiting
 
 const refused_code: u8 = 123
 const timed_out_code: u8 = 124
@@ -63,17 +65,24 @@ fn run_locked(folder: Path, request: Request) -> u8 {
     return refused_code
   }
 
+  held = inherited.chain.held
+  chain_lines = inherited.chain.lines(inherited.callers, request.lock, request.mode)
   if inherited.chain.unproven_link() is some(link) {
-    return refuse(messages.unproven(link.hold.lock), inherited, request)
+    return refuse(messages.unproven(link.hold.lock), chain_lines)
   }
 
-  hold = rules.decide(ranking, inherited.chain.held, request.lock, request.mode) catch refusal {
-    return refuse(messages.refusal(refusal, request.lock, ranking), inherited, request)
+  hold = rules.decide(ranking, held, request.lock, request.mode) catch refusal {
+    return refuse(messages.refusal(refusal, request.lock, ranking), chain_lines)
   }
 
-  lock_folder.acquire(folder, hold, request.timeout) catch lock_folder.TimedOut {} {
-    print_with_chain("timed out waiting for {request.lock}", inherited, request)
-    return timed_out_code
+  match waiting.take_turn(folder, Waiter { held, wanted: hold, chain_lines }, request.timeout) {
+    :acquired => {}
+    :would_deadlock(circle) =>
+      return refuse(messages.would_deadlock(request.lock), chain_lines, circle)
+    :timed_out => {
+      io.print_error(messages.report("timed out waiting for {request.lock}", chain_lines))
+      return timed_out_code
+    }
   }
 
   command.run(request.command_line, [
@@ -83,14 +92,9 @@ fn run_locked(folder: Path, request: Request) -> u8 {
   ])
 }
 
-fn refuse(reason: Str, inherited: Inheritance, request: Request) -> u8 {
-  print_with_chain("refused: {reason}", inherited, request)
+fn refuse(reason: Str, chain_lines: [Text], circle: [Waiter] = []) -> u8 {
+  io.print_error(messages.report("refused: {reason}", chain_lines, circle))
   refused_code
-}
-
-fn print_with_chain(headline: Str, inherited: Inheritance, request: Request) {
-  lines = inherited.chain.lines(inherited.callers, request.lock, request.mode)
-  io.print_error(messages.report(headline, lines))
 }
 
 fn main() -> u8 {

@@ -1,4 +1,5 @@
 // The words in which a request is turned down.
+import ./deadlock { Waiter }
 import ./ranking { Ranking }
 import ./rules { Refusal }
 
@@ -20,9 +21,22 @@ pub fn unproven(lock: Str) -> Text {
     + "NESTLOCK_CHAIN was copied here and should be unset"
 }
 
-pub fn report(headline: Str, chain_lines: [Text]) -> Text {
-  "nestlock: {headline}\nchain of scripts, outermost first:\n  {chain_lines.join("\n  ")}"
+pub fn would_deadlock(lock: Str) -> Text {
+  "waiting for {lock} would deadlock. Take the locks in the order of their ranks, even to reenter them"
 }
+
+// `circle` has the other requests in a deadlock.
+pub fn report(headline: Str, chain_lines: [Text], circle: [Waiter] = []) -> Text {
+  var text = "nestlock: {headline}\nchain of scripts, outermost first:{indented(chain_lines)}"
+  for waiter in circle {
+    text.add("\nwhich waits for this chain:{indented(waiter.chain_lines)}")
+  }
+
+  if not circle.is_empty() { text.add("\nwhich waits for the first chain") }
+  text
+}
+
+fn indented(lines: [Text]) -> Text { lines.map(line => "\n  {line}").join("") }
 
 fn ranked(lock: Str, ranking: Ranking) -> Text {
   if ranking.rank(lock) is some(rank) { "{lock} (rank {rank})" } else { "{lock} (not ranked)" }

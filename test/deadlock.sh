@@ -1,0 +1,59 @@
+#!/bin/sh
+# Siblings that cross their locks don't hang, and aren't refused unless they would.
+set -e
+. "$(dirname "$0")/helpers.sh"
+
+script await_notice <<'END'
+for _ in $(seq 1500); do
+  [ -s locks/waiting/* ] && exit 0
+  sleep 0.02
+done
+exit 99
+END
+
+# Inside a hold on a, one child reenters a and asks for b. The other takes b and reenters a.
+echo 'touch forward.in; await backward.in; nestlock -t 20s b true' | script forward
+echo 'touch backward.in; ./await_notice; nestlock -t 20s a touch ran' | script backward
+script crossed <<'END'
+nestlock a ./forward &
+await forward.in
+exits 123 nestlock b ./backward
+wait $!
+END
+echo 'nestlock a ./crossed' | script top
+./top
+test ! -e ran
+test -z "$(ls locks/waiting)"
+sed 's/pid [0-9]*/pid N/g; s|/.*/bin/exits|exits|' errors > got
+diff -u - got <<'END'
+nestlock: refused: waiting for a would deadlock. Take the locks in the order of their ranks, even to reenter them
+chain of scripts, outermost first:
+  ./top (pid N) first acquired a (exclusive)
+  ./crossed (pid N)
+  exits (pid N) first acquired b (exclusive)
+  ./backward (pid N) asks for a (exclusive)
+which waits for this chain:
+  ./top (pid N) first acquired a (exclusive)
+  ./crossed (pid N) reentered a (exclusive), first acquired by ./top (pid N)
+  ./forward (pid N) asks for b (exclusive)
+which waits for the first chain
+END
+
+# If the request for b has been killed, its notice is removed, and the reentry just waits its turn.
+rm forward.in backward.in
+script forward <<'END'
+touch forward.in
+await backward.in
+nestlock b true &
+./await_notice
+kill -KILL $!
+wait
+ls locks/waiting > stale
+touch killed
+while [ -e "locks/waiting/$(cat stale)" ] && [ ! -e gave_up ]; do sleep 0.02; done
+END
+echo 'touch backward.in; await killed; nestlock -t 20s a touch ran || touch gave_up' | script backward
+echo 'nestlock a ./forward & await forward.in; nestlock b ./backward; wait $!' | script crossed
+./top
+test -e ran
+test -z "$(ls locks/waiting)"
