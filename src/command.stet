@@ -4,15 +4,35 @@
 // command closes its descriptors, as ssh does.
 import exec
 import io
+import sockets
 import system
+import tasks
+import unix
+import ./procfs
 
 const cannot_run_code: u8 = 126
 const not_found_code: u8 = 127
+const forwarded_signals: List<unix.SignalKind> = [:term, :hup, :int, :quit, :usr1, :usr2]
 
 pub type CommandLine = List<Text> where it.size > 0
 
+type Ending = exited(u8) | killed(signal: Int)
+
 // Returns the exit code that a shell would report.
 pub fn run(command_line: CommandLine, variables: [exec.EnvVar]) -> u8 {
+  match run_to_end(command_line, variables) {
+    :exited(code) => code
+    :killed(signal) => {
+      // A shell only stops its script at Ctrl-C if the command died of it, so the wrapper does too.
+      // Where it can't, as when it's process 1, the exit code has to do.
+      pid = Process.pid()
+      if signal == unix.SignalKind.int.number and pid > 1 { _ = ProcessControl.signal(pid, :int) }
+      u8(128 + signal)
+    }
+  }
+}
+
+fn run_to_end(command_line: CommandLine, variables: [exec.EnvVar]) -> Ending {
   program = command_line[0]
   options = exec.Start {
     input: :inherit,
@@ -23,14 +43,18 @@ pub fn run(command_line: CommandLine, variables: [exec.EnvVar]) -> u8 {
     settings: withheld_variables() + variables,
   }
 
-  // If the wrapper is killed, a detached command carries on, and keeps the lock.
-  match exec.start_detached(exec.any_program(program, command_line[1..]), options) {
-    :started(child) => wait_for(child)
-    :not_runnable =>
-      io.report(cannot_run_code, "nestlock: {program}: it isn't a program, and has no #! line")
-    :failed(:missing) => io.report(not_found_code, "nestlock: {program}: command not found")
-    :failed(reason) => io.report(cannot_run_code, "nestlock: {program}: {reason}")
-  }
+  sockets.receive_signals(forwarded_signals, signals => {
+    // If the wrapper is killed, a detached command carries on, and keeps the lock.
+    match exec.start_detached(exec.any_program(program, command_line[1..]), options) {
+      :started(child) => wait_for(child, signals)
+      :not_runnable => :exited(
+        io.report(cannot_run_code, "nestlock: {program}: it isn't a program, and has no #! line")
+      )
+      :failed(:missing) =>
+        :exited(io.report(not_found_code, "nestlock: {program}: command not found"))
+      :failed(reason) => :exited(io.report(cannot_run_code, "nestlock: {program}: {reason}"))
+    }
+  })
 }
 
 // The runtime keeps these from a child unless they're named.
@@ -40,10 +64,26 @@ fn withheld_variables() -> List<exec.EnvVar> {
   })
 }
 
-fn wait_for(child: exec.ChildId) -> u8 {
-  match exec.wait_for_end(child) {
-    :exited(code) => u8(code)
-    :killed(signal) => u8(128 + signal)
-    :gone | :timed_out => panic("only this task waits for the command, and it has no time limit")
+fn wait_for(child: exec.ChildId, signals: sockets.SignalQueue) -> Ending {
+  loop {
+    (ending, signal) = tasks.race(() => exec.wait_for_end(child), () => signals.next())
+    match ending {
+      :exited(code) => return :exited(u8(code))
+      :killed(number) => return :killed(number)
+      :gone => panic("only this task waits for the command")
+      :timed_out => {}
+    }
+
+    if signal is some(kind) and not is_from_keyboard(kind) {
+      // This fails if the command has just exited or has become another user's. Either way, the
+      // wrapper has to go on holding the lock until it has seen the end.
+      _ = Exec.signal(child, kind, false)
+    }
   }
+}
+
+// A terminal signals its whole foreground group, so the command has had these already. A second
+// Ctrl-C would make many programs abandon their cleanup.
+fn is_from_keyboard(kind: unix.SignalKind) -> Bool {
+  kind is :int | :quit and procfs.own_status().is_in_foreground
 }

@@ -94,7 +94,7 @@ fn device_number(major: u32, minor: u32) -> Int {
 }
 
 // `parent` is 0 at the top of the tree, or of a container.
-pub data Status { pid: Int, parent: Int }
+pub data Status { pid: Int, parent: Int, is_in_foreground: Bool }
 
 // Process IDs come from /proc throughout, since it may belong to another PID namespace.
 pub fn own_status() -> Status {
@@ -107,8 +107,13 @@ pub fn status(pid: Int) -> Status? { parse_status(try read_if_visible("/proc/{pi
 
 // The second field is the program's name in parentheses, and may contain anything.
 fn parse_status(stat: [u8]) -> Status? {
-  fields = (try stat.cut_last(')').1).words().list()
-  Status { pid: try stat.cut(' ').0.to_int(), parent: try (try fields.get(1)).to_int() }
+  [_, parent, group, _, _, foreground_group, ..] =
+    (try stat.cut_last(')').1).words().list() else return none
+  Status {
+    pid: try stat.cut(' ').0.to_int(),
+    parent: try parent.to_int(),
+    is_in_foreground: group == foreground_group,
+  }
 }
 
 // Returns the IDs of the processes above this one, nearest first, as far as the first of `stops`.
