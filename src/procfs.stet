@@ -25,7 +25,7 @@ pub fn flocks_of(pids: [Int]) -> List<Flock> {
   var flocks = List<Flock>(), hidden = List<Int>()
   for pid in pids {
     descriptors = locked_descriptors("/proc/{pid}") catch e {
-      if e.reason is :denied { hidden.push(pid) } else if e.reason is not :missing { fail e }
+      if e.reason is :denied { hidden.push(pid) } else if not has_exited(pid, e) { fail e }
       continue
     }
 
@@ -35,7 +35,10 @@ pub fn flocks_of(pids: [Int]) -> List<Flock> {
   if hidden.is_empty() { return flocks }
 
   // Another user's descriptors can't be read, but anyone may see which process took each lock.
-  all = (read_if_visible("/proc/locks") else return flocks).utf8_lossy()
+  all = io.read_text("/proc/locks") catch io.Error { reason: :missing | :denied, .. } {
+    return flocks
+  }
+
   flocks
     + all.lines().filter_map(line => parse_flock(line)).filter(flock => hidden.has(flock.owner))
 }
@@ -103,7 +106,7 @@ pub fn own_status() -> Status {
 }
 
 // Returns none if the process has exited, or is hidden from this user.
-pub fn status(pid: Int) -> Status? { parse_status(try read_if_visible("/proc/{pid}/stat")) }
+pub fn status(pid: Int) -> Status? { parse_status(try read_if_visible(pid, "stat")) }
 
 // The second field is the program's name in parentheses, and may contain anything.
 fn parse_status(stat: [u8]) -> Status? {
@@ -132,11 +135,18 @@ pub fn ancestors(own: Status, stops: [Int]) -> List<Int> {
 
 // Returns no words if the process has exited, or is hidden from this user.
 pub fn command_line(pid: Int) -> List<Text> {
-  bytes = read_if_visible("/proc/{pid}/cmdline") else return []
+  bytes = read_if_visible(pid, "cmdline") else return []
   if bytes.is_empty() { return [] }
   (bytes.strip_suffix([0]) else bytes).split(0).map(word => word.utf8_lossy())
 }
 
-fn read_if_visible(path: Path) -> List<u8>? {
-  io.read(path) catch io.Error { reason: :missing | :denied, .. } { none }
+fn read_if_visible(pid: Int, name: Str) -> List<u8>? {
+  io.read("/proc/{pid}/{name}") catch e {
+    if e.reason is :denied or has_exited(pid, e) { none } else { fail e }
+  }
+}
+
+// If a process goes away between an open and a read, the failure is ESRCH, which comes as :other.
+fn has_exited(pid: Int, failure: io.Error) -> Bool {
+  failure.reason is :missing or not io.exists("/proc/{pid}")
 }

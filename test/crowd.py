@@ -1,0 +1,83 @@
+#!/usr/bin/env python3
+"""Random trees of scripts run at once, and a log of their holds is checked against the rules."""
+import os
+import random
+import subprocess
+import sys
+
+LOCKS = "abc"
+seed = int(sys.argv[1]) if len(sys.argv) > 1 else 1
+rng = random.Random(seed)
+os.mkdir("locks")
+with open("locks/ranks", "w") as ranks:
+    ranks.write("\n".join(LOCKS))
+os.environ["NESTLOCK_DIR"] = "locks"
+os.environ.pop("NESTLOCK_CHAIN", None)
+
+# A script's name begins with its callers' names, as in "3.0.2.".
+requests = {}
+forbidden = set()
+
+
+def is_forbidden(held, lock, is_shared):
+    modes = [was_shared for name, was_shared in held if name == lock]
+    if modes:
+        return any(modes) and not is_shared
+    return any(name > lock for name, _ in held)
+
+
+def call(name, held):
+    """Writes a script and its descendants, and returns the line that starts it."""
+    lock, is_shared = rng.choice(LOCKS), rng.random() < 0.3
+    requests[name] = (lock, is_shared)
+    children = []
+    if is_forbidden(held, lock, is_shared):
+        forbidden.add(name)
+    elif len(held) < 3:
+        children = [call(f"{name}{n}.", held + [(lock, is_shared)]) for n in range(rng.randint(1, 4))]
+
+    # Some scripts leave their children running.
+    ending = "wait" if rng.random() < 0.8 else ""
+    with open(f"{name}sh", "w") as script:
+        lines = [f"echo in {name} >> log", *children, "sleep 0.005", ending, f"echo out {name} >> log"]
+        script.write("\n".join(lines))
+    option = "--shared" if is_shared else ""
+    return f'("$PROGRAM" {option} {lock} sh {name}sh 2> {name}errors; echo $? {name} >> log) &'
+
+
+# The output closes once the last orphan has exited.
+top = "\n".join(call(f"{n}.", []) for n in range(24))
+subprocess.run(["sh", "-c", top], stdout=subprocess.PIPE, timeout=240, check=True)
+
+inside, entered, codes = set(), set(), {}
+for line in open("log"):
+    event, name = line.split()
+    if event == "in":
+        lock, is_shared = requests[name]
+        for other in inside:
+            if requests[other][0] == lock and not name.startswith(other):
+                assert is_shared and requests[other][1], f"{name} and {other} both had {lock}"
+        inside.add(name)
+        entered.add(name)
+    elif event == "out":
+        inside.remove(name)
+    else:
+        codes[name] = int(event)
+
+deadlocks = 0
+for name in requests:
+    caller = name[: name.rfind(".", 0, -1) + 1]
+    if caller and caller not in entered:
+        continue
+    errors = open(f"{name}errors").read()
+    outcome = (codes[name], name in entered)
+    if name in forbidden:
+        assert outcome == (123, False) and "would deadlock" not in errors, (name, outcome, errors)
+    elif "would deadlock" in errors:
+        assert outcome == (123, False), (name, outcome)
+        deadlocks += 1
+    else:
+        assert outcome == (0, True), (name, outcome, errors)
+
+assert not inside and len(entered) > 50
+print(f"{len(entered)} holds, {len(codes) - len(entered)} refusals, {deadlocks} of them for a deadlock")
