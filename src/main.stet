@@ -3,6 +3,7 @@ import exec
 import io
 import settings
 import system
+import ./chain
 import ./command
 import ./deadlock { Waiter }
 import ./inheritance
@@ -59,6 +60,14 @@ fn Options.request(self) -> Request {
 }
 
 fn run_locked(folder: Path, request: Request) -> u8 {
+  // There's no waiting until the chain is verified and the rules have allowed that very hold.
+  claim before waiting.take_turn(_, own, _) {
+    chain.Chain.unproven_link returned none
+      and rules.decide(lock: request.lock, mode: request.mode) returned own.wanted
+  }
+
+  claim before command.run(_, _) { waiting.take_turn returned :acquired }
+
   ranking = lock_folder.read_ranking(folder)
   inherited = inheritance.discover(folder) catch inheritance.DamagedVariable {} {
     io.print_error("nestlock: refused: {messages.damaged_variable}")

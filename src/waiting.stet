@@ -11,6 +11,8 @@ import ./lock_folder
 pub type Outcome = acquired | timed_out | would_deadlock(others: List<Waiter>)
 
 pub fn take_turn(folder: Path, own: Waiter, timeout: Duration) -> Outcome {
+  claim if succeeds and result is :acquired { lock_folder.acquire(hold: own.wanted) returned true }
+
   if lock_folder.acquire(folder, own.wanted, 0s) { return :acquired }
   if timeout == 0s { return :timed_out }
 
