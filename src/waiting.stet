@@ -29,11 +29,17 @@ pub fn take_turn(folder: Path, own: Waiter, timeout: Duration) -> Outcome {
   notice.lock()
   notice.add(json.encode(own))
 
-  outcome: Outcome = match deadlock.circle(own, other_waiters(notices, name)) {
-    some(others) => :would_deadlock(others)
-    none => wait(folder, own, timeout)
+  if deadlock.circle(own, other_waiters(notices, name)) is not none {
+    // Several requests may have seen the circle at once. They look again, one at a time, so that
+    // only one of them is refused.
+    _one_at_a_time = io.lock("{notices}/")
+    if deadlock.circle(own, other_waiters(notices, name)) is some(others) {
+      io.remove("{notices}/{name}", durable: false)
+      return :would_deadlock(others)
+    }
   }
 
+  outcome = wait(folder, own, timeout)
   io.remove("{notices}/{name}", durable: false)
   notice.close()
   outcome

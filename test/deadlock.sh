@@ -57,3 +57,14 @@ echo 'nestlock a ./forward & await forward.in; nestlock b ./backward; wait $!' |
 ./top
 test -e ran
 test -z "$(ls locks/waiting)"
+
+# If both close the circle at the same moment, just one is refused.
+script at_once <<'END'
+nestlock a sh -c 'echo > go; nestlock -t 20s b true; echo $?' &
+nestlock b sh -c 'read _ < go; nestlock -t 20s a true; echo $?'
+wait
+END
+mkfifo go
+for _ in $(seq 50); do
+  test "$(nestlock a ./at_once 2> /dev/null | sort | xargs)" = "0 123"
+done
