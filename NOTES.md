@@ -23,3 +23,23 @@
 6. A lock is held for as long as anything that inherited it is running, and no longer, whoever is
    killed.
 7. Scripts never hang because each is waiting for a lock that another holds.
+
+## Other rules
+
+- A lock's name has letters, digits, `-`, `_` and `.`, and doesn't start with `-` or `.`. In the
+  ranking, `#` starts a comment, and a repeated name is an error.
+- Options go before the lock's name. A `--` after it is optional.
+- Shared holds follow the ranking too. A shared child of an exclusive hold takes turns with its
+  exclusive siblings.
+- A parent isn't paused while its child has reentered. Only requests take turns.
+- Waiters aren't served in order, and overlapping shared holds can keep an exclusive request waiting.
+- Each folder of locks stands alone. Ranks and deadlocks aren't checked from one folder to another.
+- The command gets `NESTLOCK_DIR` as an absolute path, so inner scripts need no `--dir`.
+- The descriptors are enough without the variable, as after `env -i`. A hold that flock(1) took on
+  `NAME.0.lock` is reentered in the same way.
+- If an ancestor process holds a lock in the folder and its descriptor didn't arrive, every request
+  in that folder is refused. On btrfs, another user's process can only be noticed through the variable.
+- Users who share a folder all need to be able to write it, and the files that any of them creates.
+- SIGTERM, SIGHUP, SIGINT, SIGQUIT, SIGUSR1 and SIGUSR2 are passed on to the command. In a terminal's
+  foreground, SIGINT and SIGQUIT aren't, since the terminal sends those itself.
+- A chain starts at the script that took its first lock, and names scripts without their arguments.

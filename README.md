@@ -1,4 +1,87 @@
 # nestlock
 
 Passes held locks down through nested build scripts, so a child can reenter its parent's lock while
-siblings still exclude each other.
+siblings still exclude each other. It's for Linux, and needs /proc.
+
+    nestlock [--dir DIR] [--shared] [--timeout 30s] LOCK COMMAND...
+
+To build it, run `stet release -o out/nestlock`, which needs a C compiler. Keep the whole of out/
+together, and put it on your PATH.
+
+## An example
+
+Rank the locks in a file, one to a line. A script can only take a new lock that comes after all
+those that it and its callers hold.
+
+```sh
+mkdir locks
+printf 'toolchain\nrootfs\nimage\n' > locks/ranks
+export NESTLOCK_DIR=$PWD/locks
+
+cat > release.sh <<'END'
+nestlock rootfs sh stage.sh
+END
+cat > stage.sh <<'END'
+nestlock rootfs echo installed a package &   # These two reenter rootfs, one at a time.
+nestlock rootfs echo installed a package &
+wait
+nestlock --shared rootfs sh pack.sh
+END
+cat > pack.sh <<'END'
+nestlock image echo packed
+nestlock toolchain echo too late
+END
+sh release.sh
+```
+```text
+installed a package
+installed a package
+packed
+nestlock: refused: out of rank: toolchain (rank 1) can't be taken while rootfs (rank 2) is held
+chain of scripts, outermost first:
+  release.sh (pid 4100) first acquired rootfs (exclusive)
+  stage.sh (pid 4103) reentered rootfs (shared), first acquired by release.sh (pid 4100)
+  pack.sh (pid 4112) asks for toolchain (exclusive)
+```
+
+| Exit code | Meaning |
+|-|-|
+| 123 | Refused: the lock is out of rank or not ranked, is wanted exclusively beneath a shared hold, or would deadlock, or a caller's hold can't be verified |
+| 124 | `--timeout` ran out. Without that option it waits for as long as it takes |
+| 2, 125 | The command line is wrong, or something else failed, such as reading the ranking |
+| 126, 127 | The command can't be run, or wasn't found |
+| any other | The command's own code, or 128 plus the signal that killed it |
+
+## How it works
+
+A chain's first hold on `rootfs` is an flock on `rootfs.0.lock`. Its children compete for
+`rootfs.1.lock`, theirs for `rootfs.2.lock`, and so on. Each of these is passed down as a descriptor,
+numbered 100 or above, and counts only if the kernel says that this very descriptor carries the
+lock. `NESTLOCK_CHAIN` only supplies the scripts' names.
+
+- **A lock lasts until everything that inherited it has exited.** That includes a daemon that the
+  command starts, unless the daemon closes those descriptors.
+- **Programs in between have to pass the descriptors on,** or the scripts below them are refused.
+  Shells and make do. Python's `subprocess` needs `close_fds=False`.
+- **Don't remove a lock's file while it's held,** or a stranger can lock a new one.
+
+## What's proved, and what's tested
+
+Proved, for any ranking and any inherited holds:
+
+- A request never waits for a file that one of its inherited holds has locked.
+- If a script has a lock exclusively, any other script's hold on that lock is inside it, is
+  inherited by it, or conflicts with it on some file. So siblings take turns.
+- The rules turn down exactly the requests that are unranked, out of rank, exclusive beneath a shared
+  hold, or beneath a reentry whose outer hold is missing.
+- A request doesn't wait unless the rules allowed it, and an inherited hold backs each hold that its
+  chain names in that folder. The command doesn't start until taking the lock has succeeded.
+
+Only tested, mostly by the scripts in test/, with real processes and the real kernel:
+
+- Finding the inherited holds and the ancestors' holds in /proc, which is what defeats a copied
+  variable, and taking and passing on the flocks, which uses one call in C.
+- Finding deadlocks, which is also compared with a model.
+- The messages, signals, and the lock's lifetime when a wrapper is killed.
+- Crowds: random trees of a few hundred scripts, 200 siblings, and a chain 200 deep. A chain ends at
+  about 800, where its variable outgrows what Linux allows.
