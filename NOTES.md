@@ -43,3 +43,4 @@
 - SIGTERM, SIGHUP, SIGINT, SIGQUIT, SIGUSR1 and SIGUSR2 are passed on to the command. In a terminal's
   foreground, SIGINT and SIGQUIT aren't, since the terminal sends those itself.
 - A chain starts at the script that took its first lock, and names scripts without their arguments.
+- If `NESTLOCK_CHAIN` is set but can't be read, the request is refused with no chain to show.

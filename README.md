@@ -70,8 +70,8 @@ lock. `NESTLOCK_CHAIN` only supplies the scripts' names.
 Proved, for any ranking and any inherited holds:
 
 - A request never waits for a file that one of its inherited holds has locked.
-- If a script has a lock exclusively, any other script's hold on that lock is inside it, is
-  inherited by it, or conflicts with it on some file. So siblings take turns.
+- If two scripts have the same lock, and either has it exclusively, their chains conflict on one of
+  its files. So flock only lets both in if one inherited the other's hold, and siblings take turns.
 - The rules turn down exactly the requests that are unranked, out of rank, exclusive beneath a shared
   hold, or beneath a reentry whose outer hold is missing.
 - A request doesn't wait unless the rules allowed it, and an inherited hold backs each hold that its
