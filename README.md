@@ -82,6 +82,7 @@ Only tested, mostly by the scripts in test/, with real processes and the real ke
 - Finding the inherited holds and the ancestors' holds in /proc, which is what defeats a copied
   variable, and taking and passing on the flocks, which uses one call in C.
 - Finding deadlocks, which is also compared with a model.
+- Passing through make, with and without `-j`, and keeping its jobserver working.
 - The messages, signals, and the lock's lifetime when a wrapper is killed.
 - Crowds: random trees of a few hundred scripts, 200 siblings, and a chain 200 deep. A chain ends at
   about 800, where its variable outgrows what Linux allows.
