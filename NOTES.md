@@ -9,6 +9,11 @@
   before it waits. Whether that happens depends on timing.
 - **What happens to a script that has the variable but not the descriptors?** It's refused. Queueing
   it as a stranger could leave it waiting for the very script that started it.
+- **Does a lock have to survive a command that unlocks it on purpose?** It doesn't today. The spec
+  passes locks down as descriptors, and Linux lets any process that has one unlock it for all, as with
+  `flock -u 100`. Only a lock that's kept out of the command's reach, in a process of its own, could
+  prevent that, and it would end when that process was killed. So rules 2 and 6 cover whatever exits,
+  is killed or closes its descriptors, but not a script that unlocks one or removes its file.
 
 ## Rules that must always hold
 

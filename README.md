@@ -63,6 +63,10 @@ lock. `NESTLOCK_CHAIN` only supplies the scripts' names.
   command starts, unless the daemon closes those descriptors.
 - **Programs in between have to pass the descriptors on,** or the scripts below them are refused.
   Shells and make do. Python's `subprocess` needs `close_fds=False`.
+- **A command can unlock its hold on purpose, and nestlock can't stop it.** Linux lets any copy of a
+  descriptor unlock it for all of them. After `flock -u 100`, a stranger gets the lock at once, while
+  the command and its wrapper are still running, and `flock -s 100` lets shared strangers in. Requests
+  beneath that hold are then refused. Closing the descriptor, or reusing its number, unlocks nothing.
 - **Don't remove a lock's file while it's held,** or a stranger can lock a new one.
 
 ## What's proved, and what's tested
