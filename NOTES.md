@@ -27,7 +27,7 @@
 5. A refusal shows the chain of scripts, and where each lock was first acquired.
 6. A lock is held for as long as anything that inherited it is running, and no longer, whoever is
    killed.
-7. Scripts never hang because each is waiting for a lock that another holds.
+7. Scripts never hang because each is waiting for a lock that another holds, in one folder or several.
 
 ## Other rules
 
@@ -38,7 +38,10 @@
   exclusive siblings.
 - A parent isn't paused while its child has reentered. Only requests take turns.
 - Waiters aren't served in order, and overlapping shared holds can keep an exclusive request waiting.
-- Each folder of locks stands alone. Ranks and deadlocks aren't checked from one folder to another.
+- Each folder of locks has its own ranking, and none orders one folder's locks against another's. Rule 7
+  holds across folders too, so the request that would close a circle through several is refused.
+- A waiting request counts as having its ancestors' holds, even those whose descriptors didn't arrive.
+  It passes over any other folder that it can't read.
 - The command gets `NESTLOCK_DIR` as an absolute path, so inner scripts need no `--dir`.
 - The descriptors are enough without the variable, as after `env -i`. A hold that flock(1) took on
   `NAME.0.lock` is reentered in the same way.

@@ -67,6 +67,9 @@ lock. `NESTLOCK_CHAIN` only supplies the scripts' names.
   descriptor unlock it for all of them. After `flock -u 100`, a stranger gets the lock at once, while
   the command and its wrapper are still running, and `flock -s 100` lets shared strangers in. Requests
   beneath that hold are then refused. Closing the descriptor, or reusing its number, unlocks nothing.
+- **No ranking covers two folders of locks.** If scripts cross their locks in several, the request that
+  would close the circle is refused. For that, they all have to be able to read those folders, at the
+  same paths, and the descriptors of whichever callers hold the locks.
 - **Don't remove a lock's file while it's held,** or a stranger can lock a new one.
 
 ## What's proved, and what's tested
@@ -85,8 +88,9 @@ Only tested, mostly by the scripts in test/, with real processes and the real ke
 
 - Finding the inherited holds and the ancestors' holds in /proc, which is what defeats a copied
   variable, and taking and passing on the flocks, which uses one call in C.
-- Finding deadlocks, which is also compared with a model.
+- Finding deadlocks, in one folder and across several, which is also compared with a model.
 - Passing through make, with and without `-j`, and keeping its jobserver working.
 - The messages, signals, and the lock's lifetime when a wrapper is killed.
-- Crowds: random trees of a few hundred scripts, 200 siblings, and a chain 200 deep. A chain ends at
-  about 800, where its variable outgrows what Linux allows.
+- Crowds: random trees of a few hundred scripts, in one folder and in three, 200 siblings, and a chain
+  200 deep. A request that has to wait there first spends about a second reading its ancestors'
+  descriptors. A chain ends at about 800, where its variable outgrows what Linux allows.

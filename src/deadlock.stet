@@ -2,16 +2,27 @@
 //
 // The ranking alone can't rule that out, since a held lock may be reentered beneath a later one.
 // Inside a hold on a, one child may reenter a and ask for b, while its sibling takes b and reenters
-// a.
+// a. Nor does any ranking cover two folders of locks.
 import json { Json }
+import ./procfs { FileId }
 import ./rules { Hold }
 
-// A request that has to wait. Its callers' holds can't end while it does, since it inherited them.
-pub data Waiter { held: List<Hold>, wanted: Hold, chain_lines: List<Text> }
+// A hold, and the folder of locks that it's in.
+pub data PlacedHold { folder: FileId, hold: Hold }
+
+// A request that has to wait. Its callers' holds, in any folder, can't end while it does.
+// `other_folders` has the paths of those folders, apart from the one that it waits in.
+pub data Waiter {
+  held: List<PlacedHold>,
+  other_folders: List<Text>,
+  wanted: PlacedHold,
+  chain_lines: List<Text>,
+}
+
 pub Waiter is Json
 
 fn Waiter.waits_for(self, other: Waiter) -> Bool {
-  other.held.any(hold => hold.conflicts_with(@wanted))
+  other.held.any(held => held.folder == @wanted.folder and held.hold.conflicts_with(@wanted.hold))
 }
 
 // Returns the others in a circle of waiters: `own` would wait for the first, each waits for the

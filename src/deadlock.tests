@@ -2,7 +2,18 @@ import ./ranking { Ranking }
 import ./rules { Mode }
 
 fn exclusive(lock: Str, level: Size) -> Hold { Hold { lock, level, mode: :exclusive } }
-fn waiter(held: [Hold], wanted: Hold) -> Waiter { Waiter { held, wanted, chain_lines: [] } }
+
+fn placed(folder: Int, hold: Hold) -> PlacedHold {
+  PlacedHold { folder: FileId { device: 1, inode: folder }, hold }
+}
+
+fn waiter_across(held: [PlacedHold], wanted: PlacedHold) -> Waiter {
+  Waiter { held, other_folders: [], wanted, chain_lines: [] }
+}
+
+fn waiter(held: [Hold], wanted: Hold) -> Waiter {
+  waiter_across(held.map(hold => placed(1, hold)), placed(1, wanted))
+}
 
 test "three siblings can close a circle, which any two of them leave open" {
   parent = exclusive("a", 0)
@@ -14,6 +25,13 @@ test "three siblings can close a circle, which any two of them leave open" {
 
   // It's for a circle's own members to break it.
   expect circle(waiter([parent], exclusive("b", 0)), [first, second, third]) is none
+}
+
+test "a circle can cross folders, but locks of one name in two folders don't conflict" {
+  a = exclusive("a", 0)
+  forward = waiter_across([placed(1, a)], placed(2, a))
+  expect circle(waiter_across([placed(2, a)], placed(1, a)), [forward]) == [forward]
+  expect circle(waiter_across([placed(3, a)], placed(1, a)), [forward]) is none
 }
 
 const abc = Ranking.parse("a\nb\nc") catch _ { panic("the ranking is valid") }

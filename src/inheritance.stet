@@ -1,9 +1,11 @@
 // Finds out what this process has inherited, and words it for the next one.
 import exec
 import json
+import system
 import ./chain { Callers, Chain, Link }
+import ./deadlock { PlacedHold, Waiter }
 import ./lock_folder { OwnedHold }
-import ./procfs { FileId }
+import ./procfs { FileId, Flock }
 import ./rules { Hold }
 import ./script { Script }
 
@@ -64,6 +66,33 @@ fn callers(own: procfs.Status, ancestors: [Int], links: [Link]) -> Callers {
   }
 
   [Script.of_process(own.parent)]
+}
+
+// Describes a request that has to wait. It counts the holds of every folder, and an ancestor's too,
+// since a hold whose descriptor didn't get here only has a request refused in its own folder.
+pub fn as_waiter(folder: Path, wanted: Hold, chain_lines: [Text]) -> Waiter {
+  flocks = procfs.own_locked_descriptors().map(descriptor => descriptor.flock)
+    + procfs.flocks_of(procfs.ancestors(procfs.own_status(), []))
+
+  own_id = lock_folder.identity(folder)
+  var held = placed_holds(folder, own_id, flocks), other_folders = List<Text>()
+  for name in lock_folder.folders_among(flocks) {
+    other = system.any_path(name)
+    {
+      id = lock_folder.identity(other)
+      if id == own_id { continue }
+      held.append(placed_holds(other, id, flocks))
+      other_folders.push(name)
+    } catch e {
+      if not procfs.is_out_of_reach(e) { fail e }
+    }
+  }
+
+  Waiter { held, other_folders, wanted: PlacedHold { folder: own_id, hold: wanted }, chain_lines }
+}
+
+fn placed_holds(folder: Path, id: FileId, flocks: [Flock]) -> List<PlacedHold> {
+  lock_folder.holds_among(folder, flocks).map(owned => PlacedHold { folder: id, hold: owned.hold })
 }
 
 // Returns the variable for a command that runs with this hold.

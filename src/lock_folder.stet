@@ -54,6 +54,21 @@ pub fn holds_among(folder: Path, flocks: [Flock]) -> List<OwnedHold> {
   holds
 }
 
+// Returns the paths of the folders in which these flocks may amount to holds.
+pub fn folders_among(flocks: [Flock]) -> List<Text> {
+  var folders = List<Text>(), located = Set<FileId>()
+  for flock in flocks {
+    if located.has(flock.file) { continue }
+    path = flock.path() else continue
+    located.add(flock.file)
+
+    (folder, some(name)) = path.cut_last('/') else continue
+    if hold_on_file(name, flock.mode) is not none { folders.push_unique("{folder}/") }
+  }
+
+  folders
+}
+
 // Waits for the hold, and returns false if the time runs out. It then lasts until this process, and
 // every process that inherits its descriptor, has exited. Nothing ever unlocks it, since that would
 // also take it from a descendant that's still running.

@@ -61,9 +61,9 @@ fn Options.request(self) -> Request {
 
 fn run_locked(folder: Path, request: Request) -> u8 {
   // There's no waiting until the chain is verified and the rules have allowed that very hold.
-  claim before waiting.take_turn(_, own, _) {
+  claim before waiting.take_turn(_, wanted, _, _) {
     chain.Chain.unproven_link returned none
-      and rules.decide(lock: request.lock, mode: request.mode) returned own.wanted
+      and rules.decide(lock: request.lock, mode: request.mode) returned wanted
   }
 
   claim before command.run(_, _) { waiting.take_turn returned :acquired }
@@ -84,10 +84,12 @@ fn run_locked(folder: Path, request: Request) -> u8 {
     return refuse(messages.refusal(refusal, request.lock, ranking), chain_lines)
   }
 
-  match waiting.take_turn(folder, Waiter { held, wanted: hold, chain_lines }, request.timeout) {
+  match waiting.take_turn(folder, hold, chain_lines, request.timeout) {
     :acquired => {}
-    :would_deadlock(circle) =>
-      return refuse(messages.would_deadlock(request.lock), chain_lines, circle)
+    :would_deadlock(circle) => {
+      crosses_folders = circle.any(other => other.wanted.folder != inherited.chain.folder)
+      return refuse(messages.would_deadlock(request.lock, crosses_folders), chain_lines, circle)
+    }
     :timed_out => {
       io.print_error(messages.report("timed out waiting for {request.lock}", chain_lines))
       return timed_out_code

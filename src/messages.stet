@@ -21,8 +21,14 @@ pub fn unproven(lock: Str) -> Text {
     + "NESTLOCK_CHAIN was copied here and should be unset"
 }
 
-pub fn would_deadlock(lock: Str) -> Text {
-  "waiting for {lock} would deadlock. Take the locks in the order of their ranks, even to reenter them"
+pub fn would_deadlock(lock: Str, crosses_folders: Bool) -> Text {
+  advice = if crosses_folders {
+    "Take the folders of locks in the same order in every script"
+  } else {
+    "Take the locks in the order of their ranks, even to reenter them"
+  }
+
+  "waiting for {lock} would deadlock. {advice}"
 }
 
 // `circle` has the other requests in a deadlock.

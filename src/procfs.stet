@@ -3,6 +3,7 @@ import error
 import file_details
 import io
 import json { Json }
+import system
 import unix
 import ./rules { Mode }
 
@@ -13,9 +14,24 @@ pub fn FileId.of(metadata: unix.Metadata) -> FileId {
   FileId { device: metadata.device, inode: metadata.inode }
 }
 
-// `owner` is the process that took the lock, which may have exited since.
-pub data Flock { file: FileId, mode: Mode, owner: Int }
+// `owner` is the process that took the lock, which may have exited since. `descriptor` is the link
+// in /proc that leads to the file, unless it's another user's.
+pub data Flock { file: FileId, mode: Mode, owner: Int, descriptor: Text? = none }
 pub data LockedDescriptor { number: i32, flock: Flock }
+
+// Returns where the locked file is, or none if it's gone, or can't be reached from this process.
+pub fn Flock.path(self) -> Text? {
+  link = system.any_path(try @descriptor)
+  io.real_path(link) catch e {
+    // The second test is for a process that exited meanwhile, as in `has_exited`.
+    if is_out_of_reach(e) or not io.exists(link) { none } else { fail e }
+  }
+}
+
+// What a descriptor leads to may be another user's, or outside this process's container.
+pub fn is_out_of_reach(failure: io.Error) -> Bool {
+  failure.reason is :missing | :not_folder | :denied
+}
 
 // Returns this process's descriptors that carry an flock, in order of their numbers.
 pub fn own_locked_descriptors() -> List<LockedDescriptor> { locked_descriptors("/proc/self") }
@@ -57,7 +73,10 @@ fn locked_descriptors(process: Path) -> List<LockedDescriptor> {
     // On btrfs, the device in a lock's line isn't the one that stat gives for the same file.
     link: Path = "{process}/fd/{name}"
     metadata = file_details.metadata(link.any_links(), true) else continue
-    found.push(LockedDescriptor { number, flock: Flock { ..flock, file: FileId.of(metadata) } })
+    found.push(LockedDescriptor {
+      number,
+      flock: Flock { ..flock, file: FileId.of(metadata), descriptor: link.display() },
+    })
   }
 
   found.sorted_by(descriptor => descriptor.number)

@@ -5,13 +5,15 @@ import random
 import subprocess
 import sys
 
-LOCKS = "abc"
+NAMES = "abc"
 seed = int(sys.argv[1]) if len(sys.argv) > 1 else 1
+FOLDERS = sys.argv[2:] or ["locks"]
+LOCKS = [(folder, name) for folder in FOLDERS for name in NAMES]
 rng = random.Random(seed)
-os.mkdir("locks")
-with open("locks/ranks", "w") as ranks:
-    ranks.write("\n".join(LOCKS))
-os.environ["NESTLOCK_DIR"] = "locks"
+for folder in FOLDERS:
+    os.mkdir(folder)
+    with open(f"{folder}/ranks", "w") as ranks:
+        ranks.write("\n".join(NAMES))
 os.environ.pop("NESTLOCK_CHAIN", None)
 
 # A script's name begins with its callers' names, as in "3.0.2.".
@@ -23,7 +25,7 @@ def is_forbidden(held, lock, is_shared):
     modes = [was_shared for name, was_shared in held if name == lock]
     if modes:
         return any(modes) and not is_shared
-    return any(name > lock for name, _ in held)
+    return any(name[0] == lock[0] and name > lock for name, _ in held)
 
 
 def call(name, held):
@@ -42,7 +44,7 @@ def call(name, held):
         lines = [f"echo in {name} >> log", *children, "sleep 0.005", ending, f"echo out {name} >> log"]
         script.write("\n".join(lines))
     option = "--shared" if is_shared else ""
-    return f'("$PROGRAM" {option} {lock} sh {name}sh 2> {name}errors; echo $? {name} >> log) &'
+    return f'("$PROGRAM" {option} -d {lock[0]} {lock[1]} sh {name}sh 2> {name}errors; echo $? {name} >> log) &'
 
 
 # The output closes once the last orphan has exited.
