@@ -26,14 +26,15 @@ fn Waiter.waits_for(self, other: Waiter) -> Bool {
 }
 
 // Returns the others in a circle of waiters: `own` would wait for the first, each waits for the
-// next, and the last waits for `own`. Returns none if `own` wouldn't be in a circle.
+// next, and the last waits for `own`. Returns none if `own` wouldn't be in a circle, and no
+// others if it would wait for one of its own callers.
 pub fn circle(own: Waiter, others: [Waiter]) -> List<Waiter>? {
   // A breadth-first search, in which each path holds indexes into `others`.
   var paths = Deque<List<Size>>(), is_reached = List.filled(others.size, false)
   paths.push_back([])
   while paths.pop_front() is some(path) {
     last = if path.last() is some(index) { others[index] } else { own }
-    if not path.is_empty() and last.waits_for(own) { return path.map(index => others[index]) }
+    if last.waits_for(own) { return path.map(index => others[index]) }
 
     for index, other in others {
       if not is_reached[index] and last.waits_for(other) {

@@ -34,6 +34,10 @@ test "a circle can cross folders, but locks of one name in two folders don't con
   expect circle(waiter_across([placed(3, a)], placed(1, a)), [forward]) is none
 }
 
+test "a request for what its own caller holds is a circle by itself" {
+  expect circle(waiter([exclusive("a", 0)], exclusive("a", 0)), []) is some([])
+}
+
 const abc = Ranking.parse("a\nb\nc") catch _ { panic("the ranking is valid") }
 
 type Lock = a | b | c

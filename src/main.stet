@@ -87,8 +87,8 @@ fn run_locked(folder: Path, request: Request) -> u8 {
   match waiting.take_turn(folder, hold, chain_lines, request.timeout) {
     :acquired => {}
     :would_deadlock(circle) => {
-      crosses_folders = circle.any(other => other.wanted.folder != inherited.chain.folder)
-      return refuse(messages.would_deadlock(request.lock, crosses_folders), chain_lines, circle)
+      reason = messages.would_deadlock(request.lock, inherited.chain.folder, circle)
+      return refuse(reason, chain_lines, circle)
     }
     :timed_out => {
       io.print_error(messages.report("timed out waiting for {request.lock}", chain_lines))

@@ -1,5 +1,6 @@
 // The words in which a request is turned down.
 import ./deadlock { Waiter }
+import ./procfs { FileId }
 import ./ranking { Ranking }
 import ./rules { Refusal }
 
@@ -21,8 +22,10 @@ pub fn unproven(lock: Str) -> Text {
     + "NESTLOCK_CHAIN was copied here and should be unset"
 }
 
-pub fn would_deadlock(lock: Str, crosses_folders: Bool) -> Text {
-  advice = if crosses_folders {
+pub fn would_deadlock(lock: Str, folder: FileId, circle: [Waiter]) -> Text {
+  advice = if circle.is_empty() {
+    "{lock} is held by one of this script's own callers, which didn't pass it down"
+  } else if circle.any(other => other.wanted.folder != folder) {
     "Take the folders of locks in the same order in every script"
   } else {
     "Take the locks in the order of their ranks, even to reenter them"

@@ -23,6 +23,19 @@ lost flock --close locks/b.0.lock nestlock -t 20s b
 # Only the innermost hold is lost here.
 lost nestlock b nestlock b bash -c 'exec 101>&-; NESTLOCK_CHAIN= nestlock -t 20s b "$@"' bash
 
+# A caller that takes a lock after it has started the chain isn't waited for either.
+script late <<'END'
+nestlock a sh -c 'touch started; await taken; nestlock -t 5s b touch ran' &
+await started
+exec 9> locks/b.0.lock
+flock 9
+touch taken
+wait $!
+END
+exits 123 ./late
+said "b is held by one of this script's own callers"
+test ! -e ran
+
 # Without its capabilities, root can't read its ancestors' descriptors, as if it were another user.
 if [ "$(id -u)" = 0 ] && [ "$(stat -f -c %T .)" != btrfs ] && setpriv --bounding-set=-all true; then
   lost nestlock b python3 closing.py env -u NESTLOCK_CHAIN setpriv --bounding-set=-all nestlock -t 20s b
