@@ -71,6 +71,8 @@ lock. `NESTLOCK_CHAIN` only supplies the scripts' names.
   would close the circle is refused. For that, they all have to be able to read those folders, at the
   same paths, and the descriptors of whichever callers hold the locks.
 - **Don't remove a lock's file while it's held,** or a stranger can lock a new one.
+- **Each lock needs files of its own.** A symbolic link among them is an error, but a hard link isn't
+  noticed, and nor are two names that differ only in case, on a disk that ignores case.
 
 ## What's proved, and what's tested
 

@@ -76,6 +76,9 @@ pub fn acquire(folder: Path, hold: Hold, timeout: Duration) -> Bool {
   path: Path = "{folder}/{file_name(hold)}"
   started = Clock.monotonic()
   loop {
+    // A link would give two holds one file, and its hold couldn't be found by name.
+    if file_details.metadata(path, false)?.kind is some(:link) { fail io.error(path, :link) }
+
     file = io.open_to_write(path, durable: false)
     remaining = max(timeout - (Clock.monotonic() - started), 0s)
     file.lock(remaining, shared: hold.mode is :shared) catch io.Error { reason: :busy, .. } {

@@ -45,6 +45,13 @@ exits 124 nestlock --timeout 0s a true
 touch closer.out
 wait
 
+# A symbolic link would put two holds on one file, and leave this child waiting for its parent.
+ln -s a.0.lock locks/c.0.lock
+exits 125 nestlock a nestlock --timeout 5s c touch ran
+said "c.0.lock"
+said "link"
+test ! -e ran
+
 # A waiter whose file is removed locks the new file, and not the one that nobody else can see.
 nestlock a hold first &
 await first.in
