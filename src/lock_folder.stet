@@ -25,10 +25,29 @@ pub fn identity(folder: Path) -> FileId {
 
 fn file_name(hold: Hold) -> Text { "{hold.lock}.{hold.level}.lock" }
 
+// Two holds have one file's name exactly if they're of the same lock and level, even where a lock's
+// own name has dots and digits in it. So holds conflict in the rules exactly when flock keeps them
+// apart.
+pub proof fn each_hold_has_its_own_file(first: Hold, second: Hold) {
+  claim (file_name(first) == file_name(second))
+    == (first.lock == second.lock and first.level == second.level)
+  claim first.conflicts_with(second)
+    == (file_name(first) == file_name(second)
+      and not (first.mode is :shared and second.mode is :shared))
+}
+
 fn hold_on_file(name: Str, mode: Mode) -> Hold? {
+  claim if result is some(hold) { file_name(hold) == name and hold.mode == mode }
+
   (lock, some(digits)) = (try name.strip_suffix(".lock")).cut_last('.') else return none
   hold = Hold { lock, level: try u32.of(try digits.to_int()), mode }
   if file_name(hold) == name { hold } else { none }
+}
+
+// So a hold that was taken is recognized by its file's name.
+pub proof fn a_file_name_reads_back(hold: Hold) {
+  require hold.level <= 0xffff_ffff
+  claim hold_on_file(file_name(hold), hold.mode) == hold
 }
 
 // `owner` is the process that acquired the hold.
@@ -73,13 +92,29 @@ pub fn folders_among(flocks: [Flock]) -> List<Text> {
 // every process that inherits its descriptor, has exited. Nothing ever unlocks it, since that would
 // also take it from a descendant that's still running.
 pub fn acquire(folder: Path, hold: Hold, timeout: Duration) -> Bool {
-  path: Path = "{folder}/{file_name(hold)}"
+  // It only ever locks the hold's own file, in the hold's own mode.
+  claim before io.Folder.open_to_write(locks, name, _, _, _) {
+    name == file_name(hold) and any io.Folder.open_to_edit(path) returned opened {
+      path == folder and identical(opened, locks)
+    }
+  }
+
+  claim before io.File.lock(file, _, shared) {
+    shared == (hold.mode is :shared)
+      and any io.Folder.open_to_write returned opened { identical(opened, file) }
+  }
+
+  // It reports success exactly when it has passed down a file that it had just locked.
+  claim if succeeds { result == (pass_down returned _) }
+  claim before pass_down(file) {
+    any io.File.lock(locked, _, _) returned _ { identical(locked, file) }
+  }
+
+  name = file_name(hold)
   started = Clock.monotonic()
   loop {
-    // A link would give two holds one file, and its hold couldn't be found by name.
-    if file_details.metadata(path, false)?.kind is some(:link) { fail io.error(path, :link) }
-
-    file = io.open_to_write(path, durable: false)
+    // A Folder follows no link. One would give two holds one file.
+    file = io.Folder.open_to_edit(folder).open_to_write(name, durable: false)
     remaining = max(timeout - (Clock.monotonic() - started), 0s)
     file.lock(remaining, shared: hold.mode is :shared) catch io.Error { reason: :busy, .. } {
       return false
@@ -87,17 +122,30 @@ pub fn acquire(folder: Path, hold: Hold, timeout: Duration) -> Bool {
 
     // A file that was removed during the wait no longer keeps anyone out.
     locked = file_details.metadata_of(file)
-    if file_details.metadata(path, true) is some(current) and current.is_same_file(locked) {
-      pass_down(file, FileId.of(locked))
+    if file_details.metadata("{folder}/{name}", false) is some(current)
+        and current.is_same_file(locked) {
+      pass_down(file)
       return true
     }
   }
 }
 
-fn pass_down(file: io.File, id: FileId) {
+fn pass_down(file: io.File) {
+  claim if succeeds { Descriptors.copy_for_children returned _ }
+  claim before Descriptors.copy_for_children(number, _) {
+    any procfs.own_locked_descriptors returned descriptors {
+      any file_details.metadata_of<io.File>(asked) returned found {
+        identical(asked, file) and any each in descriptors {
+          each.number == number and each.flock.file == FileId.of(found)
+        }
+      }
+    }
+  }
+
   // The runtime unlocks a file as it closes it, unless the file has been lent for children.
   if Exec.from_file(file.handle, 0) is :failed(reason) { fail file.error(reason) }
 
+  id = FileId.of(file_details.metadata_of(file))
   descriptor = procfs.own_locked_descriptors().first_where(each => each.flock.file == id)
     else fail error.other(
       "{file.name}: the kernel doesn't show its lock, so children couldn't verify it"

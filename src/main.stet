@@ -16,6 +16,13 @@ const refused_code: u8 = 123
 const timed_out_code: u8 = 124
 const failed_code: u8 = 125
 
+// There's no other way to take a lock or to run a command, so `run_locked`'s claims cover them all.
+claim never uses lock_folder.acquire except [waiting.take_turn]
+claim never uses waiting.take_turn except [run_locked]
+claim never uses command.run except [run_locked]
+claim never uses programs except [command.run, lock_folder.acquire]
+claim never uses io.File.unlock
+
 // Runs a command while holding a lock, which the scripts that it calls can reenter.
 data Options {
   dir: cli.File?,  // the folder of locks, with their ranking in DIR/ranks (default: $NESTLOCK_DIR)
@@ -61,8 +68,9 @@ fn Options.request(self) -> Request {
 
 fn run_locked(folder: Path, request: Request) -> u8 {
   // There's no waiting until the chain is verified and the rules have allowed that very hold.
-  claim before waiting.take_turn(_, wanted, _, _) {
-    chain.Chain.unproven_link returned none
+  claim before waiting.take_turn(locks, wanted, _, _) {
+    locks == folder
+      and chain.Chain.unproven_link returned none
       and rules.decide(lock: request.lock, mode: request.mode) returned wanted
   }
 

@@ -11,7 +11,8 @@ import ./rules { Hold }
 pub type Outcome = acquired | timed_out | would_deadlock(others: List<Waiter>)
 
 pub fn take_turn(folder: Path, wanted: Hold, chain_lines: [Text], timeout: Duration) -> Outcome {
-  claim if succeeds and result is :acquired { lock_folder.acquire(hold: wanted) returned true }
+  claim before lock_folder.acquire(locks, hold, _) { locks == folder and hold == wanted }
+  claim if succeeds { (result is :acquired) == (lock_folder.acquire returned true) }
 
   if lock_folder.acquire(folder, wanted, 0s) { return :acquired }
   if timeout == 0s { return :timed_out }
