@@ -15,6 +15,35 @@ pub data Inheritance { chain: Chain, callers: Callers, wrapper: Int }
 pub data DamagedVariable {}
 
 pub fn discover(folder: Path) -> Inheritance {
+  // What's held is exactly what this process's own descriptors carry. Nothing that an ancestor has,
+  // or that the variable says, is among it.
+  claim if succeeds {
+    any procfs.own_locked_descriptors returned descriptors {
+      any lock_folder.holds_among(locks, flocks) returned proven {
+        locks == folder
+          and flocks == descriptors.map(descriptor => descriptor.flock)
+          and result.chain.held == proven.map(owned => owned.hold)
+      }
+    }
+  }
+
+  // Every hold that it's told of, or finds in an ancestor, joins the chain, where a descriptor has
+  // to back it.
+  claim if succeeds { lock_folder.identity(folder) returned result.chain.folder }
+  claim if succeeds {
+    any links_in_variable returned told { told.is_prefix_of(result.chain.links) }
+  }
+
+  claim if succeeds {
+    any procfs.flocks_of returned above {
+      any lock_folder.holds_among(locks, flocks) returned found {
+        locks == folder and flocks == above and every owned in found {
+          mentions(result.chain.links, result.chain.folder, owned.hold)
+        }
+      }
+    }
+  }
+
   folder_id = lock_folder.identity(folder)
   own = procfs.own_status()
   flocks = procfs.own_locked_descriptors().map(descriptor => descriptor.flock)
@@ -28,16 +57,33 @@ pub fn discover(folder: Path) -> Inheritance {
 
   // An ancestor's hold joins the chain even if neither the variable nor its descriptor got here, as
   // under sudo. The request is then refused, where it might otherwise wait for that ancestor.
-  for owned in inherited + lock_folder.holds_among(folder, procfs.flocks_of(ancestors)) {
-    if not links.any(link => link.folder == folder_id and link.hold == owned.hold) {
-      links.push(rebuilt_link(folder_id, owned))
-    }
-  }
+  add_links(edit links, folder_id, inherited)
+  add_links(edit links, folder_id, lock_folder.holds_among(folder, procfs.flocks_of(ancestors)))
 
   Inheritance {
     callers: callers(own, ancestors, links),
     chain: Chain { folder: folder_id, links, held: inherited.map(owned => owned.hold) },
     wrapper: own.pid,
+  }
+}
+
+spec fn mentions(links: [Link], folder: FileId, hold: Hold) -> Bool {
+  any link in links { link.folder == folder and link.hold == hold }
+}
+
+fn add_links(edit links: List<Link>, folder: FileId, holds: [OwnedHold]) {
+  claim (old links).is_prefix_of(links)
+  claim if succeeds {
+    every owned in holds { mentions(links, folder, owned.hold) }
+  }
+
+  for at, owned in holds {
+    invariant (old links).is_prefix_of(links)
+    invariant every done in holds[..at] { mentions(links, folder, done.hold) }
+
+    if not links.any(link => link.folder == folder and link.hold == owned.hold) {
+      links.push(rebuilt_link(folder, owned))
+    }
   }
 }
 
@@ -49,6 +95,8 @@ fn links_in_variable() -> List<Link> {
 
 // For a hold that the variable doesn't mention, as after `env -i` or beneath flock(1).
 fn rebuilt_link(folder: FileId, owned: OwnedHold) -> Link {
+  claim if succeeds { result.folder == folder and result.hold == owned.hold }
+
   caller = Script.of_process(procfs.status(owned.owner)?.parent else owned.owner)
   Link { folder, hold: owned.hold, callers: [caller], wrapper: owned.owner, program: none }
 }

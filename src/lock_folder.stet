@@ -23,7 +23,16 @@ pub fn identity(folder: Path) -> FileId {
   FileId.of(file_details.metadata(folder, true) else fail io.error(folder, :missing))
 }
 
-fn file_name(hold: Hold) -> Text { "{hold.lock}.{hold.level}.lock" }
+// The name that README.md gives a hold's file, and that flock(1) would be given.
+spec fn is_file_of(name: Str, hold: Hold) -> Bool {
+  name.bytes == hold.lock.bytes + "." + signed_decimal(hold.level) + ".lock"
+}
+
+fn file_name(hold: Hold) -> Text {
+  claim is_file_of(result, hold)
+
+  "{hold.lock}.{hold.level}.lock"
+}
 
 // Two holds have one file's name exactly if they're of the same lock and level, even where a lock's
 // own name has dots and digits in it. So holds conflict in the rules exactly when flock keeps them
@@ -37,7 +46,7 @@ pub proof fn each_hold_has_its_own_file(first: Hold, second: Hold) {
 }
 
 fn hold_on_file(name: Str, mode: Mode) -> Hold? {
-  claim if result is some(hold) { file_name(hold) == name and hold.mode == mode }
+  claim if result is some(hold) { is_file_of(name, hold) and hold.mode == mode }
 
   (lock, some(digits)) = (try name.strip_suffix(".lock")).cut_last('.') else return none
   hold = Hold { lock, level: try u32.of(try digits.to_int()), mode }
@@ -45,9 +54,9 @@ fn hold_on_file(name: Str, mode: Mode) -> Hold? {
 }
 
 // So a hold that was taken is recognized by its file's name.
-pub proof fn a_file_name_reads_back(hold: Hold) {
-  require hold.level <= 0xffff_ffff
-  claim hold_on_file(file_name(hold), hold.mode) == hold
+proof fn a_file_name_reads_back(name: Str, hold: Hold) {
+  require is_file_of(name, hold) and hold.level <= 0xffff_ffff
+  claim hold_on_file(name, hold.mode) == hold
 }
 
 // `owner` is the process that acquired the hold.
@@ -56,17 +65,74 @@ pub data OwnedHold { hold: Hold, owner: Int }
 // Returns the holds that these flocks amount to, leaving out those on any other files. Files are
 // compared by identity, so the folder may be reached through a link or a bind mount.
 pub fn holds_among(folder: Path, flocks: [Flock]) -> List<OwnedHold> {
-  var holds = List<OwnedHold>()
-  if flocks.is_empty() { return holds }
+  claim if succeeds {
+    if flocks.is_empty() {
+      result.is_empty()
+    } else {
+      any lock_files(locks) returned names {
+        locks == folder and are_holds_of(result, flocks, names)
+      }
+    }
+  }
 
+  if flocks.is_empty() { [] } else { holds_of(flocks, lock_files(folder)) }
+}
+
+fn lock_files(folder: Path) -> Map<FileId, Text> {
   var names = Map<FileId, Text>()
   for name in io.list_names(folder) {
     if not name.ends_with(".lock") { continue }
     names[FileId.of(file_details.metadata("{folder}/{name}", false) else continue)] = name
   }
 
-  for flock in flocks {
-    hold = hold_on_file(names.get(flock.file) else continue, flock.mode) else continue
+  names
+}
+
+// Whether the flock is on this hold's own file, in its mode.
+spec fn carries(flock: Flock, hold: Hold, names: Map<FileId, Text>) -> Bool {
+  flock.mode == hold.mode and names.get(flock.file) is some(name) and is_file_of(name, hold)
+}
+
+// No hold is made up, and none is left out.
+spec fn are_holds_of(holds: [OwnedHold], flocks: [Flock], names: Map<FileId, Text>) -> Bool {
+  (every owned in holds {
+    any flock in flocks { carries(flock, owned.hold, names) }
+  })
+    and every flock in flocks {
+      every hold: Hold {
+        if hold.level <= 0xffff_ffff and carries(flock, hold, names) {
+          any owned in holds { owned.hold == hold }
+        }
+      }
+    }
+}
+
+fn holds_of(flocks: [Flock], names: Map<FileId, Text>) -> List<OwnedHold> {
+  claim are_holds_of(result, flocks, names)
+
+  var holds = List<OwnedHold>()
+  for at, flock in flocks {
+    invariant every owned in holds {
+      any each in flocks { carries(each, owned.hold, names) }
+    }
+
+    invariant every each in flocks[..at] {
+      every hold: Hold {
+        if hold.level <= 0xffff_ffff and carries(each, hold, names) {
+          any owned in holds { owned.hold == hold }
+        }
+      }
+    }
+
+    name = names.get(flock.file) else continue
+    found = hold_on_file(name, flock.mode)
+    prove every own: Hold {
+      if own.level <= 0xffff_ffff and carries(flock, own, names) { found == own }
+    } by {
+      a_file_name_reads_back(name, own)
+    }
+
+    hold = found else continue
     holds.push_unique(OwnedHold { hold, owner: flock.owner })
   }
 

@@ -67,10 +67,20 @@ fn Options.request(self) -> Request {
 }
 
 fn run_locked(folder: Path, request: Request) -> u8 {
+  // The rules are given this folder's ranking, and the holds that the descriptors prove.
+  claim before rules.decide(ranking, held, _, _) {
+    lock_folder.read_ranking(folder) returned ranking
+      and any inheritance.discover(locks) returned inherited {
+        locks == folder and held == inherited.chain.held
+      }
+  }
+
   // There's no waiting until the chain is verified and the rules have allowed that very hold.
   claim before waiting.take_turn(locks, wanted, _, _) {
     locks == folder
-      and chain.Chain.unproven_link returned none
+      and (every inheritance.discover returned inherited {
+        chain.Chain.unproven_link(inherited.chain) returned none
+      })
       and rules.decide(lock: request.lock, mode: request.mode) returned wanted
   }
 

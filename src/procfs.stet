@@ -7,6 +7,8 @@ import system
 import unix
 import ./rules { Mode }
 
+const own_process: Path = "/proc/self"
+
 pub data FileId { device: Int, inode: Int }
 pub FileId is Json
 
@@ -34,7 +36,12 @@ pub fn is_out_of_reach(failure: io.Error) -> Bool {
 }
 
 // Returns this process's descriptors that carry an flock, in order of their numbers.
-pub fn own_locked_descriptors() -> List<LockedDescriptor> { locked_descriptors("/proc/self") }
+pub fn own_locked_descriptors() -> List<LockedDescriptor> {
+  claim before locked_descriptors(process) { process == own_process }
+  claim if succeeds { locked_descriptors returned result }
+
+  locked_descriptors(own_process)
+}
 
 // Returns the flocks that these processes have. One that has exited has none.
 pub fn flocks_of(pids: [Int]) -> List<Flock> {
