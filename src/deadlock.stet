@@ -3,6 +3,8 @@
 // The ranking alone can't rule that out, since a held lock may be reentered beneath a later one.
 // Inside a hold on a, one child may reenter a and ask for b, while its sibling takes b and reenters
 // a. Nor does any ranking cover two folders of locks.
+part proofs/deadlock
+
 import json { Json }
 import ./procfs { FileId }
 import ./rules { Hold }
@@ -21,7 +23,41 @@ pub data Waiter {
 
 pub Waiter is Json
 
+// Whether `holder` has the very file that `waiter` wants, and one of them has or wants it
+// exclusively.
+spec fn is_kept_out(waiter: Waiter, holder: Waiter) -> Bool {
+  any held in holder.held {
+    held.folder == waiter.wanted.folder
+      and held.hold.lock == waiter.wanted.hold.lock
+      and held.hold.level == waiter.wanted.hold.level
+      and not (held.hold.mode is :shared and waiter.wanted.hold.mode is :shared)
+  }
+}
+
+// Whether `own` waits for the first of `members`, each for the next, and the last for `own`.
+spec fn is_circle(own: Waiter, members: [Waiter]) -> Bool {
+  ring = [own] + members + [own]
+  every i in 0..=members.size { is_kept_out(ring[i], ring[i + 1]) }
+}
+
+spec fn are_among(group: [Waiter], all: [Waiter]) -> Bool {
+  every member in group { all.has(member) }
+}
+
+// Whether none of these can go on until another of them has.
+spec fn is_stuck(group: [Waiter]) -> Bool {
+  group.size > 0 and every waiter in group {
+    any holder in group { is_kept_out(waiter, holder) }
+  }
+}
+
+spec fn can_hang(all: [Waiter]) -> Bool {
+  any group: List<Waiter> { are_among(group, all) and is_stuck(group) }
+}
+
 fn Waiter.waits_for(self, other: Waiter) -> Bool {
+  claim result == is_kept_out(self, other)
+
   other.held.any(held => held.folder == @wanted.folder and held.hold.conflicts_with(@wanted.hold))
 }
 
@@ -29,14 +65,59 @@ fn Waiter.waits_for(self, other: Waiter) -> Bool {
 // next, and the last waits for `own`. Returns none if `own` wouldn't be in a circle, and no
 // others if it would wait for one of its own callers.
 pub fn circle(own: Waiter, others: [Waiter]) -> List<Waiter>? {
+  // A circle that's reported is a real one, and a real one is found.
+  claim if result is some(members) { are_among(members, others) and is_circle(own, members) }
+  claim if result is none {
+    every members: List<Waiter> { not (are_among(members, others) and is_circle(own, members)) }
+  }
+
+  // A request that's let through never leaves anyone hanging who wasn't already.
+  claim if result is none and not can_hang(others) { not can_hang(others + [own]) }
+  claim terminates
+
   // A breadth-first search, in which each path holds indexes into `others`.
   var paths = Deque<List<Size>>(), is_reached = List.filled(others.size, false)
   paths.push_back([])
   while paths.pop_front() is some(path) {
-    last = if path.last() is some(index) { others[index] } else { own }
-    if last.waits_for(own) { return path.map(index => others[index]) }
+    invariant is_reached.size == others.size
+    invariant every queued in paths.items() { is_path(own, others, queued) }
+    invariant is_explored(own, own, others, is_reached) or paths.items().has([])
+    invariant every i in 0..others.size {
+      if is_reached[i] {
+        is_explored(others[i], own, others, is_reached) or is_queued(paths.items(), i)
+      }
+    }
 
+    decreases paths.size + 2 * is_reached.count(each => not each)
+
+    last = if path.last() is some(index) { others[index] } else { own }
+    if last.waits_for(own) {
+      members = path.map(index => others[index])
+      proof path_closes(own, others, path, members)
+      return members
+    }
+
+    spec queued_before = paths.items()
+    spec reached_before = is_reached
     for index, other in others {
+      invariant is_reached.size == others.size
+      invariant every queued in paths.items() { is_path(own, others, queued) }
+      invariant every queued in queued_before { paths.items().has(queued) }
+      invariant every i in 0..others.size {
+        if reached_before[i] { is_reached[i] }
+      }
+
+      invariant every i in 0..others.size {
+        if is_reached[i] and not reached_before[i] { is_queued(paths.items(), i) }
+      }
+
+      invariant every i in 0..index {
+        if is_kept_out(last, others[i]) { is_reached[i] }
+      }
+
+      invariant paths.size + 2 * is_reached.count(each => not each)
+        <= queued_before.size + 2 * reached_before.count(each => not each)
+
       if not is_reached[index] and last.waits_for(other) {
         is_reached[index] = true
         paths.push_back(path + [index])
@@ -44,5 +125,13 @@ pub fn circle(own: Waiter, others: [Waiter]) -> List<Waiter>? {
     }
   }
 
+  prove is_dead_end(own, others, is_reached)
+  prove every members: List<Waiter> {
+    not (are_among(members, others) and is_circle(own, members))
+  } by {
+    no_circle(own, others, is_reached, members)
+  }
+
+  proof nobody_new_hangs(own, others, is_reached)
   none
 }

@@ -1,0 +1,90 @@
+// Why the search in `circle` finds exactly the real circles.
+part of deadlock
+
+// Whether `own` waits for the first on this path, and each waits for the next.
+spec fn is_path(own: Waiter, others: [Waiter], path: [Size]) -> Bool {
+  (every index in path { index < others.size })
+    and (path.size == 0 or is_kept_out(own, others[path[0]]))
+    and every i in 1..path.size { is_kept_out(others[path[i - 1]], others[path[i]]) }
+}
+
+spec fn is_queued(paths: [List<Size>], index: Int) -> Bool {
+  any path in paths { path.size > 0 and path[path.size - 1] == index }
+}
+
+// Whether `waiter` doesn't wait for `own`, and all that it does wait for have been reached.
+spec fn is_explored(waiter: Waiter, own: Waiter, others: [Waiter], is_reached: [Bool]) -> Bool {
+  is_reached.size == others.size and not is_kept_out(waiter, own) and every i in 0..others.size {
+    if is_kept_out(waiter, others[i]) { is_reached[i] }
+  }
+}
+
+// Whether the search has followed every wait that starts from `own`, and none led back.
+spec fn is_dead_end(own: Waiter, others: [Waiter], is_reached: [Bool]) -> Bool {
+  is_explored(own, own, others, is_reached) and every i in 0..others.size {
+    if is_reached[i] { is_explored(others[i], own, others, is_reached) }
+  }
+}
+
+proof fn path_closes(own: Waiter, others: [Waiter], path: [Size], members: [Waiter]) {
+  require is_path(own, others, path)
+  require members.size == path.size and every i in 0..path.size { members[i] == others[path[i]] }
+  require is_kept_out(if path.size == 0 { own } else { others[path[path.size - 1]] }, own)
+  claim are_among(members, others) and is_circle(own, members)
+}
+
+// Going around a circle would never leave what's been explored, and so never get back to `own`.
+proof fn stays_explored(
+  own: Waiter,
+  others: [Waiter],
+  is_reached: [Bool],
+  members: [Waiter],
+  steps: Int,
+) {
+  require is_dead_end(own, others, is_reached), are_among(members, others), is_circle(own, members)
+  require 0 <= steps <= members.size
+  claim is_explored(([own] + members + [own])[steps], own, others, is_reached)
+  decreases steps
+
+  if steps > 0 { stays_explored(own, others, is_reached, members, steps - 1) }
+}
+
+proof fn no_circle(own: Waiter, others: [Waiter], is_reached: [Bool], members: [Waiter]) {
+  require is_dead_end(own, others, is_reached)
+  claim not (are_among(members, others) and is_circle(own, members))
+
+  if are_among(members, others) and is_circle(own, members) {
+    stays_explored(own, others, is_reached, members, members.size)
+  }
+}
+
+// If `own` is in a stuck group, those of the group that it leads to are stuck without it.
+proof fn stuck_without(own: Waiter, others: [Waiter], is_reached: [Bool], group: List<Waiter>) {
+  require is_dead_end(own, others, is_reached), are_among(group, others + [own]), is_stuck(group)
+  claim can_hang(others)
+
+  if group.has(own) {
+    rest =
+      group.filter(member => others.has(member) and is_explored(member, own, others, is_reached))
+    prove every waiter in group {
+      if is_explored(waiter, own, others, is_reached) {
+        any holder in rest { is_kept_out(waiter, holder) }
+      }
+    }
+
+    prove are_among(rest, others) and is_stuck(rest)
+  } else {
+    prove are_among(group, others)
+  }
+}
+
+proof fn nobody_new_hangs(own: Waiter, others: [Waiter], is_reached: [Bool]) {
+  require is_dead_end(own, others, is_reached)
+  claim if can_hang(others + [own]) { can_hang(others) }
+
+  prove every group: List<Waiter> {
+    if are_among(group, others + [own]) and is_stuck(group) { can_hang(others) }
+  } by {
+    stuck_without(own, others, is_reached, group)
+  }
+}
