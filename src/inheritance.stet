@@ -119,6 +119,10 @@ fn callers(own: procfs.Status, ancestors: [Int], links: [Link]) -> Callers {
 // Describes a request that has to wait. It counts the holds of every folder, and an ancestor's too,
 // since a hold whose descriptor didn't get here only has a request refused in its own folder.
 pub fn as_waiter(folder: Path, wanted: Hold, chain_lines: [Text]) -> Waiter {
+  claim if succeeds {
+    result.wanted.hold == wanted and lock_folder.identity(folder) returned result.wanted.folder
+  }
+
   flocks = procfs.own_locked_descriptors().map(descriptor => descriptor.flock)
     + procfs.flocks_of(procfs.ancestors(procfs.own_status(), []))
 

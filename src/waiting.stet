@@ -14,6 +14,23 @@ pub fn take_turn(folder: Path, wanted: Hold, chain_lines: [Text], timeout: Durat
   claim before lock_folder.acquire(locks, hold, _) { locks == folder and hold == wanted }
   claim if succeeds { (result is :acquired) == (lock_folder.acquire returned true) }
 
+  // It only waits if it holds nothing, or if its notice is up and its latest search found no
+  // circle.
+  claim before lock_folder.acquire(_, _, patience) {
+    patience == 0s or any inheritance.as_waiter(locks, hold, _) returned own {
+      locks == folder and hold == wanted and (own.held.is_empty() or is_cleared(folder, own))
+    }
+  }
+
+  // It searches among all the notices that it has read, and reads them only after posting its own.
+  claim before deadlock.circle(own, others) {
+    notices.post(folder, own) returned _ and last notices.Notice.others returned others
+  }
+
+  claim if succeeds and result is :would_deadlock(circle) {
+    last deadlock.circle returned some(circle)
+  }
+
   if lock_folder.acquire(folder, wanted, 0s) { return :acquired }
   if timeout == 0s { return :timed_out }
 
@@ -36,6 +53,12 @@ pub fn take_turn(folder: Path, wanted: Hold, chain_lines: [Text], timeout: Durat
   outcome = wait(folder, wanted, timeout)
   notice.withdraw()
   outcome
+}
+
+spec fn is_cleared(folder: Path, own: Waiter) -> Bool {
+  notices.post(folder, own) returned _
+    and notices.Notice.withdraw never called
+    and last deadlock.circle(own, _) returned none
 }
 
 fn wait(folder: Path, wanted: Hold, timeout: Duration) -> Outcome {
