@@ -32,6 +32,31 @@ chain of scripts, outermost first:
   ./compile (pid N) asks for a (exclusive)
 END
 
+# Every other way of being turned down shows the chain too.
+echo 'nestlock b ./middle "$@"' | script outer
+echo 'nestlock --shared b ./inner "$@"' | script middle
+echo 'nestlock "$@" true' | script inner
+shows_chain() {
+  printed <<END
+nestlock: $1
+chain of scripts, outermost first:
+  ./outer (pid N) first acquired b (exclusive)
+  ./middle (pid N) reentered b (shared), first acquired by ./outer (pid N)
+  ./inner (pid N) asks for $2 (exclusive)
+END
+}
+
+exits 123 ./outer b
+shows_chain "refused: b can't be taken exclusively beneath a shared hold on it" b
+exits 123 ./outer d
+shows_chain "refused: d isn't in the ranking" d
+nestlock c hold stranger &
+await stranger.in
+exits 124 ./outer -t 10ms c
+shows_chain "timed out waiting for c" c
+touch stranger.out
+wait
+
 # Each folder has its own ranking, and its holds pass through another's wrapper.
 cp -r locks vendor
 nestlock c nestlock --dir vendor a nestlock --dir locks -t 0s c true
