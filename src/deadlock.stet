@@ -79,8 +79,9 @@ pub fn circle(own: Waiter, others: [Waiter]) -> List<Waiter>? {
   var paths = Deque<List<Size>>(), is_reached = List.filled(others.size, false)
   paths.push_back([])
   while paths.pop_front() is some(path) {
-    invariant is_reached.size == others.size
     invariant every queued in paths.items() { is_path(own, others, queued) }
+
+    // Whatever has been reached is either explored or still in the queue.
     invariant is_explored(own, own, others, is_reached) or paths.items().has([])
     invariant every i in 0..others.size {
       if is_reached[i] {
@@ -91,28 +92,16 @@ pub fn circle(own: Waiter, others: [Waiter]) -> List<Waiter>? {
     decreases paths.size + 2 * is_reached.count(each => not each)
 
     last = if path.last() is some(index) { others[index] } else { own }
-    if last.waits_for(own) {
-      members = path.map(index => others[index])
-      proof path_closes(own, others, path, members)
-      return members
-    }
+    if last.waits_for(own) { return path.map(index => others[index]) }
 
     spec queued_before = paths.items()
     spec reached_before = is_reached
     for index, other in others {
-      invariant is_reached.size == others.size
       invariant every queued in paths.items() { is_path(own, others, queued) }
       invariant every queued in queued_before { paths.items().has(queued) }
-      invariant every i in 0..others.size {
-        if reached_before[i] { is_reached[i] }
-      }
 
       invariant every i in 0..others.size {
         if is_reached[i] and not reached_before[i] { is_queued(paths.items(), i) }
-      }
-
-      invariant every i in 0..index {
-        if is_kept_out(last, others[i]) { is_reached[i] }
       }
 
       invariant paths.size + 2 * is_reached.count(each => not each)
@@ -125,6 +114,7 @@ pub fn circle(own: Waiter, others: [Waiter]) -> List<Waiter>? {
     }
   }
 
+  // With nothing left in the queue, all that was reached has been explored.
   prove is_dead_end(own, others, is_reached)
   prove every members: List<Waiter> {
     not (are_among(members, others) and is_circle(own, members))

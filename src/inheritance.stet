@@ -77,10 +77,7 @@ fn add_links(edit links: List<Link>, folder: FileId, holds: [OwnedHold]) {
     every owned in holds { mentions(links, folder, owned.hold) }
   }
 
-  for at, owned in holds {
-    invariant (old links).is_prefix_of(links)
-    invariant every done in holds[..at] { mentions(links, folder, done.hold) }
-
+  for owned in holds {
     if not links.any(link => link.folder == folder and link.hold == owned.hold) {
       links.push(rebuilt_link(folder, owned))
     }

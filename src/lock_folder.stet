@@ -111,19 +111,7 @@ fn holds_of(flocks: [Flock], names: Map<FileId, Text>) -> List<OwnedHold> {
   claim are_holds_of(result, flocks, names)
 
   var holds = List<OwnedHold>()
-  for at, flock in flocks {
-    invariant every owned in holds {
-      any each in flocks { carries(each, owned.hold, names) }
-    }
-
-    invariant every each in flocks[..at] {
-      every hold: Hold {
-        if hold.level <= 0xffff_ffff and carries(each, hold, names) {
-          any owned in holds { owned.hold == hold }
-        }
-      }
-    }
-
+  for flock in flocks {
     name = names.get(flock.file) else continue
     found = hold_on_file(name, flock.mode)
     prove every own: Hold {

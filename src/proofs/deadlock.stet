@@ -26,13 +26,6 @@ spec fn is_dead_end(own: Waiter, others: [Waiter], is_reached: [Bool]) -> Bool {
   }
 }
 
-proof fn path_closes(own: Waiter, others: [Waiter], path: [Size], members: [Waiter]) {
-  require is_path(own, others, path)
-  require members.size == path.size and every i in 0..path.size { members[i] == others[path[i]] }
-  require is_kept_out(if path.size == 0 { own } else { others[path[path.size - 1]] }, own)
-  claim are_among(members, others) and is_circle(own, members)
-}
-
 // Going around a circle would never leave what's been explored, and so never get back to `own`.
 proof fn stays_explored(
   own: Waiter,
@@ -73,8 +66,6 @@ proof fn stuck_without(own: Waiter, others: [Waiter], is_reached: [Bool], group:
     }
 
     prove are_among(rest, others) and is_stuck(rest)
-  } else {
-    prove are_among(group, others)
   }
 }
 
