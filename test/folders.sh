@@ -112,3 +112,27 @@ for _ in $(seq 50); do
 done
 
 test -z "$(find locks/waiting vendor/waiting "$odd/waiting" -type f)"
+
+# That race is seldom close, so here it's staged. While the request in vendor/ seems to be taking its
+# second look, the one in locks/ holds back. The first then gives up, so the second isn't refused.
+nestlock -d locks a sh -c '
+  touch forward.in
+  await backward.in
+  nestlock -d vendor a true &
+  await give_up
+  kill -KILL $!
+  wait
+  touch gone' &
+await forward.in
+flock vendor/waiting hold looking &
+await looking.in
+nestlock -d vendor a ./backward &
+backward=$!
+./await_notice locks
+sleep 0.2
+touch give_up
+await gone
+touch looking.out
+wait $backward
+wait
+test -e ran
