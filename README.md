@@ -66,7 +66,8 @@ lock. `NESTLOCK_CHAIN` only supplies the scripts' names.
 - **A command can unlock its hold on purpose, and nestlock can't stop it.** Linux lets any copy of a
   descriptor unlock it for all of them. After `flock -u 100`, a stranger gets the lock at once, while
   the command and its wrapper are still running, and `flock -s 100` lets shared strangers in. Requests
-  beneath that hold are then refused. Closing the descriptor, or reusing its number, unlocks nothing.
+  beneath that hold are then refused. Closing one copy, or reusing its number, leaves the others
+  locked.
 - **No ranking covers two folders of locks.** If scripts cross their locks in several, the request that
   would close the circle is refused. For that, they all have to be able to read those folders, at the
   same paths, and the descriptors of whichever callers hold the locks.
@@ -76,23 +77,42 @@ lock. `NESTLOCK_CHAIN` only supplies the scripts' names.
 
 ## What's proved, and what's tested
 
-Proved, for any ranking and any inherited holds:
+The proofs take Stet's standard library, and the kernel's flock, at their word.
 
-- A request never waits for a file that one of its inherited holds has locked.
-- If two scripts have the same lock, and either has it exclusively, their chains conflict on one of
-  its files. So flock only lets both in if one inherited the other's hold, and siblings take turns.
+**Proved,** for any ranking and any inherited holds:
+
 - The rules turn down exactly the requests that are unranked, out of rank, exclusive beneath a shared
   hold, or beneath a reentry whose outer hold is missing.
 - A request doesn't wait unless the rules allowed it, and an inherited hold backs each hold that its
   chain names in that folder. The command doesn't start until taking the lock has succeeded.
+- The holds that the rules are given are exactly those that were found on the process's own
+  descriptors, each on its own file and in its own mode. What the variable says, or an ancestor was
+  found to have, only joins the chain, so it can't get a request in. Reading the descriptors and the
+  ancestors from /proc, and matching the folder's files to their names, are only tested.
+- A request never asks for a file that one of its inherited holds has locked.
+- Taking a hold locks that hold's own file, in that hold's mode, and holds of different locks or levels
+  never have the same file name. Success is only reported once that file's descriptor has been copied
+  for the command. The copying itself is one call in C, and is only tested.
+- If two scripts have the same lock, and either has it exclusively, their chains conflict on one of
+  its files. So flock only lets both in if one inherited the other's hold, and siblings take turns.
+- Among the waiting requests that a request has read about, a circle that it reports is a real one,
+  and if it's in a circle, one is found. If it's let through, and none of them were stuck, none are
+  stuck with it either. The search always ends.
+- A request that was found to hold something doesn't wait until it has posted its notice, read the
+  others', and found no circle. That the notices list the right holds, and that it reads all that
+  matter while others come and go, is only tested.
 
-Only tested, mostly by the scripts in test/, with real processes and the real kernel:
+**Only tested,** mostly by the scripts in test/, with real processes and the real kernel:
 
-- Finding the inherited holds and the ancestors' holds in /proc, which is what defeats a copied
-  variable, and taking and passing on the flocks, which uses one call in C.
-- Finding deadlocks, in one folder and across several, which is also compared with a model.
+- The parts named above, which include telling a locked descriptor from one that's merely open.
+- Deadlocks from end to end, in one folder and across several, and that only one request is refused
+  when two close a circle at once. The refusals in one folder are also compared with a model.
+- That a request which is allowed does run its command, and reading the command line and the ranking.
 - Passing through make, with and without `-j`, and keeping its jobserver working.
-- The messages, signals, and the lock's lifetime when a wrapper is killed.
+- The messages, signals, and the lock's lifetime when a wrapper is killed or a command closes or
+  unlocks its descriptor.
 - Crowds: random trees of a few hundred scripts, in one folder and in three, 200 siblings, and a chain
-  200 deep. A request that has to wait there first spends about a second reading its ancestors'
-  descriptors. A chain ends at about 800, where its variable outgrows what Linux allows.
+  200 deep.
+
+Measured by hand: a request that has to wait 200 deep first spends about a second reading its
+ancestors' descriptors. A chain ends at about 800, where its variable outgrows what Linux allows.

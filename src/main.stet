@@ -16,11 +16,13 @@ const refused_code: u8 = 123
 const timed_out_code: u8 = 124
 const failed_code: u8 = 125
 
-// There's no other way to take a lock or to run a command, so `run_locked`'s claims cover them all.
+// There's no other way to take a hold or to run a command, so `run_locked`'s claims cover them all.
 claim never uses lock_folder.acquire except [waiting.take_turn]
 claim never uses waiting.take_turn except [run_locked]
 claim never uses command.run except [run_locked]
 claim never uses programs except [command.run, lock_folder.acquire]
+
+// That would also take the lock from a descendant that's still running.
 claim never uses io.File.unlock
 
 // Runs a command while holding a lock, which the scripts that it calls can reenter.
