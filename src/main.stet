@@ -9,6 +9,7 @@ import ./deadlock { Waiter }
 import ./inheritance
 import ./lock_folder
 import ./messages
+import ./notices
 import ./rules { Mode }
 import ./waiting
 
@@ -24,6 +25,9 @@ claim never uses programs except [command.run, lock_folder.acquire]
 
 // That would also take the lock from a descendant that's still running.
 claim never uses io.File.unlock
+
+// Only a file that's named like a notice is ever removed.
+claim never uses io.remove except [notices.remove]
 
 // Runs a command while holding a lock, which the scripts that it calls can reenter.
 data Options {

@@ -11,8 +11,11 @@ import system
 import ./deadlock { Waiter }
 import ./procfs { FileId }
 
+// Anything on a board that has another kind of name is someone else's.
+pub type Name = Text where it.size == 32 and it.bytes.all(c => c is '0'..='9' | 'a'..='f')
+
 // It counts for as long as its file is open.
-pub type Notice { board: Path, name: Text, file: io.File }
+pub type Notice { board: Path, name: Name, file: io.File }
 
 pub type Board { id: FileId, path: Path, is_own: Bool }
 
@@ -30,9 +33,11 @@ pub fn post(folder: Path, own: Waiter) -> Notice {
 }
 
 pub fn Notice.withdraw(take self) {
-  io.remove("{@board}/{@name}", durable: false)
+  remove(@board, @name)
   (take @file).close()
 }
+
+pub fn remove(board: Path, name: Name) { io.remove("{board}/{name}", durable: false) }
 
 // Returns the boards of all who may be waiting for `own`, even through others, and who's on them.
 pub fn Notice.survey(self, own: Waiter) -> (List<Board>, List<Waiter>) {
@@ -95,16 +100,15 @@ fn Board.may_skip(self, failure: io.Error) -> Bool {
 }
 
 // Returns none if the notice's writer was killed, and then removes it from the request's own board.
-fn Board.read(self, name: Str) -> Waiter? {
-  path: Path = "{@path}/{name}"
-  notice = io.open(path) catch io.Error { reason: :missing, .. } { return none }
+fn Board.read(self, name: Name) -> Waiter? {
+  notice = io.open("{@path}/{name}") catch io.Error { reason: :missing, .. } { return none }
   notice.lock(0s, shared: true) catch io.Error { reason: :busy, .. } {
     // If it's only partly written, its writer has yet to read the notices, and will see ours.
     contents = notice.read_all() catch io.Error { reason: :changed, .. } { return none }
     return json.try_decode<Waiter>(try contents.utf8())
   }
 
-  if @is_own and notice.size() > 0 { io.remove(path, durable: false) }
+  if @is_own and notice.size() > 0 { remove(@path, name) }
   none
 }
 
