@@ -49,6 +49,8 @@
   in that folder is refused. If it only took the lock after it had started the chain, just the requests
   that would wait for it are. On btrfs, another user's process can only be noticed through the variable.
 - A request fails with 125 if its lock's file is a symbolic link. The folder itself may be one.
+- A waiting request leaves a notice in `DIR/waiting`, named by 32 hex digits. Anything else there is left
+  alone.
 - Users who share a folder all need to be able to write it, and the files that any of them creates.
 - SIGTERM, SIGHUP, SIGINT, SIGQUIT, SIGUSR1 and SIGUSR2 are passed on to the command. In a terminal's
   foreground, SIGINT and SIGQUIT aren't, since the terminal sends those itself.

@@ -22,7 +22,7 @@ pub type Board { id: FileId, path: Path, is_own: Bool }
 pub fn post(folder: Path, own: Waiter) -> Notice {
   board: Path = "{folder}/waiting"
   io.make_folders(board, durable: false)
-  name = codec.hex(Random.bytes(16))
+  name = Name.of(codec.hex(Random.bytes(16))) else panic("16 bytes are 32 hex digits")
 
   // The lock shows that the notice's writer is alive. It comes first, so that a notice with
   // contents and no lock is sure to be stale.
@@ -73,13 +73,13 @@ fn add_boards(edit boards: List<Board>, edit tried: Set<Text>, folders: [Text]) 
 // All the names are listed before any is read. So these requests were all there at one moment, and
 // a circle among them is a real one.
 pub fn Notice.others(self, boards: [Board]) -> List<Waiter> {
-  var listed = List<(Board, Text)>(), others = List<Waiter>()
+  var listed = List<(Board, Name)>(), others = List<Waiter>()
   for board in boards {
     names = io.list_names(board.path) catch e {
       if board.may_skip(e) { continue } else { fail e }
     }
 
-    for name in names {
+    for name in names.filter_map(each => Name.of(each)) {
       if name != @name { listed.push((board, name)) }
     }
   }
