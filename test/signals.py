@@ -32,8 +32,8 @@ sys.exit(42 if signal.sigtimedwait([kind], 0.2) else 41)
 """
 
 
-def counter(kind):
-    return NESTED + [sys.executable, "-c", COUNTER, str(int(kind))]
+def counter(kind, setup=""):
+    return NESTED + [sys.executable, "-c", setup + COUNTER, str(int(kind))]
 
 
 for kind in FORWARDED:
@@ -47,16 +47,20 @@ for kind in FORWARDED:
     wrapper.communicate(b"\n")
     assert wrapper.returncode == 41, (kind, wrapper.returncode)
 
-# Ctrl-C comes from the terminal, and the wrappers don't repeat it.
-pid, terminal = pty.fork()
-if pid == 0:
-    os.execv(NESTLOCK, counter(signal.SIGINT))
-for awaited, keys in [(b"ready", b"\x03"), (b"cleaning", b"\n")]:
-    output = b""
-    while awaited not in output:
-        output += os.read(terminal, 100)
-    os.write(terminal, keys)
-assert os.waitstatus_to_exitcode(os.waitpid(pid, 0)[1]) == 41
+# Ctrl-C and Ctrl-\ come from the terminal, and the wrappers don't repeat them. They still reach a
+# command that has left the foreground group, as timeout(1) does, and so can't read the terminal.
+LEAVE_GROUP = "import os; os.setpgid(0, 0); input = lambda: None"
+for kind, key in [(signal.SIGINT, b"\x03"), (signal.SIGQUIT, b"\x1c")]:
+    for setup in ["", LEAVE_GROUP]:
+        pid, terminal = pty.fork()
+        if pid == 0:
+            os.execv(NESTLOCK, counter(kind, setup))
+        for awaited, keys in [(b"ready\r\n", key), (b"cleaning", b"\n")]:
+            output = b""
+            while awaited not in output:
+                output += os.read(terminal, 100)
+            os.write(terminal, keys)
+        assert os.waitstatus_to_exitcode(os.waitpid(pid, 0)[1]) == 41, (kind, setup)
 
 assert subprocess.run(NESTED + ["sh", "-c", "kill -INT $$"]).returncode == -signal.SIGINT
 assert subprocess.run(NESTED + ["sh", "-c", "kill -KILL $$"]).returncode == 137
