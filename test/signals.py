@@ -47,20 +47,34 @@ for kind in FORWARDED:
     wrapper.communicate(b"\n")
     assert wrapper.returncode == 41, (kind, wrapper.returncode)
 
-# Ctrl-C and Ctrl-\ come from the terminal, and the wrappers don't repeat them. They still reach a
-# command that has left the foreground group, as timeout(1) does, and so can't read the terminal.
-LEAVE_GROUP = "import os; os.setpgid(0, 0); input = lambda: None"
-for kind, key in [(signal.SIGINT, b"\x03"), (signal.SIGQUIT, b"\x1c")]:
-    for setup in ["", LEAVE_GROUP]:
+# At a terminal, each signal arrives once, wherever the command has put itself: in the wrappers'
+# group, in the background as timeout(1) does, in the foreground as a shell does, or in a new session.
+KEYS = {signal.SIGINT: b"\x03", signal.SIGQUIT: b"\x1c"}
+PLACES = [
+    "pass",
+    "os.setpgid(0, 0)",
+    "signal.signal(signal.SIGTTOU, signal.SIG_IGN); os.setpgid(0, 0); os.tcsetpgrp(0, os.getpid())",
+    "os.setsid()",
+]
+
+
+def read_until(terminal, awaited):
+    output = b""
+    while awaited not in output:
+        output += os.read(terminal, 100)
+
+
+for kind in FORWARDED:
+    for place in PLACES:
         pid, terminal = pty.fork()
         if pid == 0:
-            os.execv(NESTLOCK, counter(kind, setup))
-        for awaited, keys in [(b"ready\r\n", key), (b"cleaning", b"\n")]:
-            output = b""
-            while awaited not in output:
-                output += os.read(terminal, 100)
-            os.write(terminal, keys)
-        assert os.waitstatus_to_exitcode(os.waitpid(pid, 0)[1]) == 41, (kind, setup)
+            os.execv(NESTLOCK, counter(kind, f"import os, signal; input = lambda: None; {place}"))
+        read_until(terminal, b"ready\r\n")
+        if kind in KEYS:
+            os.write(terminal, KEYS[kind])
+        else:
+            os.kill(pid, kind)
+        assert os.waitstatus_to_exitcode(os.waitpid(pid, 0)[1]) == 41, (kind, place)
 
 assert subprocess.run(NESTED + ["sh", "-c", "kill -INT $$"]).returncode == -signal.SIGINT
 assert subprocess.run(NESTED + ["sh", "-c", "kill -KILL $$"]).returncode == 137
