@@ -52,7 +52,8 @@
 - A waiting request leaves a notice in `DIR/waiting`, named by 32 hex digits. Anything else there is left
   alone.
 - Users who share a folder all need to be able to write it, and the files that any of them creates.
-- SIGTERM, SIGHUP, SIGINT, SIGQUIT, SIGUSR1 and SIGUSR2 are passed on to the command. In a terminal's
-  foreground, SIGINT and SIGQUIT aren't, since the terminal sends those itself.
+- SIGTERM, SIGHUP, SIGINT, SIGQUIT, SIGUSR1 and SIGUSR2 are passed on to the command. While it and
+  the wrapper are both in a terminal's foreground, SIGINT and SIGQUIT aren't, since the terminal sends
+  those itself. So there, `kill -INT` of the wrapper alone does nothing.
 - A chain starts at the script that took its first lock, and names scripts without their arguments.
 - If `NESTLOCK_CHAIN` is set but can't be read, the request is refused with no chain to show.

@@ -74,7 +74,7 @@ fn wait_for(child: exec.ChildId, signals: sockets.SignalQueue) -> Ending {
       :timed_out => {}
     }
 
-    if signal is some(kind) and not is_from_keyboard(kind) {
+    if signal is some(kind) and not has_had(child, kind) {
       // This fails if the command has just exited or has become another user's. Either way, the
       // wrapper has to go on holding the lock until it has seen the end.
       _ = Exec.signal(child, kind, false)
@@ -82,8 +82,10 @@ fn wait_for(child: exec.ChildId, signals: sockets.SignalQueue) -> Ending {
   }
 }
 
-// A terminal signals its whole foreground group, so the command has had these already. A second
-// Ctrl-C would make many programs abandon their cleanup.
-fn is_from_keyboard(kind: unix.SignalKind) -> Bool {
-  kind is :int | :quit and procfs.own_status().is_in_foreground
+// A terminal signals its whole foreground group, so a command that's in it with the wrapper has had
+// these already. A second Ctrl-C would make many programs abandon their cleanup.
+fn has_had(child: exec.ChildId, kind: unix.SignalKind) -> Bool {
+  kind is :int | :quit
+    and procfs.own_status().is_in_foreground
+    and (procfs.status(Exec.pid(child))?.is_in_foreground else true)
 }
