@@ -16,3 +16,11 @@ test "a process with no script still has a name" {
   expect name("bash -i") == "bash"
   expect name("") == "an unknown script"
 }
+
+test "an option's value, or an argument, doesn't pass for the script" {
+  expect name("sh -s secret") == "sh -s"
+  expect name("python3 - secret") == "python3"
+  expect name("perl -E secret") == "perl -E"
+  expect name("bash -O extglob pack.sh") == "pack.sh"
+  expect name("perl -Mfeature=say pack.pl") == "pack.pl"
+}
