@@ -62,3 +62,8 @@ test "the name depends on what's run, whatever options and arguments surround it
   chosen = picks.map(pick => known[Int(pick) % known.size]).join(" ")
   expect name("{program} {chosen} {source} {each("", "secret", "secret -c -e x")}") == expected
 }
+
+test "any bytes after an interpreter have a name" (rest: List<u8>) {
+  program = each("sh", "python3", "perl", "ruby")
+  expect not name_of([program, "{each("-", "-m")}{rest.utf8_lossy()}"]).is_empty()
+}
