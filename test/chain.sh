@@ -32,6 +32,16 @@ chain of scripts, outermost first:
   ./compile (pid N) asks for a (exclusive)
 END
 
+# So they also show it if the variable is damaged.
+echo 'nestlock b env NESTLOCK_CHAIN=junk ./compile' | script damaged
+exits 123 ./damaged
+printed <<'END'
+nestlock: refused: NESTLOCK_CHAIN isn't a chain of scripts
+chain of scripts, outermost first:
+  ./damaged (pid N) first acquired b (exclusive)
+  ./compile (pid N) asks for a (exclusive)
+END
+
 # Every other way of being turned down shows the chain too.
 echo 'nestlock b ./middle "$@"' | script outer
 echo 'nestlock --shared b ./inner "$@"' | script middle
