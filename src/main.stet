@@ -92,6 +92,13 @@ fn run_locked(folder: Path, request: Request) -> u8 {
 
   claim before command.run(_, _) { waiting.take_turn returned :acquired }
 
+  // Unless it fails or runs the command, it prints a report that was given this request's chain.
+  claim if succeeds { command.run called or io.print_error called }
+  claim before io.print_error(text) { messages.report returned text }
+  claim before messages.report(_, lines, _) {
+    chain.Chain.lines(lock: request.lock, mode: request.mode) returned lines
+  }
+
   ranking = lock_folder.read_ranking(folder)
   inherited = inheritance.discover(folder) catch inheritance.DamagedVariable {} {
     io.print_error("nestlock: refused: {messages.damaged_variable}")
