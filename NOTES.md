@@ -56,4 +56,4 @@
   the wrapper are both in a terminal's foreground, SIGINT and SIGQUIT aren't, since the terminal sends
   those itself. So there, `kill -INT` of the wrapper alone does nothing.
 - A chain starts at the script that took its first lock, and names scripts without their arguments.
-- If `NESTLOCK_CHAIN` is set but can't be read, the request is refused with no chain to show.
+- If `NESTLOCK_CHAIN` is set but can't be read, the request is refused.

@@ -12,9 +12,8 @@ import ./script { Script }
 // `callers` are the scripts between the chain's last link and this wrapper, whose ID is `wrapper`.
 pub data Inheritance { chain: Chain, callers: Callers, wrapper: Int }
 
-pub data DamagedVariable {}
-
-pub fn discover(folder: Path) -> Inheritance {
+// `told` is what the variable says.
+pub fn discover(folder: Path, told: [Link]) -> Inheritance {
   // What's held is exactly what this process's own descriptors carry. Nothing that an ancestor has,
   // or that the variable says, is among it.
   claim if succeeds {
@@ -30,9 +29,7 @@ pub fn discover(folder: Path) -> Inheritance {
   // Every hold that it's told of, or finds in an ancestor, joins the chain, where a descriptor has
   // to back it.
   claim if succeeds { lock_folder.identity(folder) returned result.chain.folder }
-  claim if succeeds {
-    any links_in_variable returned told { told.is_prefix_of(result.chain.links) }
-  }
+  claim if succeeds { told.is_prefix_of(result.chain.links) }
 
   claim if succeeds {
     any procfs.flocks_of returned above {
@@ -49,7 +46,7 @@ pub fn discover(folder: Path) -> Inheritance {
   flocks = procfs.own_locked_descriptors().map(descriptor => descriptor.flock)
   inherited = lock_folder.holds_among(folder, flocks)
 
-  var links = links_in_variable()
+  var links: List<Link> = told
 
   // A wrapper in the chain has already looked at the processes above it.
   wrappers = links.filter(link => link.folder == folder_id).map(link => link.wrapper)
@@ -84,10 +81,11 @@ fn add_links(edit links: List<Link>, folder: FileId, holds: [OwnedHold]) {
   }
 }
 
-fn links_in_variable() -> List<Link> {
+// Returns none if the variable is damaged.
+pub fn links_in_variable() -> List<Link>? {
   text = Env.get("NESTLOCK_CHAIN") else return []
   if text.is_empty() { return [] }
-  json.try_decode<List<Link>>(text) else fail DamagedVariable {}
+  json.try_decode<List<Link>>(text)
 }
 
 // For a hold that the variable doesn't mention, as after `env -i` or beneath flock(1).

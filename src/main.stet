@@ -76,7 +76,7 @@ fn run_locked(folder: Path, request: Request) -> u8 {
   // The rules are given this folder's ranking, and the holds that the descriptors prove.
   claim before rules.decide(ranking, held, _, _) {
     lock_folder.read_ranking(folder) returned ranking
-      and any inheritance.discover(locks) returned inherited {
+      and any inheritance.discover(locks, _) returned inherited {
         locks == folder and held == inherited.chain.held
       }
   }
@@ -84,8 +84,9 @@ fn run_locked(folder: Path, request: Request) -> u8 {
   // There's no waiting until the chain is verified and the rules have allowed that very hold.
   claim before waiting.take_turn(locks, wanted, _, _) {
     locks == folder
-      and (every inheritance.discover returned inherited {
-        chain.Chain.unproven_link(inherited.chain) returned none
+      and (every inheritance.discover(_, told) returned inherited {
+        (any inheritance.links_in_variable returned some(links) { links == told })
+          and chain.Chain.unproven_link(inherited.chain) returned none
       })
       and rules.decide(lock: request.lock, mode: request.mode) returned wanted
   }
@@ -100,13 +101,11 @@ fn run_locked(folder: Path, request: Request) -> u8 {
   }
 
   ranking = lock_folder.read_ranking(folder)
-  inherited = inheritance.discover(folder) catch inheritance.DamagedVariable {} {
-    io.print_error("nestlock: refused: {messages.damaged_variable}")
-    return refused_code
-  }
-
+  told = inheritance.links_in_variable()
+  inherited = inheritance.discover(folder, told else [])
   held = inherited.chain.held
   chain_lines = inherited.chain.lines(inherited.callers, request.lock, request.mode)
+  if told is none { return refuse(messages.damaged_variable, chain_lines) }
   if inherited.chain.unproven_link() is some(link) {
     return refuse(messages.unproven(link.hold.lock), chain_lines)
   }
