@@ -52,6 +52,17 @@ said "c.0.lock"
 said "link"
 test ! -e ran
 
+# So would a hard link. Here it's the reentry of a that would wait for the hold on b.
+ln locks/b.0.lock locks/a.1.lock
+exits 125 nestlock a nestlock b nestlock --timeout 5s a touch ran
+said "a.1.lock"
+said "b.0.lock"
+test ! -e ran
+
+# A link from outside the folder, as a backup makes, does no harm.
+mv locks/a.1.lock backup.lock
+nestlock a nestlock b nestlock --timeout 0s a true
+
 # A waiter whose file is removed locks the new file, and not the one that nobody else can see.
 nestlock a hold first &
 await first.in
