@@ -158,6 +158,16 @@ pub fn acquire(folder: Path, hold: Hold, timeout: Duration) -> Bool {
       and any io.Folder.open_to_write returned opened { identical(opened, file) }
   }
 
+  // A file that the folder lists is only locked under the name by which it'll be recognized.
+  claim before io.File.lock(file, _, _) {
+    any lock_files(locks) returned names {
+      locks == folder and any file_details.metadata_of<io.File>(asked) returned found {
+        identical(asked, file)
+          and (names.get(FileId.of(found)) else file_name(hold)) == file_name(hold)
+      }
+    }
+  }
+
   // It reports success exactly when it has passed down a file that it had just locked.
   claim if succeeds { result == (pass_down returned _) }
   claim before pass_down(file) {
