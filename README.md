@@ -72,8 +72,9 @@ lock. `NESTLOCK_CHAIN` only supplies the scripts' names.
   would close the circle is refused. For that, they all have to be able to read those folders, at the
   same paths, and the descriptors of whichever callers hold the locks.
 - **Don't remove a lock's file while it's held,** or a stranger can lock a new one.
-- **Each lock needs files of its own.** A symbolic link among them is an error, but a hard link isn't
-  noticed, and nor are two names that differ only in case, on a disk that ignores case.
+- **Each lock needs files of its own.** A symbolic link is an error, and so is using one file under
+  two names in a folder. Hard links between two folders, as `cp -al` makes, aren't noticed: the folders
+  then share those locks, and scripts that cross them can hang.
 
 ## What's proved, and what's tested
 

@@ -179,15 +179,21 @@ pub fn acquire(folder: Path, hold: Hold, timeout: Duration) -> Bool {
   loop {
     // A Folder follows no link. One would give two holds one file.
     file = io.Folder.open_to_edit(folder).open_to_write(name, durable: false)
+    opened = file_details.metadata_of(file)
+
+    // So would a hard link, or a disk that ignores case. Only one of a file's names may be used.
+    if lock_files(folder).get(FileId.of(opened)) is some(other) and other != name {
+      fail error.other("{file.name}: it's the same file as {other}, and each hold needs its own")
+    }
+
     remaining = max(timeout - (Clock.monotonic() - started), 0s)
     file.lock(remaining, shared: hold.mode is :shared) catch io.Error { reason: :busy, .. } {
       return false
     }
 
     // A file that was removed during the wait no longer keeps anyone out.
-    locked = file_details.metadata_of(file)
     if file_details.metadata("{folder}/{name}", false) is some(current)
-        and current.is_same_file(locked) {
+        and current.is_same_file(opened) {
       pass_down(file)
       return true
     }
