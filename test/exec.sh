@@ -16,3 +16,38 @@ touch second.out
 await done
 wait
 test -e ran
+
+# Whatever the two ask for, the job gets just what a stranger would, with a hold above them or none.
+# The command is inside the hold, and is refused if it has lost every trace of it.
+script job <<'END'
+await second.in
+nestlock -t 50ms "$@" true 2> /dev/null && code=0 || code=$?
+echo $code > job.code
+touch second.out
+END
+script command <<'END'
+hold second
+exec python3 -c 'import os, sys; os.closerange(3, 1000); os.execvp("env", sys.argv)' \
+  -u NESTLOCK_CHAIN nestlock -t 20s b touch wrong
+END
+script becomes_wrapper <<'END'
+true &
+./job $2 &
+exec nestlock $1 ./command
+END
+while IFS=, read -r second first expected; do
+  for above in "" "nestlock a" "nestlock a nestlock b"; do
+    rm -f second.in second.out job.code
+    exits 123 $above ./becomes_wrapper "$second" "$first"
+    said "no inherited descriptor proves"
+    test "$(cat job.code)" = "$expected" || { echo "$above: $second, $first: $(cat job.code)"; exit 1; }
+  done
+done <<'END'
+b,b,124
+b,-s b,124
+-s b,b,124
+-s b,-s b,0
+b,a,0
+b,c,0
+END
+test ! -e wrong
