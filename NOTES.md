@@ -48,6 +48,8 @@
 - If an ancestor process holds a lock in the folder and its descriptor didn't arrive, every request
   in that folder is refused. If it only took the lock after it had started the chain, just the requests
   that would wait for it are. On btrfs, another user's process can only be noticed through the variable.
+- A job that a script started before it became a wrapper, by `exec`, is outside that wrapper's hold. It
+  takes its turn like any sibling.
 - A request fails with 125 if its lock's file is a symbolic link. The folder itself may be one. If
   several locks' files in one folder are the same file, all but the last by name fail too.
 - A waiting request leaves a notice in `DIR/waiting`, named by 32 hex digits. Anything else there is left

@@ -10,3 +10,6 @@ limits src/main.stet
 
 // It copies one of this process's descriptors, so it has to run in this process.
 foreign src/descriptors trusted
+
+// It asks about this process's children, so it has to as well.
+foreign src/own_children trusted

@@ -1,4 +1,4 @@
-// The one system call that's made in C. A Start's `extra_fds` would either put a lock at descriptor
+// A system call that's made in C. A Start's `extra_fds` would either put a lock at descriptor
 // 3, which scripts redirect freely, or close the inherited descriptors below it, such as those of
 // make's jobserver.
 import glue

@@ -4,6 +4,7 @@ import json
 import system
 import ./chain { Callers, Chain, Link }
 import ./deadlock { PlacedHold, Waiter }
+import ./jobs
 import ./lock_folder { OwnedHold }
 import ./procfs { FileId, Flock }
 import ./rules { Hold }
@@ -32,7 +33,7 @@ pub fn discover(folder: Path, told: [Link]) -> Inheritance {
   claim if succeeds { told.is_prefix_of(result.chain.links) }
 
   claim if succeeds {
-    any procfs.flocks_of returned above {
+    any jobs.flocks_above returned above {
       any lock_folder.holds_among(locks, flocks) returned found {
         locks == folder and flocks == above and every owned in found {
           mentions(result.chain.links, result.chain.folder, owned.hold)
@@ -54,8 +55,9 @@ pub fn discover(folder: Path, told: [Link]) -> Inheritance {
 
   // An ancestor's hold joins the chain even if neither the variable nor its descriptor got here, as
   // under sudo. The request is then refused, where it might otherwise wait for that ancestor.
+  ancestral = lock_folder.holds_among(folder, jobs.flocks_above(own, ancestors, flocks))
   add_links(edit links, folder_id, inherited)
-  add_links(edit links, folder_id, lock_folder.holds_among(folder, procfs.flocks_of(ancestors)))
+  add_links(edit links, folder_id, ancestral)
 
   Inheritance {
     callers: callers(own, ancestors, links),
@@ -118,8 +120,9 @@ pub fn as_waiter(folder: Path, wanted: Hold, chain_lines: [Text]) -> Waiter {
     result.wanted.hold == wanted and lock_folder.identity(folder) returned result.wanted.folder
   }
 
-  flocks = procfs.own_locked_descriptors().map(descriptor => descriptor.flock)
-    + procfs.flocks_of(procfs.ancestors(procfs.own_status(), []))
+  own = procfs.own_status()
+  inherited = procfs.own_locked_descriptors().map(descriptor => descriptor.flock)
+  flocks = inherited + jobs.flocks_above(own, procfs.ancestors(own, []), inherited)
 
   own_id = lock_folder.identity(folder)
   var held = placed_holds(folder, own_id, flocks), other_folders = List<Text>()

@@ -3,13 +3,16 @@ import exec
 import io
 import settings
 import system
+import tasks
 import ./chain
 import ./command
 import ./deadlock { Waiter }
 import ./inheritance
+import ./jobs
 import ./lock_folder
 import ./messages
 import ./notices
+import ./own_children
 import ./rules { Mode }
 import ./waiting
 
@@ -21,7 +24,7 @@ const failed_code: u8 = 125
 claim never uses lock_folder.acquire except [waiting.take_turn]
 claim never uses waiting.take_turn except [run_locked]
 claim never uses command.run except [run_locked]
-claim never uses programs except [command.run, lock_folder.acquire]
+claim never uses programs except [command.run, lock_folder.acquire, own_children.OwnChildren]
 
 // That would also take the lock from a descendant that's still running.
 claim never uses io.File.unlock
@@ -114,6 +117,7 @@ fn run_locked(folder: Path, request: Request) -> u8 {
     return refuse(messages.refusal(refusal, request.lock, ranking), chain_lines)
   }
 
+  _marks = jobs.disown_all()
   match waiting.take_turn(folder, hold, chain_lines, request.timeout) {
     :acquired => {}
     :would_deadlock(circle) => {
@@ -126,11 +130,14 @@ fn run_locked(folder: Path, request: Request) -> u8 {
     }
   }
 
-  command.run(request.command_line, [
+  code = command.run(request.command_line, [
     // The path is absolute, so that it still works after a script changes its working folder.
     exec.any_env("NESTLOCK_DIR", io.real_path(folder)),
     inherited.variable(hold, request.command_line),
   ])
+
+  // Returning would drop the marks while the hold still lasts.
+  tasks.quit(code)
 }
 
 fn refuse(reason: Str, chain_lines: [Text], circle: [Waiter] = []) -> u8 {

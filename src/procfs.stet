@@ -159,6 +159,11 @@ pub fn ancestors(own: Status, stops: [Int]) -> List<Int> {
   pids
 }
 
+pub fn children(own: Status) -> List<Int> {
+  pids = io.list_names("/proc").filter_map(name => name.to_int())
+  pids.filter(pid => status(pid)?.parent == own.pid)
+}
+
 // Returns no words if the process has exited, or is hidden from this user.
 pub fn command_line(pid: Int) -> List<Text> {
   bytes = read_if_visible(pid, "cmdline") else return []
@@ -168,8 +173,12 @@ pub fn command_line(pid: Int) -> List<Text> {
 
 fn read_if_visible(pid: Int, name: Str) -> List<u8>? {
   io.read("/proc/{pid}/{name}") catch e {
-    if e.reason is :denied or has_exited(pid, e) { none } else { fail e }
+    if is_hidden_or_gone(pid, e) { none } else { fail e }
   }
+}
+
+pub fn is_hidden_or_gone(pid: Int, failure: io.Error) -> Bool {
+  failure.reason is :denied or has_exited(pid, failure)
 }
 
 // If a process goes away between an open and a read, the failure is ESRCH, which comes as :other.

@@ -51,3 +51,18 @@ b,a,0
 b,c,0
 END
 test ! -e wrong
+
+# A job that has ended since doesn't get in the way of the requests inside the hold.
+nestlock b hold stranger &
+await stranger.in
+sh -c 'sleep 0.1 & exec nestlock a sh -c "sleep 0.3; exits 124 nestlock -t 50ms b true"'
+touch stranger.out
+wait
+
+# Nor is a job refused if it looks just as the wrapper starts or exits.
+for _ in 1 2 3 4 5 6; do
+  for n in $(seq 200); do
+    sh -c "(sleep 0.00$((n % 9)); nestlock a echo ran) & exec nestlock a sleep 0.005"
+  done &
+done 2>&1 | sort | uniq -c | tr -s ' ' > counts
+echo ' 1200 ran' | diff - counts
