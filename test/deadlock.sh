@@ -68,3 +68,16 @@ mkfifo go
 for _ in $(seq 50); do
   test "$(nestlock a ./at_once 2> /dev/null | sort | xargs)" = "0 123"
 done
+
+# A request keeps to its timeout even if another was stopped while it had the notices locked.
+rm forward.in backward.in
+flock locks/waiting hold stopped &
+await stopped.in
+echo 'touch forward.in; await backward.in; nestlock -t 20s b true' | script forward
+echo 'touch backward.in; ./await_notice; timeout 5 nestlock -t 200ms a true' | script backward
+echo 'nestlock a ./forward & await forward.in; nestlock b ./backward || code=$?; wait; exit $code' | script crossed
+exits 124 ./top
+touch stopped.out
+wait
+said "timed out waiting for a"
+test -z "$(ls locks/waiting)"
