@@ -2,6 +2,7 @@
 //
 // A request that has to wait first posts a notice, and then reads the others'. A circle is complete
 // once its last notice is posted, so that request always sees it.
+import io
 import ./deadlock { Waiter }
 import ./inheritance
 import ./lock_folder
@@ -13,6 +14,11 @@ pub type Outcome = acquired | timed_out | would_deadlock(others: List<Waiter>)
 pub fn take_turn(folder: Path, wanted: Hold, chain_lines: [Text], timeout: Duration) -> Outcome {
   claim before lock_folder.acquire(locks, hold, _) { locks == folder and hold == wanted }
   claim if succeeds { (result is :acquired) == (lock_folder.acquire returned true) }
+
+  // No wait for any lock, even a notice's, is longer than the timeout.
+  claim before io.File.lock(_, patience, _) { patience <= max(timeout, 0s) }
+  claim before io.Folder.lock(_, patience, _) { patience <= max(timeout, 0s) }
+  claim before io.lock(_, patience, _) { patience <= max(timeout, 0s) }
 
   // It only waits if it holds nothing, or if its notice is up and its latest search found no
   // circle.
