@@ -186,7 +186,7 @@ pub fn acquire(folder: Path, hold: Hold, timeout: Duration) -> Bool {
       fail error.other("{file.name}: it's the same file as {other}, and each hold needs its own")
     }
 
-    remaining = max(timeout - (Clock.monotonic() - started), 0s)
+    remaining = time_left(timeout, started)
     file.lock(remaining, shared: hold.mode is :shared) catch io.Error { reason: :busy, .. } {
       return false
     }
@@ -198,6 +198,12 @@ pub fn acquire(folder: Path, hold: Hold, timeout: Duration) -> Bool {
       return true
     }
   }
+}
+
+pub fn time_left(timeout: Duration, started: MonotonicTime) -> Duration {
+  claim 0s <= result <= max(timeout, 0s)
+
+  max(min(timeout - (Clock.monotonic() - started), timeout), 0s)
 }
 
 fn pass_down(file: io.File) {

@@ -9,6 +9,7 @@ import io
 import json
 import system
 import ./deadlock { Waiter }
+import ./lock_folder
 import ./procfs { FileId }
 
 // Anything on a board that has another kind of name is someone else's.
@@ -19,7 +20,8 @@ pub type Notice { board: Path, name: Name, file: io.File }
 
 pub type Board { id: FileId, path: Path, is_own: Bool }
 
-pub fn post(folder: Path, own: Waiter) -> Notice {
+// Returns none if the time runs out.
+pub fn post(folder: Path, own: Waiter, timeout: Duration) -> Notice? {
   board: Path = "{folder}/waiting"
   io.make_folders(board, durable: false)
   name = Name.of(codec.hex(Random.bytes(16))) else panic("16 bytes are 32 hex digits")
@@ -27,7 +29,7 @@ pub fn post(folder: Path, own: Waiter) -> Notice {
   // The lock shows that the notice's writer is alive. It comes first, so that a notice with
   // contents and no lock is sure to be stale.
   file = io.create_new("{board}/{name}", none)
-  file.lock()
+  file.lock(timeout) catch io.Error { reason: :busy, .. } { return none }
   file.add(json.encode(own))
   Notice { board, name, file }
 }
@@ -113,20 +115,23 @@ fn Board.read(self, name: Name) -> Waiter? {
 }
 
 // Keeps out any request whose own board is among these. It's exclusive only on this request's own,
-// and everyone locks them in one order.
-pub fn lock_boards(boards: [Board]) -> List<io.Lock> {
+// and everyone locks them in one order. Returns none if the time runs out.
+pub fn lock_boards(boards: [Board], timeout: Duration) -> List<io.Lock>? {
+  started = Clock.monotonic()
   var locks = List<io.Lock>()
   for board in boards.sorted_by(board => (board.id.device, board.id.inode)) {
-    lock = if board.is_own {
-      io.lock("{board.path}/")
-    } else {
-      io.Folder.open_to_read(board.path).lock(shared: true) catch e {
-        if board.may_skip(e) { continue } else { fail e }
-      }
+    lock = board.lock(lock_folder.time_left(timeout, started)) catch e {
+      if e.reason is :busy { return none }
+      if board.may_skip(e) { continue } else { fail e }
     }
 
     locks.push(lock)
   }
 
   locks
+}
+
+fn Board.lock(self, timeout: Duration) -> io.Lock {
+  if @is_own { return io.lock("{@path}/", timeout) }
+  io.Folder.open_to_read(@path).lock(timeout, shared: true)
 }

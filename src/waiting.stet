@@ -5,7 +5,7 @@
 import io
 import ./deadlock { Waiter }
 import ./inheritance
-import ./lock_folder
+import ./lock_folder { time_left }
 import ./notices
 import ./rules { Hold }
 
@@ -30,39 +30,44 @@ pub fn take_turn(folder: Path, wanted: Hold, chain_lines: [Text], timeout: Durat
 
   // It searches among all the notices that it has read, and reads them only after posting its own.
   claim before deadlock.circle(own, others) {
-    notices.post(folder, own) returned _ and last notices.Notice.others returned others
+    notices.post(folder, own) returned some(_) and last notices.Notice.others returned others
   }
 
   claim if succeeds and result is :would_deadlock(circle) {
     last deadlock.circle returned some(circle)
   }
 
+  started = Clock.monotonic()
   if lock_folder.acquire(folder, wanted, 0s) { return :acquired }
   if timeout == 0s { return :timed_out }
 
   // Nobody can be waiting for a request that holds nothing.
   own = inheritance.as_waiter(folder, wanted, chain_lines)
-  if own.held.is_empty() { return wait(folder, wanted, timeout) }
+  if own.held.is_empty() { return wait(folder, wanted, time_left(timeout, started)) }
 
-  notice = notices.post(folder, own)
+  notice = notices.post(folder, own, time_left(timeout, started)) else return :timed_out
   (boards, others) = notice.survey(own)
   if deadlock.circle(own, others) is not none {
     // Several requests may have seen the circle at once. They look again, one at a time, so that
     // only one of them is refused.
-    _one_at_a_time = notices.lock_boards(boards)
+    _one_at_a_time = notices.lock_boards(boards, time_left(timeout, started)) else {
+      notice.withdraw()
+      return :timed_out
+    }
+
     if deadlock.circle(own, notice.others(boards)) is some(circle) {
       notice.withdraw()
       return :would_deadlock(circle)
     }
   }
 
-  outcome = wait(folder, wanted, timeout)
+  outcome = wait(folder, wanted, time_left(timeout, started))
   notice.withdraw()
   outcome
 }
 
 spec fn is_cleared(folder: Path, own: Waiter) -> Bool {
-  notices.post(folder, own) returned _
+  notices.post(folder, own) returned some(_)
     and notices.Notice.withdraw never called
     and last deadlock.circle(own, _) returned none
 }
