@@ -20,6 +20,11 @@ pub fn take_turn(folder: Path, wanted: Hold, chain_lines: [Text], timeout: Durat
   claim before io.Folder.lock(_, patience, _) { patience <= max(timeout, 0s) }
   claim before io.lock(_, patience, _) { patience <= max(timeout, 0s) }
 
+  // It never waits for over a minute without looking again at what it and its callers hold.
+  claim before lock_folder.acquire(_, _, patience) {
+    patience <= 1m and after lock_folder.acquire returned _ { inheritance.as_waiter returned _ }
+  }
+
   // It only waits if it holds nothing, or if its notice is up and its latest search found no
   // circle.
   claim before lock_folder.acquire(_, _, patience) {
