@@ -47,7 +47,8 @@
   `NAME.0.lock` is reentered in the same way.
 - If an ancestor process holds a lock in the folder and its descriptor didn't arrive, every request
   in that folder is refused. If it only took the lock after it had started the chain, just the requests
-  that would wait for it are. On btrfs, another user's process can only be noticed through the variable.
+  that would wait for it are. One that's waiting already notices after 5 s, or up to a minute in a long
+  wait. On btrfs, another user's process can only be noticed through the variable.
 - A job that a script started before it became a wrapper, by `exec`, is outside that wrapper's hold. It
   takes its turn like any sibling.
 - A request fails with 125 if its lock's file is a symbolic link. The folder itself may be one. If

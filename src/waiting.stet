@@ -11,6 +11,11 @@ import ./rules { Hold }
 
 pub type Outcome = acquired | timed_out | would_deadlock(others: List<Waiter>)
 
+// A caller may take a lock while this request waits, so it looks again: soon at first, and then
+// less often, since a deep chain takes a while to read.
+const first_look = 5s
+const slowest_look = 1m
+
 pub fn take_turn(folder: Path, wanted: Hold, chain_lines: [Text], timeout: Duration) -> Outcome {
   claim before lock_folder.acquire(locks, hold, _) { locks == folder and hold == wanted }
   claim if succeeds { (result is :acquired) == (lock_folder.acquire returned true) }
@@ -25,17 +30,10 @@ pub fn take_turn(folder: Path, wanted: Hold, chain_lines: [Text], timeout: Durat
     patience <= 1m and after lock_folder.acquire returned _ { inheritance.as_waiter returned _ }
   }
 
-  // It only waits if it holds nothing, or if its notice is up and its latest search found no
-  // circle.
-  claim before lock_folder.acquire(_, _, patience) {
-    patience == 0s or any inheritance.as_waiter(locks, hold, _) returned own {
-      locks == folder and hold == wanted and (own.held.is_empty() or is_cleared(folder, own))
-    }
-  }
-
-  // It searches among all the notices that it has read, and reads them only after posting its own.
-  claim before deadlock.circle(own, others) {
-    notices.post(folder, own) returned some(_) and last notices.Notice.others returned others
+  // All its waiting is done by `wait_as`, for the request as it last found it.
+  claim never uses lock_folder.acquire except [take_at_once, wait_as]
+  claim before wait_as(locks, own, _, _) {
+    locks == folder and last inheritance.as_waiter(folder, wanted, _) returned own
   }
 
   claim if succeeds and result is :would_deadlock(circle) {
@@ -43,12 +41,39 @@ pub fn take_turn(folder: Path, wanted: Hold, chain_lines: [Text], timeout: Durat
   }
 
   started = Clock.monotonic()
-  if lock_folder.acquire(folder, wanted, 0s) { return :acquired }
-  if timeout == 0s { return :timed_out }
+  if take_at_once(folder, wanted) { return :acquired }
+  while time_left(timeout, started) > 0s {
+    own = inheritance.as_waiter(folder, wanted, chain_lines)
+    if wait_as(folder, own, timeout, started) is some(outcome) { return outcome }
+  }
+
+  :timed_out
+}
+
+fn take_at_once(folder: Path, wanted: Hold) -> Bool {
+  claim before lock_folder.acquire(_, _, patience) { patience == 0s }
+
+  lock_folder.acquire(folder, wanted, 0s)
+}
+
+// Returns none if what the request holds is no longer as `own` says.
+fn wait_as(folder: Path, own: Waiter, timeout: Duration, started: MonotonicTime) -> Outcome? {
+  // It only waits if it holds nothing, or if its notice is up and its latest search found no
+  // circle.
+  claim before lock_folder.acquire(_, _, _) { own.held.is_empty() or is_cleared(folder, own) }
+
+  // It only goes on waiting if it holds just what it did then.
+  claim before lock_folder.acquire(_, _, _) {
+    every inheritance.as_waiter returned now { now.held == own.held }
+  }
+
+  // It searches among all the notices that it has read, and reads them only after posting its own.
+  claim before deadlock.circle(waiter, others) {
+    notices.post(folder, waiter) returned some(_) and last notices.Notice.others returned others
+  }
 
   // Nobody can be waiting for a request that holds nothing.
-  own = inheritance.as_waiter(folder, wanted, chain_lines)
-  if own.held.is_empty() { return wait(folder, wanted, time_left(timeout, started)) }
+  if own.held.is_empty() { return wait(folder, own, timeout, started) }
 
   notice = notices.post(folder, own, time_left(timeout, started)) else return :timed_out
   (boards, others) = notice.survey(own)
@@ -66,7 +91,7 @@ pub fn take_turn(folder: Path, wanted: Hold, chain_lines: [Text], timeout: Durat
     }
   }
 
-  outcome = wait(folder, wanted, time_left(timeout, started))
+  outcome = wait(folder, own, timeout, started)
   notice.withdraw()
   outcome
 }
@@ -77,6 +102,14 @@ spec fn is_cleared(folder: Path, own: Waiter) -> Bool {
     and last deadlock.circle(own, _) returned none
 }
 
-fn wait(folder: Path, wanted: Hold, timeout: Duration) -> Outcome {
-  if lock_folder.acquire(folder, wanted, timeout) { :acquired } else { :timed_out }
+fn wait(folder: Path, own: Waiter, timeout: Duration, started: MonotonicTime) -> Outcome? {
+  loop {
+    until_look = max(first_look, min(Clock.monotonic() - started, slowest_look))
+    patience = min(until_look, time_left(timeout, started))
+    if lock_folder.acquire(folder, own.wanted.hold, patience) { return :acquired }
+    if time_left(timeout, started) == 0s { return :timed_out }
+    if inheritance.as_waiter(folder, own.wanted.hold, own.chain_lines).held != own.held {
+      return none
+    }
+  }
 }
