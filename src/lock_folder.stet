@@ -168,6 +168,10 @@ pub fn acquire(folder: Path, hold: Hold, timeout: Duration) -> Bool {
     }
   }
 
+  // It only gives up if the file was still busy after all the time that was left.
+  claim before io.File.lock(_, patience, _) { last time_left(timeout, _) returned patience }
+  claim if succeeds and not result { io.File.lock failed io.Error { reason: :busy, .. } }
+
   // It reports success exactly when it has passed down a file that it had just locked.
   claim if succeeds { result == (pass_down returned _) }
   claim before pass_down(file) {

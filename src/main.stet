@@ -94,7 +94,9 @@ fn run_locked(folder: Path, request: Request) -> u8 {
       and rules.decide(lock: request.lock, mode: request.mode) returned wanted
   }
 
-  claim before command.run(_, _) { waiting.take_turn returned :acquired }
+  claim before command.run(words, _) {
+    words == request.command_line and waiting.take_turn returned :acquired
+  }
 
   // Unless it fails or runs the command, it prints a report that was given this request's chain.
   claim if succeeds { command.run called or io.print_error called }

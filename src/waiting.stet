@@ -20,6 +20,11 @@ pub fn take_turn(folder: Path, wanted: Hold, chain_lines: [Text], timeout: Durat
   claim before lock_folder.acquire(locks, hold, _) { locks == folder and hold == wanted }
   claim if succeeds { (result is :acquired) == (lock_folder.acquire returned true) }
 
+  // It only times out after it has tried, and a wait has used up the time.
+  claim if succeeds and result is :timed_out {
+    lock_folder.acquire returned false and has_run_out(timeout)
+  }
+
   // No wait for any lock, even a notice's, is longer than the timeout.
   claim before io.File.lock(_, patience, _) { patience <= max(timeout, 0s) }
   claim before io.Folder.lock(_, patience, _) { patience <= max(timeout, 0s) }
@@ -43,6 +48,8 @@ pub fn take_turn(folder: Path, wanted: Hold, chain_lines: [Text], timeout: Durat
   started = Clock.monotonic()
   if take_at_once(folder, wanted) { return :acquired }
   while time_left(timeout, started) > 0s {
+    invariant lock_folder.acquire never returned true
+
     own = inheritance.as_waiter(folder, wanted, chain_lines)
     if wait_as(folder, own, timeout, started) is some(outcome) { return outcome }
   }
@@ -58,6 +65,15 @@ fn take_at_once(folder: Path, wanted: Hold) -> Bool {
 
 // Returns none if what the request holds is no longer as `own` says.
 fn wait_as(folder: Path, own: Waiter, timeout: Duration, started: MonotonicTime) -> Outcome? {
+  claim if succeeds {
+    (result is some(:acquired)) == (lock_folder.acquire returned true)
+  }
+
+  claim if succeeds and result is some(:timed_out) { has_run_out(timeout) }
+  claim if succeeds and result is some(:would_deadlock(circle)) {
+    last deadlock.circle returned some(circle)
+  }
+
   // It only waits if it holds nothing, or if its notice is up and its latest search found no
   // circle.
   claim before lock_folder.acquire(_, _, _) { own.held.is_empty() or is_cleared(folder, own) }
@@ -94,6 +110,12 @@ fn wait_as(folder: Path, own: Waiter, timeout: Duration, started: MonotonicTime)
   outcome = wait(folder, own, timeout, started)
   notice.withdraw()
   outcome
+}
+
+spec fn has_run_out(timeout: Duration) -> Bool {
+  lock_folder.time_left(timeout, _) returned 0s
+    or notices.post returned none
+    or notices.lock_boards returned none
 }
 
 spec fn is_cleared(folder: Path, own: Waiter) -> Bool {
