@@ -48,8 +48,6 @@ pub fn take_turn(folder: Path, wanted: Hold, chain_lines: [Text], timeout: Durat
   started = Clock.monotonic()
   if take_at_once(folder, wanted) { return :acquired }
   while time_left(timeout, started) > 0s {
-    invariant lock_folder.acquire never returned true
-
     own = inheritance.as_waiter(folder, wanted, chain_lines)
     if wait_as(folder, own, timeout, started) is some(outcome) { return outcome }
   }
