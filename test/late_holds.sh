@@ -19,6 +19,18 @@ said "b is held by one of this script's own callers"
 test ! -e ran
 wait
 
+# If nothing has changed when it looks again, it waits on, with the same notice, for its whole time.
+nestlock b hold slow &
+await slow.in
+started=$(date +%s)
+(sleep 3; ls locks/waiting > early; sleep 3; ls locks/waiting > later) &
+exits 124 nestlock a nestlock -t 9s b true
+test $(($(date +%s) - started)) -ge 9
+touch slow.out
+wait
+test -s early
+diff early later
+
 # The late lock can also close a circle with another chain. Just one of the two is refused.
 nestlock a sh -c 'touch other.in; await taken; nestlock -t 30s b true; echo $? >> codes' 2> /dev/null &
 await other.in
