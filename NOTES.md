@@ -14,6 +14,14 @@
   `flock -u 100`. Only a lock that's kept out of the command's reach, in a process of its own, could
   prevent that, and it would end when that process was killed. So rules 2 and 6 cover whatever exits,
   is killed or closes its descriptors, but not a script that unlocks one or removes its file.
+- **Should waiters be served in order?** They aren't, so overlapping shared holds can keep an exclusive
+  request waiting for good. A queue would end that, but new shared requests would then wait behind it,
+  which gives circles that today's scripts don't have.
+- **Should a lock's file with a hard link outside its folder be an error?** It isn't, so that a backup by
+  links does no harm. But if a folder of locks is copied with `cp -al` and both are used, scripts that
+  cross them can hang, against rule 7. The alternative is to fail on any file that has two links.
+- **Do several users share a folder?** Its files get the umask of whoever makes them, so one run as root
+  can fail another user's requests with 125. The alternative is to let anyone write them.
 
 ## Rules that must always hold
 
@@ -37,7 +45,6 @@
 - Shared holds follow the ranking too. A shared child of an exclusive hold takes turns with its
   exclusive siblings.
 - A parent isn't paused while its child has reentered. Only requests take turns.
-- Waiters aren't served in order, and overlapping shared holds can keep an exclusive request waiting.
 - Each folder of locks has its own ranking, and none orders one folder's locks against another's. Rule 7
   holds across folders too, so the request that would close a circle through several is refused.
 - A waiting request counts as having its ancestors' holds, even those whose descriptors didn't arrive.
@@ -59,5 +66,9 @@
 - SIGTERM, SIGHUP, SIGINT, SIGQUIT, SIGUSR1 and SIGUSR2 are passed on to the command. While it and
   the wrapper are both in a terminal's foreground, SIGINT and SIGQUIT aren't, since the terminal sends
   those itself. So there, `kill -INT` of the wrapper alone does nothing.
+- The command starts with SIGPIPE and SIGXFSZ at their defaults, even if its caller ignores them. A script
+  with no #! line isn't run.
 - A chain starts at the script that took its first lock, and names scripts without their arguments.
+- A hold that the variable doesn't mention is credited to the parent of the process that locked it. If that
+  process has exited, as after `flock 9`, it's credited to an unknown script.
 - If `NESTLOCK_CHAIN` is set but can't be read, the request is refused.

@@ -86,22 +86,30 @@ The proofs take Stet's standard library, and the kernel's flock, at their word.
   hold, or beneath a reentry whose outer hold is missing.
 - A request doesn't wait unless the rules allowed it, and an inherited hold backs each hold that its
   chain names in that folder. The command doesn't start until taking the lock has succeeded.
+- A request that's refused or times out prints a report that was given its chain. What the chain's lines
+  and the report say is only tested.
 - The holds that the rules are given are exactly those that were found on the process's own
   descriptors, each on its own file and in its own mode. What the variable says, or an ancestor was
   found to have, only joins the chain, so it can't get a request in. Reading the descriptors and the
-  ancestors from /proc, and matching the folder's files to their names, are only tested.
+  ancestors from /proc, telling a wrapper's command from its script's earlier jobs, and matching the
+  folder's files to their names, are only tested.
 - A request never asks for a file that one of its inherited holds has locked.
 - Taking a hold locks that hold's own file, in that hold's mode, and holds of different locks or levels
-  never have the same file name. Success is only reported once that file's descriptor has been copied
-  for the command. The copying itself is one call in C, and is only tested.
+  never have the same file name. A file isn't locked if the folder was found to know it by another name.
+  Success is only reported once that file's descriptor has been copied for the command. The copying
+  itself is one call in C, and is only tested.
 - If two scripts have the same lock, and either has it exclusively, their chains conflict on one of
   its files. So flock only lets both in if one inherited the other's hold, and siblings take turns.
 - Among the waiting requests that a request has read about, a circle that it reports is a real one,
   and if it's in a circle, one is found. If it's let through, and none of them were stuck, none are
   stuck with it either. The search always ends.
 - A request that was found to hold something doesn't wait until it has posted its notice, read the
-  others', and found no circle. That the notices list the right holds, and that it reads all that
-  matter while others come and go, is only tested.
+  others', and found no circle. At least once a minute it looks again at what it holds, and it only
+  waits on if that hasn't changed. That the notices list the right holds, that its own stays up, and that
+  it reads all that matter while others come and go, is only tested.
+- No single wait for a lock is longer than `--timeout`. A request only times out after it has tried the
+  lock, and has either found no time left or given up on the notices' lock. Counting the time that's left
+  is only tested.
 
 **Only tested,** mostly by the scripts in test/, with real processes and the real kernel:
 
@@ -110,10 +118,12 @@ The proofs take Stet's standard library, and the kernel's flock, at their word.
   when two close a circle at once. The refusals in one folder are also compared with a model.
 - That a request which is allowed does run its command, and reading the command line and the ranking.
 - Passing through make, with and without `-j`, and keeping its jobserver working.
+- That only notices are removed from the folder. Their names are checked on every call.
 - The messages, signals, and the lock's lifetime when a wrapper is killed or a command closes or
   unlocks its descriptor.
 - Crowds: random trees of a few hundred scripts, in one folder and in three, 200 siblings, and a chain
   200 deep.
 
 Measured by hand: a request that has to wait 200 deep first spends about a second reading its
-ancestors' descriptors. A chain ends at about 800, where its variable outgrows what Linux allows.
+ancestors' descriptors. A chain ends at about 800, where its variable outgrows what Linux allows. Each
+waiting sibling reads all the others' notices, so 1,000 at once take about 40 s on four cores.
