@@ -20,6 +20,17 @@ lost nestlock b python3 closing.py env -u NESTLOCK_CHAIN nestlock -t 20s b
 lost nestlock b python3 closing.py env -u NESTLOCK_CHAIN nestlock -t 20s a
 lost flock --close locks/b.0.lock nestlock -t 20s b
 
+# The ancestor that took this lock has handed it to the next, and closed its own copy.
+cat > handing.py <<'END'
+import fcntl, subprocess, sys
+with open("locks/b.0.lock", "w") as lock:
+    fcntl.flock(lock, fcntl.LOCK_EX)
+    child = subprocess.Popen(sys.argv[1:], pass_fds=[lock.fileno()])
+open("handed", "w").close()
+sys.exit(child.wait())
+END
+lost python3 handing.py sh -c 'await handed; exec "$@"' sh python3 closing.py nestlock -t 5s b
+
 # Only the innermost hold is lost here.
 lost nestlock b nestlock b bash -c 'exec 101>&-; NESTLOCK_CHAIN= nestlock -t 20s b "$@"' bash
 
