@@ -126,4 +126,4 @@ The proofs take Stet's standard library, and the kernel's flock, at their word.
 
 Measured by hand: a request that has to wait 200 deep first spends about a second reading its
 ancestors' descriptors. A chain ends at about 800, where its variable outgrows what Linux allows. Each
-waiting sibling reads all the others' notices, so 1,000 at once take about 40 s on four cores.
+waiting sibling reads all the others' notices, so 1,000 at once take about 30 s on four cores.

@@ -30,31 +30,24 @@ pub fn disown_all() -> List<io.File> {
 // Returns the flocks that these ancestors have, nearest first, apart from what a wrapper took after
 // it had disowned this process's branch. `inherited` are this process's own.
 pub fn flocks_above(own: Status, ancestors: [Int], inherited: [Flock]) -> List<Flock> {
-  var flocks = procfs.flocks_of(ancestors)
+  flocks = procfs.flocks_of(ancestors)
   inherited_files = Set.of(inherited.map(flock => flock.file))
   withholders =
     Set.of(flocks.filter(flock => not inherited_files.has(flock.file)).map(flock => flock.owner))
+  if not ancestors.any(pid => withholders.has(pid)) { return flocks }
 
-  var child = own.pid
+  var disowners = Set<Int>(), child = own.pid
   for parent in ancestors {
-    if withholders.has(parent) {
-      // A wrapper has its marks from before its hold until it exits. So to be sure that it holds
-      // something and has no mark, look for the mark between two sightings of the hold.
-      remaining: List<Flock> = if has_disowned(parent, child) {
-        []
-      } else {
-        procfs.flocks_of([parent])
-      }
-
-      flocks.retain(
-        flock => flock.owner != parent or remaining.any(each => each.file == flock.file)
-      )
-    }
-
+    if withholders.has(parent) and has_disowned(parent, child) { disowners.add(parent) }
     child = parent
   }
 
-  flocks
+  // A wrapper has its marks from before its hold until it exits. So to be sure that it had none,
+  // its hold has to be seen both before and after looking for them.
+  remaining = Set.of(procfs.flocks_of(ancestors).map(flock => (flock.owner, flock.file)))
+  flocks.filter(
+    flock => not disowners.has(flock.owner) and remaining.has((flock.owner, flock.file))
+  )
 }
 
 fn has_disowned(parent: Int, child: Int) -> Bool {
