@@ -104,9 +104,9 @@ The proofs take Stet's standard library, and the kernel's flock, at their word.
   and if it's in a circle, one is found. If it's let through, and none of them were stuck, none are
   stuck with it either. The search always ends.
 - A request that was found to hold something doesn't wait until it has posted its notice, read the
-  others', and found no circle. At least once a minute it looks again at what it holds, and it only
-  waits on if that hasn't changed. That the notices list the right holds, that its own stays up, and that
-  it reads all that matter while others come and go, is only tested.
+  others', and found no circle. It never waits over a minute for the lock without looking again at what
+  it holds, and only waits on if that hasn't changed. That the notices list the right holds, that its own
+  stays up, and that it reads all that matter while others come and go, is only tested.
 - No single wait for a lock is longer than `--timeout`. A request only times out after it has tried the
   lock, and has either found no time left or given up on the notices' lock. Counting the time that's left
   is only tested.
