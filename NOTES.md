@@ -66,8 +66,9 @@
 - SIGTERM, SIGHUP, SIGINT, SIGQUIT, SIGUSR1 and SIGUSR2 are passed on to the command. While it and
   the wrapper are both in a terminal's foreground, SIGINT and SIGQUIT aren't, since the terminal sends
   those itself. So there, `kill -INT` of the wrapper alone does nothing.
-- The command starts with SIGPIPE and SIGXFSZ at their defaults, even if its caller ignores them. A script
-  with no #! line isn't run.
+- The command starts with SIGPIPE and SIGXFSZ at their defaults, even if its caller ignores them.
+- An executable script with no #! line is run by /bin/sh. A file that Linux can't run exits 126 if it
+  has a #! line or is a binary: it's ELF, or its first 256 bytes have a NUL and its first line isn't text.
 - A chain starts at the script that took its first lock, and names scripts without their arguments.
 - A hold that the variable doesn't mention is credited to the parent of the process that locked it. If that
   process has exited, as after `flock 9`, it's credited to an unknown script.

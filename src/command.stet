@@ -14,6 +14,10 @@ const cannot_run_code: u8 = 126
 const not_found_code: u8 = 127
 const forwarded_signals: List<unix.SignalKind> = [:term, :hup, :int, :quit, :usr1, :usr2]
 
+// As much of a file as Linux itself reads to tell its format.
+const head_size = 256
+const escape = 0x1b
+
 pub type CommandLine = List<Text> where it.size > 0
 
 type Ending = exited(u8) | killed(signal: Int)
@@ -44,17 +48,35 @@ fn run_to_end(command_line: CommandLine, variables: [exec.EnvVar]) -> Ending {
   }
 
   sockets.receive_signals(forwarded_signals, signals => {
-    // If the wrapper is killed, a detached command carries on, and keeps the lock.
-    match exec.start_detached(exec.any_program(program, command_line[1..]), options) {
+    match start(program, command_line[1..], options) {
       :started(child) => wait_for(child, signals)
-      :not_runnable => :exited(
-        io.report(cannot_run_code, "nestlock: {program}: it isn't a program, and has no #! line")
-      )
+      :not_runnable =>
+        :exited(io.report(cannot_run_code, "nestlock: {program}: this machine can't run it"))
       :failed(:missing) =>
         :exited(io.report(not_found_code, "nestlock: {program}: command not found"))
       :failed(reason) => :exited(io.report(cannot_run_code, "nestlock: {program}: {reason}"))
     }
   })
+}
+
+// If the wrapper is killed, a detached command carries on, and keeps the lock.
+fn start(program: Str, arguments: [Text], options: exec.Start) -> exec.DetachedResult {
+  started = exec.start_detached(exec.any_program(program, arguments), options)
+  if started is not :not_runnable { return started }
+
+  path = exec.which(system.any_setting(program)) else return :not_runnable
+  var head = [u8(0); head_size]
+  size = io.open(path).read_at(0, edit head) catch e { return :failed(e.reason) }
+  if not is_plain_script(head[..size]) { return :not_runnable }
+  exec.start_detached(exec.any_program("/bin/sh", [exec.path_argument(path)] + arguments), options)
+}
+
+// Whether a file that starts like this is a script with no #! line. One may have an archive after
+// its code, so a NUL only marks a binary if the first line isn't text either.
+fn is_plain_script(head: [u8]) -> Bool {
+  is_binary = head.starts_with([0x7f, 'E', 'L', 'F'])
+    or (head.has(0) and head.cut('\n').0.any(c => c < ' ' and not c.is_space() and c != escape))
+  not is_binary and not head.starts_with("#!")
 }
 
 // The runtime keeps these from a child unless they're named.
