@@ -1,0 +1,47 @@
+#!/bin/sh
+# One user's run doesn't break the folder for the next.
+#
+# No test changes user. Root without its capabilities is bound by permissions as anyone is, so it
+# plays the second user, once all that's there has been given to another owner.
+set -e
+if [ "$(id -u)" != 0 ] || ! setpriv --bounding-set=-all true; then
+  echo "it needs root, and setpriv" > "$SKIP_FILE"
+  exit 0
+fi
+. "$(dirname "$0")/helpers.sh"
+
+script second <<'END'
+chown -R 1001:1001 locks
+exec setpriv --bounding-set=-all "$@"
+END
+
+umask 022
+chmod 777 locks
+nestlock a true
+./second nestlock a true
+
+# They exclude each other, and both can wait.
+nestlock b hold first &
+await first.in
+exits 124 nestlock a nestlock -t 50ms b true
+exits 124 ./second nestlock a nestlock -t 50ms b true
+touch first.out
+./second nestlock a nestlock -t 20s b true
+wait
+
+# One reenters the other's hold, and the command keeps its caller's umask.
+umask 077
+test "$(nestlock c ./second nestlock -t 0s c sh -c umask)" = 0077
+
+# A circle between them is refused.
+script crossed <<'END'
+nestlock a sh -c 'touch forward.in; await backward.in; nestlock -t 20s b true' &
+await forward.in
+exits 123 nestlock b sh -c '
+  touch backward.in
+  for _ in $(seq 1500); do [ -s locks/waiting/* ] && break; sleep 0.02; done
+  ./second nestlock -t 20s a true'
+wait $!
+END
+nestlock a ./crossed
+said "would deadlock"
