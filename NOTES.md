@@ -20,8 +20,6 @@
 - **Should a lock's file with a hard link outside its folder be an error?** It isn't, so that a backup by
   links does no harm. But if a folder of locks is copied with `cp -al` and both are used, scripts that
   cross them can hang, against rule 7. The alternative is to fail on any file that has two links.
-- **Do several users share a folder?** Its files get the umask of whoever makes them, so one run as root
-  can fail another user's requests with 125. The alternative is to let anyone write them.
 
 ## Rules that must always hold
 
@@ -36,6 +34,9 @@
 6. A lock is held for as long as anything that inherited it is running, and no longer, whoever is
    killed.
 7. Scripts never hang because each is waiting for a lock that another holds, in one folder or several.
+8. Whoever can read the ranking, and can list and write the folder, can take, reenter and wait for its
+   locks, whoever came first and whatever their umask. These rules hold between users as for one.
+9. Nothing that nestlock makes is writable by someone who can't write the folder. This outranks rule 8.
 
 ## Other rules
 
@@ -62,7 +63,10 @@
   several locks' files in one folder are the same file, all but the last by name fail too.
 - A waiting request leaves a notice in `DIR/waiting`, named by 32 hex digits. Anything else there is left
   alone.
-- Users who share a folder all need to be able to write it, and the files that any of them creates.
+- What nestlock makes can be read by anyone who can reach it. It gets the folder's write permissions as
+  they are then, and its group, ACL and owner where its maker may give those. The command keeps its
+  caller's umask.
+- A request that's killed as it makes a file can leave a `.draft-` behind, which does no harm.
 - SIGTERM, SIGHUP, SIGINT, SIGQUIT, SIGUSR1 and SIGUSR2 are passed on to the command. While it and
   the wrapper are both in a terminal's foreground, SIGINT and SIGQUIT aren't, since the terminal sends
   those itself. So there, `kill -INT` of the wrapper alone does nothing.

@@ -76,6 +76,25 @@ lock. `NESTLOCK_CHAIN` only supplies the scripts' names.
   two names in a folder. Hard links between two folders, as `cp -al` makes, aren't noticed: the folders
   then share those locks, and scripts that cross them can hang.
 
+## Several users
+
+Whoever can read the ranking, and can list and write the folder, can use its locks. What nestlock makes
+there gets the folder's write permissions, whatever the umask, and anyone who can reach it can read it.
+
+- **Without root, `DIR/waiting` can't always be given to just the folder's writers.** nestlock then leaves
+  some out. They can still take the locks and wait for them, but exit 125 if they have to wait while they
+  hold one. That happens when the first user to wait there:
+  - isn't in the folder's group, and the folder isn't setgid, and has an ACL or treats its group unlike
+    everyone else. Only that user can then write it. So too if the folder's owner can't write the folder.
+  - is another user than the folder's owner, and that owner isn't in the group that can write it. The
+    owner is then left out.
+
+  Root mends either with `chown --reference=DIR DIR/waiting; chmod --reference=DIR DIR/waiting`, and by
+  copying any ACL.
+- **Repair a folder once if an earlier version used it,** and again if you change its permissions. While
+  no build is running, and with nothing of your own in `waiting`, run `rm -rf DIR/*.lock DIR/waiting` as
+  root.
+
 ## What's proved, and what's tested
 
 The proofs take Stet's standard library, and the kernel's flock, at their word.

@@ -8,6 +8,7 @@ import ./descriptors { Descriptors }
 import ./procfs { FileId, Flock }
 import ./ranking { Ranking }
 import ./rules { Hold, Mode }
+import ./sharing
 
 // Scripts name descriptors up to 9 themselves, and shells pick from 10 up and from 63 down.
 const lowest_lock_descriptor = 100
@@ -147,7 +148,13 @@ pub fn folders_among(flocks: [Flock]) -> List<Text> {
 // also take it from a descendant that's still running.
 pub fn acquire(folder: Path, hold: Hold, timeout: Duration) -> Bool {
   // It only ever locks the hold's own file, in the hold's own mode.
-  claim before io.Folder.open_to_write(locks, name, _, _, _) {
+  claim before io.Folder.open_to_write(locks, name, create, _, _) {
+    not create and name == file_name(hold) and any io.Folder.open_to_edit(path) returned opened {
+      path == folder and identical(opened, locks)
+    }
+  }
+
+  claim before io.Folder.open(locks, name) {
     name == file_name(hold) and any io.Folder.open_to_edit(path) returned opened {
       path == folder and identical(opened, locks)
     }
@@ -155,7 +162,8 @@ pub fn acquire(folder: Path, hold: Hold, timeout: Duration) -> Bool {
 
   claim before io.File.lock(file, _, shared) {
     shared == (hold.mode is :shared)
-      and any io.Folder.open_to_write returned opened { identical(opened, file) }
+      and ((any io.Folder.open_to_write returned opened { identical(opened, file) })
+        or any io.Folder.open returned opened { identical(opened, file) })
   }
 
   // A file that the folder lists is only locked under the name by which it'll be recognized.
@@ -182,7 +190,7 @@ pub fn acquire(folder: Path, hold: Hold, timeout: Duration) -> Bool {
   started = Clock.monotonic()
   loop {
     // A Folder follows no link. One would give two holds one file.
-    file = io.Folder.open_to_edit(folder).open_to_write(name, durable: false)
+    file = open_lock_file(io.Folder.open_to_edit(folder), name)
     opened = file_details.metadata_of(file)
 
     // So would a hard link, or a disk that ignores case. Only one of a file's names may be used.
@@ -200,6 +208,21 @@ pub fn acquire(folder: Path, hold: Hold, timeout: Duration) -> Bool {
         and current.is_same_file(opened) {
       pass_down(file)
       return true
+    }
+  }
+}
+
+// NFS only locks a file exclusively if it's open to write. Elsewhere reading will do, as it has to
+// for a file that another user made by flock(1).
+fn open_lock_file(locks: io.Folder, name: Str) -> io.File {
+  loop {
+    return locks.open_to_write(name, create: false) catch e {
+      if e.reason is not :missing | :denied { fail e }
+
+      // Even if the file is there, this fails for a user who can't write the folder.
+      _ = sharing.make_file(locks, name, _ => {})
+      if e.reason is :missing { continue }
+      locks.open(name)
     }
   }
 }

@@ -14,6 +14,7 @@ import ./messages
 import ./notices
 import ./own_children
 import ./rules { Mode }
+import ./sharing
 import ./waiting
 
 const refused_code: u8 = 123
@@ -29,8 +30,15 @@ claim never uses programs except [command.run, lock_folder.acquire, own_children
 // That would also take the lock from a descendant that's still running.
 claim never uses io.File.unlock
 
-// Only a file that's named like a notice is ever removed.
-claim never uses io.remove except [notices.remove]
+// Only a file that's named like a notice, or this process's own draft, is ever removed.
+claim never uses io.remove
+claim never uses io.Folder.remove except [notices.remove, sharing.publish]
+
+// These would make a file or a folder with the permissions that the umask gives it.
+claim never uses io.create_new
+claim never uses io.make_folders
+claim never uses io.Folder.create_new except [sharing.make_file]
+claim never uses io.Folder.make_folders except [sharing.make_folder]
 
 // Runs a command while holding a lock, which the scripts that it calls can reenter.
 data Options {

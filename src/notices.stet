@@ -11,40 +11,42 @@ import system
 import ./deadlock { Waiter }
 import ./lock_folder
 import ./procfs { FileId }
+import ./sharing
 
 // Anything on a board that has another kind of name is someone else's.
 pub type Name = Text where it.size == 32 and it.bytes.all(c => c is '0'..='9' | 'a'..='f')
 
 // It counts for as long as its file is open.
-pub type Notice { board: Path, name: Name, file: io.File }
+pub type Notice { board: io.Folder, name: Name, file: io.File }
 
-pub type Board { id: FileId, path: Path, is_own: Bool }
+pub type Board { id: FileId, folder: io.Folder, is_own: Bool }
 
-// Returns none if the time runs out.
-pub fn post(folder: Path, own: Waiter, timeout: Duration) -> Notice? {
-  board: Path = "{folder}/waiting"
-  io.make_folders(board, durable: false)
+pub fn post(folder: Path, own: Waiter) -> Notice {
+  sharing.make_folder(io.Folder.open_to_edit(folder), "waiting")
+  board = open_own_board(folder)
   name = Name.of(codec.hex(Random.bytes(16))) else panic("16 bytes are 32 hex digits")
 
-  // The lock shows that the notice's writer is alive. It comes first, so that a notice with
-  // contents and no lock is sure to be stale.
-  file = io.create_new("{board}/{name}", none)
-  file.lock(timeout) catch io.Error { reason: :busy, .. } { return none }
-  file.add(json.encode(own))
+  // The lock shows that the notice's writer is alive.
+  file = sharing.make_file(board, name, draft => {
+    draft.lock(0s)
+    draft.add(json.encode(own))
+  }) else fail board.error(name, :exists)
+
   Notice { board, name, file }
 }
+
+fn open_own_board(folder: Path) -> io.Folder { io.Folder.open_to_edit("{folder}/waiting") }
 
 pub fn Notice.withdraw(take self) {
   remove(@board, @name)
   (take @file).close()
 }
 
-pub fn remove(board: Path, name: Name) { io.remove("{board}/{name}", durable: false) }
+pub fn remove(board: io.Folder, name: Name) { board.remove(name, durable: false) }
 
 // Returns the boards of all who may be waiting for `own`, even through others, and who's on them.
-pub fn Notice.survey(self, own: Waiter) -> (List<Board>, List<Waiter>) {
-  own_id = FileId.of(file_details.metadata(@board, true) else fail io.error(@board, :missing))
-  var boards: List<Board> = [Board { id: own_id, path: @board, is_own: true }]
+pub fn Notice.survey(self, folder: Path, own: Waiter) -> (List<Board>, List<Waiter>) {
+  var boards: List<Board> = [Board.of(open_own_board(folder), true)]
   var tried = Set<Text>()
   add_boards(edit boards, edit tried, own.other_folders)
   loop {
@@ -61,23 +63,26 @@ fn add_boards(edit boards: List<Board>, edit tried: Set<Text>, folders: [Text]) 
     tried.add(folder)
 
     // A folder has no board until something has waited in it.
-    path: Path = "{system.any_path(folder)}/waiting"
-    opened = io.Folder.open_to_read(path) catch e {
+    opened = io.Folder.open_to_read("{system.any_path(folder)}/waiting") catch e {
       if procfs.is_out_of_reach(e) { continue }
       fail e
     }
 
-    id = FileId.of(file_details.metadata_of(opened))
-    if not boards.any(board => board.id == id) { boards.push(Board { id, path, is_own: false }) }
+    board = Board.of(opened, false)
+    if not boards.any(known => known.id == board.id) { boards.push(board) }
   }
+}
+
+fn Board.of(take folder: io.Folder, is_own: Bool) -> Board {
+  Board { id: FileId.of(file_details.metadata_of(folder)), folder, is_own }
 }
 
 // All the names are listed before any is read. So these requests were all there at one moment, and
 // a circle among them is a real one.
 pub fn Notice.others(self, boards: [Board]) -> List<Waiter> {
-  var listed = List<(Board, Name)>(), others = List<Waiter>()
+  var listed = List<(read Board, Name)>(), others = List<Waiter>()
   for board in boards {
-    names = io.list_names(board.path) catch e {
+    names = board.folder.list_names() catch e {
       if board.may_skip(e) { continue } else { fail e }
     }
 
@@ -103,14 +108,16 @@ fn Board.may_skip(self, failure: io.Error) -> Bool {
 
 // Returns none if the notice's writer was killed, and then removes it from the request's own board.
 fn Board.read(self, name: Name) -> Waiter? {
-  notice = io.open("{@path}/{name}") catch io.Error { reason: :missing, .. } { return none }
+  notice = @folder.open(name) catch io.Error { reason: :missing, .. } { return none }
   notice.lock(0s, shared: true) catch io.Error { reason: :busy, .. } {
-    // If it's only partly written, its writer has yet to read the notices, and will see ours.
-    contents = notice.read_all() catch io.Error { reason: :changed, .. } { return none }
-    return json.try_decode<Waiter>(try contents.utf8())
+    return json.try_decode<Waiter>(try notice.read_all().utf8())
   }
 
-  if @is_own and notice.size() > 0 { remove(@path, name) }
+  // In a sticky folder, it's for its own user to remove.
+  if @is_own and notice.size() > 0 {
+    remove(@folder, name) catch io.Error { reason: :denied, .. } {}
+  }
+
   none
 }
 
@@ -119,8 +126,13 @@ fn Board.read(self, name: Name) -> Waiter? {
 pub fn lock_boards(boards: [Board], timeout: Duration) -> List<io.Lock>? {
   started = Clock.monotonic()
   var locks = List<io.Lock>()
-  for board in boards.sorted_by(board => (board.id.device, board.id.inode)) {
-    lock = board.lock(lock_folder.time_left(timeout, started)) catch e {
+  positions = List.filled_by(boards.size, at => at)
+  for at in positions.sorted_by(at => (boards[at].id.device, boards[at].id.inode)) {
+    board = boards[at]
+    lock = board.folder.lock(
+      lock_folder.time_left(timeout, started),
+      shared: not board.is_own,
+    ) catch e {
       if e.reason is :busy { return none }
       if board.may_skip(e) { continue } else { fail e }
     }
@@ -129,9 +141,4 @@ pub fn lock_boards(boards: [Board], timeout: Duration) -> List<io.Lock>? {
   }
 
   locks
-}
-
-fn Board.lock(self, timeout: Duration) -> io.Lock {
-  if @is_own { return io.lock("{@path}/", timeout) }
-  io.Folder.open_to_read(@path).lock(timeout, shared: true)
 }

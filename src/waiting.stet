@@ -28,7 +28,7 @@ pub fn take_turn(folder: Path, wanted: Hold, chain_lines: [Text], timeout: Durat
   // No wait for any lock, even a notice's, is longer than the timeout.
   claim before io.File.lock(_, patience, _) { patience <= max(timeout, 0s) }
   claim before io.Folder.lock(_, patience, _) { patience <= max(timeout, 0s) }
-  claim before io.lock(_, patience, _) { patience <= max(timeout, 0s) }
+  claim never uses io.lock
 
   // It never waits for over a minute without looking again at what it and its callers hold.
   claim before lock_folder.acquire(_, _, patience) {
@@ -83,14 +83,14 @@ fn wait_as(folder: Path, own: Waiter, timeout: Duration, started: MonotonicTime)
 
   // It searches among all the notices that it has read, and reads them only after posting its own.
   claim before deadlock.circle(waiter, others) {
-    notices.post(folder, waiter) returned some(_) and last notices.Notice.others returned others
+    notices.post(folder, waiter) returned _ and last notices.Notice.others returned others
   }
 
   // Nobody can be waiting for a request that holds nothing.
   if own.held.is_empty() { return wait(folder, own, timeout, started) }
 
-  notice = notices.post(folder, own, time_left(timeout, started)) else return :timed_out
-  (boards, others) = notice.survey(own)
+  notice = notices.post(folder, own)
+  (boards, others) = notice.survey(folder, own)
   if deadlock.circle(own, others) is not none {
     // Several requests may have seen the circle at once. They look again, one at a time, so that
     // only one of them is refused.
@@ -111,13 +111,11 @@ fn wait_as(folder: Path, own: Waiter, timeout: Duration, started: MonotonicTime)
 }
 
 spec fn has_run_out(timeout: Duration) -> Bool {
-  lock_folder.time_left(timeout, _) returned 0s
-    or notices.post returned none
-    or notices.lock_boards returned none
+  lock_folder.time_left(timeout, _) returned 0s or notices.lock_boards returned none
 }
 
 spec fn is_cleared(folder: Path, own: Waiter) -> Bool {
-  notices.post(folder, own) returned some(_)
+  notices.post(folder, own) returned _
     and notices.Notice.withdraw never called
     and last deadlock.circle(own, _) returned none
 }

@@ -45,3 +45,22 @@ wait $!
 END
 nestlock a ./crossed
 said "would deadlock"
+
+# A lock's file that an earlier version or flock(1) made only has to be readable. The folder of notices
+# needs README.md's repair.
+umask 022
+rm -rf locks/*.lock locks/waiting
+mkdir locks/waiting
+flock locks/a.0.lock true
+./second nestlock a nestlock -t 0s a true
+nestlock b hold again &
+await again.in
+exits 125 ./second nestlock a nestlock -t 50ms b true
+touch again.out
+wait
+rm -rf locks/*.lock locks/waiting
+nestlock b hold repaired &
+await repaired.in
+exits 124 ./second nestlock a nestlock -t 50ms b true
+touch repaired.out
+wait
