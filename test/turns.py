@@ -1,0 +1,170 @@
+#!/usr/bin/env python3
+"""Scripts ask for locks, leave and are killed at random, a step at a time, beside a model of who must wait.
+
+After each step, everything that got in or was refused had to be allowed to, and everything that still
+waits has to have a reason, and a way for that reason to end.
+"""
+import concurrent.futures
+import contextlib
+import dataclasses
+import os
+import random
+import signal
+import subprocess
+import sys
+import time
+
+FOLDERS = ["x", "y", "z"]
+os.environ.pop("NESTLOCK_CHAIN", None)
+
+
+@dataclasses.dataclass(eq=False)
+class Request:
+    number: int  # in order of arrival
+    callers: list = dataclasses.field(repr=False)
+    file: tuple  # its folder and its level
+    is_shared: bool
+
+    def conflicts_with(self, other):
+        return self.file == other.file and not (self.is_shared and other.is_shared)
+
+
+def waits_for_hold(waiter, other):
+    return any(waiter.conflicts_with(caller) for caller in other.callers)
+
+
+def gives_way(waiter, other):
+    return waiter.is_shared and waiter.conflicts_with(other) and other.number < waiter.number
+
+
+def waits_or_gives_way(waiter, other):
+    return waits_for_hold(waiter, other) or gives_way(waiter, other)
+
+
+def is_in_circle(start, waiting, waits):
+    reached = [other for other in waiting if waits(start, other)]
+    for waiter in reached:
+        reached += [other for other in waiting if other not in reached and waits(waiter, other)]
+    return start in reached
+
+
+class World:
+    """Each request's command is a shell that reads its lines from a pipe. Number 0 is above them all."""
+
+    def __init__(self, name):
+        self.top, self.count, self.passes = name, 0, 0
+        for folder in FOLDERS + ["outer"]:
+            os.makedirs(f"{name}/{folder}")
+            with open(f"{name}/{folder}/ranks", "w") as ranks:
+                ranks.write("a\n")
+        self.inside, self.waiting, self.pipes = [Request(0, [], ("outer", 0), False)], [], {}
+        line = self.line_for(self.inside[0])
+        self.process = subprocess.Popen(["sh", "-c", line + "wait"], cwd=name, start_new_session=True)
+        self.until(lambda: self.note(self.inside[0], "in"), "the first script")
+
+    def line_for(self, request):
+        n, option = request.number, "--shared" if request.is_shared else ""
+        os.mkfifo(f"{self.top}/{n}.pipe")
+        self.pipes[request] = open(f"{self.top}/{n}.pipe", "r+b", buffering=0)
+        command = f"sh -c 'echo yes > {n}.in; exec sh < {n}.pipe'"
+        start = f'"$PROGRAM" {option} -d {request.file[0]} a {command} & echo $! > {n}.pid'
+        return f"({start}; wait $!; echo $? > {n}.code) 2> {n}.errors &\n"
+
+    def note(self, request, kind):
+        with contextlib.suppress(FileNotFoundError), open(f"{self.top}/{request.number}.{kind}") as file:
+            return file.read().strip()
+
+    def until(self, condition, what):
+        deadline = time.monotonic() + 30
+        while not condition():
+            assert time.monotonic() < deadline, (self.top, what, self.inside, self.waiting)
+            time.sleep(0.005)
+
+    def has_notice(self, request):
+        descriptors = f"/proc/{self.note(request, 'pid') or 0}/fd"
+        with contextlib.suppress(FileNotFoundError, PermissionError):
+            files = [os.readlink(f"{descriptors}/{number}") for number in os.listdir(descriptors)]
+            return any(len(file.partition("/waiting/")[2]) == 32 for file in files)
+
+    def ask(self, script, folder, is_shared):
+        callers = script.callers + [script]
+        reentered = [caller for caller in callers if caller.file[0] == folder]
+        if not is_shared and any(caller.is_shared for caller in reentered):
+            return
+        self.count += 1
+        request = Request(self.count, callers, (folder, len(reentered)), is_shared)
+        self.pipes[script].write(self.line_for(request).encode())
+        self.waiting.append(request)
+        self.until(lambda: self.note(request, "in") or self.note(request, "code") or self.has_notice(request), request)
+        self.settle()
+        return request
+
+    def leave(self, script):
+        if script.callers and not any(script in other.callers for other in self.inside + self.waiting):
+            self.pipes[script].write(b"wait; exit\n")
+            self.until(lambda: self.note(script, "code") == "0", script)
+            self.inside.remove(script)
+            self.settle()
+
+    def kill(self, request):
+        os.kill(int(self.note(request, "pid")), signal.SIGKILL)
+        self.until(lambda: self.note(request, "code"), request)
+        self.waiting.remove(request)
+        self.settle()
+
+    def settle(self):
+        before = list(self.waiting)
+
+        def is_settled():
+            for request in list(self.waiting):
+                if self.note(request, "in"):
+                    assert not any(request.conflicts_with(other) for other in self.inside), (self.top, request)
+                    if any(gives_way(request, other) for other in before):
+                        assert is_in_circle(request, before, waits_or_gives_way), (self.top, "went ahead", request)
+                        self.passes += 1
+                    self.inside.append(request)
+                    self.waiting.remove(request)
+                elif self.note(request, "code"):
+                    assert self.note(request, "code") == "123", (self.top, self.note(request, "errors"))
+                    assert is_in_circle(request, self.waiting, waits_for_hold), (self.top, "refused", request)
+                    self.waiting.remove(request)
+            return all(self.must_wait(request) for request in self.waiting)
+
+        self.until(is_settled, "someone waits who shouldn't")
+
+    def must_wait(self, request):
+        has_reason = any(request.conflicts_with(other) for other in self.inside) or any(
+            gives_way(request, other) for other in self.waiting
+        )
+        return has_reason and not is_in_circle(request, self.waiting, waits_or_gives_way)
+
+
+def play(seed):
+    rng, world = random.Random(seed), World(f"world{seed}")
+    try:
+        # Each folder starts with a holder, and most with a writer, since random steps seldom close a circle.
+        top = world.inside[0]
+        for folder in FOLDERS:
+            world.ask(top, folder, rng.random() < 0.7)
+            if rng.random() < 0.7:
+                world.ask(top, folder, False)
+        for _ in range(30):
+            step = rng.random()
+            if step < 0.65:
+                world.ask(rng.choice(world.inside), rng.choice(FOLDERS), rng.random() < 0.6)
+            elif step < 0.9 or not world.waiting:
+                world.leave(rng.choice(world.inside))
+            else:
+                world.kill(rng.choice(world.waiting))
+    finally:
+        os.killpg(world.process.pid, signal.SIGKILL)
+        world.process.wait()
+        for pipe in world.pipes.values():
+            pipe.close()
+    return world.passes
+
+
+with concurrent.futures.ThreadPoolExecutor(4) as pool:
+    passes = sum(pool.map(play, range(int(sys.argv[1]) if len(sys.argv) > 1 else 24)))
+assert passes > 0
+print(f"{passes} shared requests went ahead to avoid a circle")
