@@ -22,7 +22,6 @@ pub type Notice { board: io.Folder, name: Name, file: io.File }
 pub type Board { id: FileId, folder: io.Folder, is_own: Bool }
 
 pub fn post(folder: Path, own: Waiter) -> Notice {
-  sharing.make_folder(io.Folder.open_to_edit(folder), "waiting")
   board = open_own_board(folder)
   name = Name.of(codec.hex(Random.bytes(16))) else panic("16 bytes are 32 hex digits")
 
@@ -35,7 +34,10 @@ pub fn post(folder: Path, own: Waiter) -> Notice {
   Notice { board, name, file }
 }
 
-fn open_own_board(folder: Path) -> io.Folder { io.Folder.open_to_edit("{folder}/waiting") }
+fn open_own_board(folder: Path) -> io.Folder {
+  sharing.make_folder(io.Folder.open_to_edit(folder), "waiting")
+  io.Folder.open_to_edit("{folder}/waiting")
+}
 
 pub fn Notice.withdraw(take self) {
   remove(@board, @name)
@@ -44,17 +46,29 @@ pub fn Notice.withdraw(take self) {
 
 pub fn remove(board: io.Folder, name: Name) { board.remove(name, durable: false) }
 
-// Returns the boards of all who may be waiting for `own`, even through others, and who's on them.
-pub fn Notice.survey(self, folder: Path, own: Waiter) -> (List<Board>, List<Waiter>) {
+// The requests on the boards of all who may be waiting for one request, even through others. That
+// may include the request itself, and any that were killed since they were first read.
+pub type Survey { pub readonly boards: List<Board>, by_name: Map<Name, Waiter> }
+
+pub fn Survey.new() -> Survey { Survey { boards: [], by_name: Map() } }
+
+pub fn Survey.waiters(self) -> List<Waiter> { @by_name.values() }
+
+// Returns whether anyone is new. A notice never changes, so only those are read.
+pub fn Survey.update(edit self, folder: Path, own: Waiter) -> Bool {
   var boards: List<Board> = [Board.of(open_own_board(folder), true)]
-  var tried = Set<Text>()
+  var tried = Set<Text>(), has_news = false
   add_boards(edit boards, edit tried, own.other_folders)
+  for _, other in @by_name { add_boards(edit boards, edit tried, other.other_folders) }
   loop {
-    others = @others(boards)
     known = boards.size
-    for other in others { add_boards(edit boards, edit tried, other.other_folders) }
-    if boards.size == known { return (boards, others) }
+    if read_new(boards, edit @by_name) { has_news = true }
+    for _, other in @by_name { add_boards(edit boards, edit tried, other.other_folders) }
+    if boards.size == known { break }
   }
+
+  @boards = boards
+  has_news
 }
 
 fn add_boards(edit boards: List<Board>, edit tried: Set<Text>, folders: [Text]) {
@@ -79,27 +93,35 @@ fn Board.of(take folder: io.Folder, is_own: Bool) -> Board {
 
 // All the names are listed before any is read. So these requests were all there at one moment, and
 // a circle among them is a real one.
-pub fn Notice.others(self, boards: [Board]) -> List<Waiter> {
-  var listed = List<(read Board, Name)>(), others = List<Waiter>()
+pub fn read_all(boards: [Board]) -> List<Waiter> {
+  var waiters = Map<Name, Waiter>()
+  _ = read_new(boards, edit waiters)
+  waiters.values()
+}
+
+// Makes `waiters` match what's on the boards, and returns whether it added any.
+fn read_new(boards: [Board], edit waiters: Map<Name, Waiter>) -> Bool {
+  var listed = Map<Name, read Board>()
   for board in boards {
     names = board.folder.list_names() catch e {
       if board.may_skip(e) { continue } else { fail e }
     }
 
-    for name in names.filter_map(each => Name.of(each)) {
-      if name != @name { listed.push((board, name)) }
-    }
+    for name in names.filter_map(each => Name.of(each)) { listed[name] = board }
   }
 
-  for (board, name) in listed {
-    other = board.read(name) catch e {
+  waiters.retain((name, _) => listed.has(name))
+  known = waiters.size
+  for name, board in listed {
+    if waiters.has(name) { continue }
+    waiter = board.read(name) catch e {
       if board.may_skip(e) { continue } else { fail e }
     }
 
-    others.push(other else continue)
+    waiters[name] = waiter else continue
   }
 
-  others
+  waiters.size > known
 }
 
 fn Board.may_skip(self, failure: io.Error) -> Bool {

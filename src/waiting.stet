@@ -82,24 +82,27 @@ fn wait_as(folder: Path, own: Waiter, timeout: Duration, started: MonotonicTime)
   }
 
   // It searches among all the notices that it has read, and reads them only after posting its own.
+  claim before notices.Survey.update(_, _, _) { notices.post(folder, own) returned _ }
   claim before deadlock.circle(waiter, others) {
-    notices.post(folder, waiter) returned _ and last notices.Notice.others returned others
+    notices.Survey.update(_, folder, waiter) returned _
+      and (last notices.Survey.waiters returned others or last notices.read_all returned others)
   }
 
   // Nobody can be waiting for a request that holds nothing.
   if own.held.is_empty() { return wait(folder, own, timeout, started) }
 
   notice = notices.post(folder, own)
-  (boards, others) = notice.survey(folder, own)
-  if deadlock.circle(own, others) is not none {
+  var survey = notices.Survey.new()
+  _ = survey.update(folder, own)
+  if deadlock.circle(own, survey.waiters()) is not none {
     // Several requests may have seen the circle at once. They look again, one at a time, so that
     // only one of them is refused.
-    _one_at_a_time = notices.lock_boards(boards, time_left(timeout, started)) else {
+    _one_at_a_time = notices.lock_boards(survey.boards, time_left(timeout, started)) else {
       notice.withdraw()
       return :timed_out
     }
 
-    if deadlock.circle(own, notice.others(boards)) is some(circle) {
+    if deadlock.circle(own, notices.read_all(survey.boards)) is some(circle) {
       notice.withdraw()
       return :would_deadlock(circle)
     }
