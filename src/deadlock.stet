@@ -125,3 +125,41 @@ pub fn circle(own: Waiter, others: [Waiter]) -> List<Waiter>? {
   proof nobody_new_hangs(own, others, is_reached)
   none
 }
+
+// Whether `holder` has the very file that `waiter` wants, in either mode. A request that gives way
+// can't go on until an exclusive one has had that file, so even a shared hold holds it up.
+spec fn is_held_up(waiter: Waiter, holder: Waiter) -> Bool {
+  any held in holder.held {
+    held.folder == waiter.wanted.folder
+      and held.hold.lock == waiter.wanted.hold.lock
+      and held.hold.level == waiter.wanted.hold.level
+  }
+}
+
+spec fn is_circle_in_line(own: Waiter, members: [Waiter]) -> Bool {
+  ring = [own] + members + [own]
+  every i in 0..=members.size { is_held_up(ring[i], ring[i + 1]) }
+}
+
+// Whether `own` would be in a circle if it gave way. Any shared request among the others counts as
+// giving way too: if it isn't, it's waiting for an exclusive holder, who is then the only one.
+pub fn is_in_circle_if_giving_way(own: Waiter, others: [Waiter]) -> Bool {
+  claim result == any members: List<Waiter> {
+    are_among(members, others) and is_circle_in_line(own, members)
+  }
+
+  // So it never gives way to a request that's waiting for its own caller.
+  claim if own.held.any(held => {
+    held.folder == own.wanted.folder
+      and held.hold.conflicts_with(Hold { ..own.wanted.hold, mode: :exclusive })
+  }) {
+    result
+  }
+
+  circle(as_exclusive(own), others.map(other => as_exclusive(other))) is not none
+}
+
+fn as_exclusive(waiter: Waiter) -> Waiter {
+  wanted = PlacedHold { ..waiter.wanted, hold: Hold { ..waiter.wanted.hold, mode: :exclusive } }
+  Waiter { ..waiter, wanted }
+}

@@ -38,6 +38,19 @@ test "a request for what its own caller holds is a circle by itself" {
   expect circle(waiter([exclusive("a", 0)], exclusive("a", 0)), []) is some([])
 }
 
+test "giving way can close a circle that waiting alone leaves open" {
+  shared_a = Hold { lock: "a", level: 0, mode: :shared }
+  shared_b = Hold { ..shared_a, lock: "b" }
+  own = waiter([shared_b], shared_a)
+
+  // The other either waits for its hold, or gives way as well.
+  other = waiter([shared_a], each(exclusive("b", 0), shared_b))
+  expect circle(own, [other]) is none
+  expect is_in_circle_if_giving_way(own, [other])
+  expect not is_in_circle_if_giving_way(own, [waiter([shared_a], exclusive("c", 0))])
+  expect not is_in_circle_if_giving_way(own, [own])
+}
+
 const abc = Ranking.parse("a\nb\nc") catch _ { panic("the ranking is valid") }
 
 type Lock = a | b | c

@@ -29,7 +29,7 @@ spec fn is_file_of(name: Str, hold: Hold) -> Bool {
   name.bytes == hold.lock.bytes + "." + signed_decimal(hold.level) + ".lock"
 }
 
-fn file_name(hold: Hold) -> Text {
+pub fn file_name(hold: Hold) -> Text {
   claim is_file_of(result, hold)
 
   "{hold.lock}.{hold.level}.lock"

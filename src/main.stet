@@ -13,6 +13,7 @@ import ./lock_folder
 import ./messages
 import ./notices
 import ./own_children
+import ./queue
 import ./rules { Mode }
 import ./sharing
 import ./waiting
@@ -30,9 +31,10 @@ claim never uses programs except [command.run, lock_folder.acquire, own_children
 // That would also take the lock from a descendant that's still running.
 claim never uses io.File.unlock
 
-// Only a file that's named like a notice, or this process's own draft, is ever removed.
+// Only a file that's named like a notice or a place in line, or this process's own draft, is ever
+// removed.
 claim never uses io.remove
-claim never uses io.Folder.remove except [notices.remove, sharing.publish]
+claim never uses io.Folder.remove except [notices.remove, queue.remove, sharing.publish]
 
 // These would make a file or a folder with the permissions that the umask gives it.
 claim never uses io.create_new

@@ -8,6 +8,7 @@ import file_details
 import io
 import json
 import system
+import unix { FileInfo }
 import ./deadlock { Waiter }
 import ./lock_folder
 import ./procfs { FileId }
@@ -34,6 +35,12 @@ pub fn post(folder: Path, own: Waiter) -> Notice {
   Notice { board, name, file }
 }
 
+// It can't where README.md says that permissions fall short.
+pub fn can_post(folder: Path) -> Bool {
+  _ = open_own_board(folder) catch io.Error { reason: :denied, .. } { return false }
+  FileInfo.check_access("{folder}/waiting", :write) is not :failed(:denied)
+}
+
 fn open_own_board(folder: Path) -> io.Folder {
   sharing.make_folder(io.Folder.open_to_edit(folder), "waiting")
   io.Folder.open_to_edit("{folder}/waiting")
@@ -51,6 +58,8 @@ pub fn remove(board: io.Folder, name: Name) { board.remove(name, durable: false)
 pub type Survey { pub readonly boards: List<Board>, by_name: Map<Name, Waiter> }
 
 pub fn Survey.new() -> Survey { Survey { boards: [], by_name: Map() } }
+
+pub fn Survey.size(self) -> Size { @by_name.size }
 
 pub fn Survey.waiters(self) -> List<Waiter> { @by_name.values() }
 

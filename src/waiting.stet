@@ -3,10 +3,13 @@
 // A request that has to wait first posts a notice, and then reads the others'. A circle is complete
 // once its last notice is posted, so that request always sees it.
 import io
+import tasks
 import ./deadlock { Waiter }
+import ./giving_way { Turn }
 import ./inheritance
 import ./lock_folder { time_left }
 import ./notices
+import ./queue
 import ./rules { Hold }
 
 pub type Outcome = acquired | timed_out | would_deadlock(others: List<Waiter>)
@@ -15,6 +18,9 @@ pub type Outcome = acquired | timed_out | would_deadlock(others: List<Waiter>)
 // less often, since a deep chain takes a while to read.
 const first_look = 5s
 const slowest_look = 1m
+
+// An exclusive request that was stopped may be continued, and then comes first again.
+const look_past_stopped = 200ms
 
 pub fn take_turn(folder: Path, wanted: Hold, chain_lines: [Text], timeout: Duration) -> Outcome {
   claim before lock_folder.acquire(locks, hold, _) { locks == folder and hold == wanted }
@@ -37,7 +43,7 @@ pub fn take_turn(folder: Path, wanted: Hold, chain_lines: [Text], timeout: Durat
 
   // All its waiting is done by `wait_as`, for the request as it last found it.
   claim never uses lock_folder.acquire except [take_at_once, wait_as]
-  claim before wait_as(locks, own, _, _) {
+  claim before wait_as(locks, own, _, _, _) {
     locks == folder and last inheritance.as_waiter(folder, wanted, _) returned own
   }
 
@@ -46,23 +52,53 @@ pub fn take_turn(folder: Path, wanted: Hold, chain_lines: [Text], timeout: Durat
   }
 
   started = Clock.monotonic()
-  if take_at_once(folder, wanted) { return :acquired }
+  var turn = Turn.new(folder, wanted)
+  if take_at_once(folder, wanted, chain_lines, edit turn) { return :acquired }
+  if time_left(timeout, started) == 0s { return :timed_out }
+
+  place = queue.take_place(folder, wanted)
+    else return keep_waiting(folder, wanted, chain_lines, edit turn, timeout, started)
+  outcome = tasks.cancel_when(
+    () => keep_waiting(folder, wanted, chain_lines, edit turn, timeout, started),
+    () => place.keep(),
+  )
+
+  place.leave()
+  outcome
+}
+
+fn take_at_once(folder: Path, wanted: Hold, chain_lines: [Text], edit turn: Turn) -> Bool {
+  claim before lock_folder.acquire(_, _, patience) { patience == 0s }
+
+  may_try =
+    turn.is_first() or turn.give_way(folder, inheritance.as_waiter(folder, wanted, chain_lines), 0s)
+  may_try and lock_folder.acquire(folder, wanted, 0s)
+}
+
+fn keep_waiting(
+  folder: Path,
+  wanted: Hold,
+  chain_lines: [Text],
+  edit turn: Turn,
+  timeout: Duration,
+  started: MonotonicTime,
+) -> Outcome {
   while time_left(timeout, started) > 0s {
     own = inheritance.as_waiter(folder, wanted, chain_lines)
-    if wait_as(folder, own, timeout, started) is some(outcome) { return outcome }
+    if wait_as(folder, own, edit turn, timeout, started) is some(outcome) { return outcome }
   }
 
   :timed_out
 }
 
-fn take_at_once(folder: Path, wanted: Hold) -> Bool {
-  claim before lock_folder.acquire(_, _, patience) { patience == 0s }
-
-  lock_folder.acquire(folder, wanted, 0s)
-}
-
 // Returns none if what the request holds is no longer as `own` says.
-fn wait_as(folder: Path, own: Waiter, timeout: Duration, started: MonotonicTime) -> Outcome? {
+fn wait_as(
+  folder: Path,
+  own: Waiter,
+  edit turn: Turn,
+  timeout: Duration,
+  started: MonotonicTime,
+) -> Outcome? {
   claim if succeeds {
     (result is some(:acquired)) == (lock_folder.acquire returned true)
   }
@@ -89,7 +125,7 @@ fn wait_as(folder: Path, own: Waiter, timeout: Duration, started: MonotonicTime)
   }
 
   // Nobody can be waiting for a request that holds nothing.
-  if own.held.is_empty() { return wait(folder, own, timeout, started) }
+  if own.held.is_empty() { return wait(folder, own, edit turn, timeout, started) }
 
   notice = notices.post(folder, own)
   var survey = notices.Survey.new()
@@ -108,7 +144,7 @@ fn wait_as(folder: Path, own: Waiter, timeout: Duration, started: MonotonicTime)
     }
   }
 
-  outcome = wait(folder, own, timeout, started)
+  outcome = wait(folder, own, edit turn, timeout, started)
   notice.withdraw()
   outcome
 }
@@ -123,14 +159,31 @@ spec fn is_cleared(folder: Path, own: Waiter) -> Bool {
     and last deadlock.circle(own, _) returned none
 }
 
-fn wait(folder: Path, own: Waiter, timeout: Duration, started: MonotonicTime) -> Outcome? {
+fn wait(
+  folder: Path,
+  own: Waiter,
+  edit turn: Turn,
+  timeout: Duration,
+  started: MonotonicTime,
+) -> Outcome? {
   loop {
     until_look = max(first_look, min(Clock.monotonic() - started, slowest_look))
     patience = min(until_look, time_left(timeout, started))
-    if lock_folder.acquire(folder, own.wanted.hold, patience) { return :acquired }
+    if take_in_turn(folder, own, edit turn, patience) { return :acquired }
     if time_left(timeout, started) == 0s { return :timed_out }
     if inheritance.as_waiter(folder, own.wanted.hold, own.chain_lines).held != own.held {
       return none
     }
   }
+}
+
+// Returns false if the time runs out, and may do so sooner.
+fn take_in_turn(folder: Path, own: Waiter, edit turn: Turn, timeout: Duration) -> Bool {
+  started = Clock.monotonic()
+  if not turn.give_way(folder, own, timeout) { return false }
+
+  is_first = turn.is_first()
+  remaining = time_left(timeout, started)
+  patience = if is_first { remaining } else { min(remaining, look_past_stopped) }
+  lock_folder.acquire(folder, own.wanted.hold, patience)
 }

@@ -3,18 +3,6 @@
 set -e
 . "$(dirname "$0")/helpers.sh"
 
-# Waits until the request with this process ID has its place in line, or has posted its notice.
-script await_open <<'END'
-for _ in $(seq 1500); do
-  ls -l "/proc/$1/fd" 2> /dev/null | grep -q "$2" && exit 0
-  sleep 0.02
-done
-echo "gave up waiting for process $1 to open $2" >&2
-exit 99
-END
-echo './await_open "$1" /.queued-' | script await_place
-echo './await_open "$1" "/waiting/[0-9a-f]"' | script await_notice
-
 # Runs a script inside a hold on a, and compares what it prints with these lines.
 prints() {
   script case
@@ -36,9 +24,9 @@ prints "first reader" writer "second reader" <<'END'
 nestlock --shared b sh -c 'hold first; echo first reader' &
 await first.in
 nestlock b echo writer &
-./await_place $!
+await_place $!
 nestlock --shared b echo second reader &
-./await_notice $!
+await_notice_of $!
 touch first.out
 wait
 END
@@ -49,7 +37,7 @@ nestlock --shared b hold first &
 await first.in
 nestlock --timeout 3s b echo writer 2> /dev/null &
 writer=$!
-./await_place $writer
+await_place $writer
 exits 124 nestlock --shared --timeout 0s b true
 exits 124 nestlock --shared --timeout 100ms b true
 nestlock --shared --timeout 0s c true
@@ -65,7 +53,7 @@ nestlock --shared a hold first &
 await first.in
 nestlock a echo writer &
 writer=$!
-./await_place $writer
+await_place $writer
 exits 124 nestlock --shared --timeout 0s a true
 kill -KILL $writer
 wait $writer 2> /dev/null || true
@@ -79,7 +67,7 @@ prints child writer <<'END'
 nestlock --shared b sh -c 'hold first; nestlock --shared --timeout 0s b echo child' &
 await first.in
 nestlock b echo writer &
-./await_place $!
+await_place $!
 touch first.out
 wait
 END
@@ -91,13 +79,60 @@ nestlock --shared a sh -c 'hold two; nestlock b echo two' &
 await one.in
 await two.in
 nestlock a echo three &
-./await_place $!
+await_place $!
 touch one.out
 await one.go
-./await_notice "$(cat pid)"
+await_notice_of "$(cat pid)"
 touch two.out
 wait
 END
+
+# A circle that's already there doesn't even cost a request with no time to wait.
+prints ahead <<'END'
+nestlock -s a sh -c 'hold two; echo $$ > pid; touch two.go; exec nestlock b true' &
+nestlock b sh -ec '
+  hold one
+  exits 124 nestlock -s -t 0s a true
+  touch two.out
+  await two.go
+  await_notice_of "$(cat pid)"
+  nestlock -s -t 0s a echo ahead' &
+await one.in
+await two.in
+nestlock a true &
+await_place $!
+touch one.out
+wait
+END
+
+# Nor does a request give way to one that waits for a hold that its caller took late, by flock(1).
+script late <<'END'
+nestlock a sh -c 'hold child; nestlock -s -t 0s b echo child' &
+await child.in
+exec 9> locks/b.0.lock
+flock --shared 9
+touch taken.go
+wait $!
+END
+prints child writer <<'END'
+./late &
+await taken.go
+nestlock b echo writer &
+await_place $!
+touch child.out
+wait
+END
+
+# A lock's name can be as long as its file's allows.
+long=$(printf 'x%0247d' 0)
+echo "$long" >> locks/ranks
+nestlock -s "$long" hold long &
+await long.in
+nestlock "$long" true &
+await_place $!
+exits 124 nestlock -s -t 0s "$long" true
+touch long.out
+wait
 
 test "$(ls -A locks | grep -v '\.lock$' | xargs)" = "ranks waiting"
 test -z "$(ls -A locks/waiting)"

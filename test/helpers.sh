@@ -36,7 +36,20 @@ fi
 mv "errors.$$" errors
 END
 
-chmod +x bin/await bin/hold bin/exits
+# Each waits until the request with this process ID has its place in line, or has posted its notice.
+cat > bin/await_open <<'END'
+#!/bin/sh
+for _ in $(seq 1500); do
+  ls -l "/proc/$1/fd" 2> /dev/null | grep -q "$2" && exit 0
+  sleep 0.02
+done
+echo "gave up waiting for process $1 to open $2" >&2
+exit 99
+END
+printf '#!/bin/sh\nawait_open "$1" /.queued-\n' > bin/await_place
+printf '#!/bin/sh\nawait_open "$1" "/waiting/[0-9a-f]"\n' > bin/await_notice_of
+
+chmod +x bin/await* bin/hold bin/exits
 export PATH="$PWD/bin:$PATH" NESTLOCK_DIR="$PWD/locks"
 unset NESTLOCK_CHAIN
 

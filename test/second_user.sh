@@ -33,6 +33,21 @@ wait
 umask 077
 test "$(nestlock c ./second nestlock -t 0s c sh -c umask)" = 0077
 
+# One gives way to the other, and clears its place away once it's killed.
+nestlock -s b hold reader &
+await reader.in
+nestlock b true &
+writer=$!
+await_place $writer
+exits 124 ./second nestlock -s -t 0s b true
+exits 124 ./second nestlock a nestlock -s -t 100ms b true
+kill -KILL $writer
+wait $writer 2> /dev/null || true
+./second nestlock -s -t 0s b true
+test -z "$(find locks -name '.queued-*')"
+touch reader.out
+wait
+
 # A circle between them is refused.
 script crossed <<'END'
 nestlock a sh -c 'touch forward.in; await backward.in; nestlock -t 20s b true' &
@@ -58,9 +73,27 @@ await again.in
 exits 125 ./second nestlock a nestlock -t 50ms b true
 touch again.out
 wait
+
+# Until then, a request that can't post a notice goes ahead, where giving way would have it fail.
+nestlock -s b hold unrepaired &
+await unrepaired.in
+nestlock b true &
+await_place $!
+./second nestlock a nestlock -s -t 20s b true
+touch unrepaired.out
+wait
+
 rm -rf locks/*.lock locks/waiting
 nestlock b hold repaired &
 await repaired.in
 exits 124 ./second nestlock a nestlock -t 50ms b true
 touch repaired.out
+wait
+
+# A user who can write a lock's file, but not the folder, can still wait for it.
+chmod 755 locks
+nestlock b hold last &
+await last.in
+exits 124 ./second nestlock -t 50ms b true
+touch last.out
 wait

@@ -1,0 +1,59 @@
+// Has a shared request wait behind the exclusive ones that came first, unless that would hang.
+//
+// Giving way never counts towards a deadlock, so it gets nobody refused. Instead the request that
+// gives way keeps watching the notices, and goes ahead as soon as it finds itself in a circle.
+import tasks
+import ./deadlock { Waiter }
+import ./lock_folder { time_left }
+import ./notices { Survey }
+import ./queue
+import ./rules { Hold }
+
+// It looks less often in a crowd, where everyone lists everyone's notices.
+const quickest_look = 50ms
+const slowest_look = 1s
+const delay_per_notice = 1ms
+
+pub type Turn { ahead: queue.Ahead, survey: Survey }
+
+pub fn Turn.new(folder: Path, wanted: Hold) -> Turn {
+  Turn { ahead: queue.ahead_of(folder, wanted), survey: Survey.new() }
+}
+
+// Once it is, it stays so. It always is for an exclusive request.
+pub fn Turn.is_first(edit self) -> Bool { @ahead.look() is :gone }
+
+// Waits until the request may try its lock. Returns false if the time runs out.
+pub fn Turn.give_way(edit self, folder: Path, own: Waiter, timeout: Duration) -> Bool {
+  started = Clock.monotonic()
+  var has_searched = false
+  while @ahead.look() is :waiting {
+    // Nobody can be waiting for a request that holds nothing.
+    if not own.held.is_empty() and might_hang(edit @survey, folder, own, has_searched) {
+      return true
+    }
+
+    has_searched = true
+    remaining = time_left(timeout, started)
+    if remaining == 0s { return false }
+    pause = min(quickest_look + delay_per_notice * @survey.size(), slowest_look)
+    _ = tasks.sleep(min(pause, remaining))
+  }
+
+  true
+}
+
+// `has_searched` says that this survey showed no circle last time. Only a new notice can close one.
+fn might_hang(edit survey: Survey, folder: Path, own: Waiter, has_searched: Bool) -> Bool {
+  // It couldn't wait safely without the notices, and giving way mustn't make it fail.
+  if not notices.can_post(folder) { return true }
+
+  has_news = survey.update(folder, own)
+  if has_searched and not has_news { return false }
+  if not deadlock.is_in_circle_if_giving_way(own, survey.waiters()) { return false }
+
+  // Some of those may have been killed since they were read.
+  survey = Survey.new()
+  _ = survey.update(folder, own)
+  deadlock.is_in_circle_if_giving_way(own, survey.waiters())
+}
