@@ -149,14 +149,26 @@ pub fn is_in_circle_if_giving_way(own: Waiter, others: [Waiter]) -> Bool {
   }
 
   // So it never gives way to a request that's waiting for its own caller.
-  claim if own.held.any(held => {
-    held.folder == own.wanted.folder
-      and held.hold.conflicts_with(Hold { ..own.wanted.hold, mode: :exclusive })
-  }) {
-    result
+  claim if is_held_up(own, own) { result }
+
+  in_line = others.map(other => as_exclusive(other))
+  changed_own = as_exclusive(own)
+  prove stands_for(changed_own, own) and all_stand_for(in_line, others)
+  if circle(changed_own, in_line) is some(changed) {
+    proof is_in_line_too(own, others, changed_own, in_line, changed)
+    return true
   }
 
-  circle(as_exclusive(own), others.map(other => as_exclusive(other))) is not none
+  prove every members: List<Waiter> {
+    not (are_among(members, others) and is_circle_in_line(own, members))
+  } by {
+    if are_among(members, others) and is_circle_in_line(own, members) {
+      is_found_too(own, others, changed_own, in_line, members)
+    }
+  }
+
+  prove not is_circle_in_line(own, [])
+  false
 }
 
 fn as_exclusive(waiter: Waiter) -> Waiter {

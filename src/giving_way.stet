@@ -9,7 +9,6 @@ import ./notices { Survey }
 import ./queue
 import ./rules { Hold }
 
-// It looks less often in a crowd, where everyone lists everyone's notices.
 const quickest_look = 50ms
 const slowest_look = 1s
 const delay_per_notice = 1ms
@@ -25,6 +24,22 @@ pub fn Turn.is_first(edit self) -> Bool { @ahead.look() is :gone }
 
 // Waits until the request may try its lock. Returns false if the time runs out.
 pub fn Turn.give_way(edit self, folder: Path, own: Waiter, timeout: Duration) -> Bool {
+  // It goes ahead exactly when it finds nobody waiting ahead of it, a circle, or no way to look for
+  // one.
+  claim if succeeds {
+    result
+      == (not (last queue.Ahead.look returned :waiting)
+        or last deadlock.is_in_circle_if_giving_way(own, _) returned true
+        or last notices.can_post(folder) returned false)
+  }
+
+  claim if succeeds { queue.Ahead.look returned _ }
+  claim if succeeds and not result { last time_left(timeout, _) returned 0s }
+
+  // It never gives way, for any time, until it has looked for a circle.
+  claim before pause(_, _) { has_looked(own) }
+  claim if succeeds and not result { has_looked(own) }
+
   started = Clock.monotonic()
   var has_searched = false
   while @ahead.look() is :waiting {
@@ -36,11 +51,20 @@ pub fn Turn.give_way(edit self, folder: Path, own: Waiter, timeout: Duration) ->
     has_searched = true
     remaining = time_left(timeout, started)
     if remaining == 0s { return false }
-    pause = min(quickest_look + delay_per_notice * @survey.size(), slowest_look)
-    _ = tasks.sleep(min(pause, remaining))
+    pause(@survey.size(), remaining)
   }
 
   true
+}
+
+// It looks less often in a crowd, where everyone lists everyone's notices.
+fn pause(notice_count: Size, remaining: Duration) {
+  until_look = min(quickest_look + delay_per_notice * notice_count, slowest_look)
+  _ = tasks.sleep(min(until_look, remaining))
+}
+
+spec fn has_looked(own: Waiter) -> Bool {
+  own.held.is_empty() or last deadlock.is_in_circle_if_giving_way(own, _) returned false
 }
 
 // `has_searched` says that this survey showed no circle last time. Only a new notice can close one.

@@ -26,19 +26,36 @@ pub fn take_turn(folder: Path, wanted: Hold, chain_lines: [Text], timeout: Durat
   claim before lock_folder.acquire(locks, hold, _) { locks == folder and hold == wanted }
   claim if succeeds { (result is :acquired) == (lock_folder.acquire returned true) }
 
-  // It only times out after it has tried, and a wait has used up the time.
+  // It only times out after it has tried or given way, and a wait has used up the time.
   claim if succeeds and result is :timed_out {
-    lock_folder.acquire returned false and has_run_out(timeout)
+    (lock_folder.acquire returned false or Turn.give_way returned false) and has_run_out(timeout)
+  }
+
+  // It only tries the lock once those who were in line for it are gone, or it's done giving way.
+  claim before queue.ahead_of(locks, hold) { locks == folder and hold == wanted }
+  claim before lock_folder.acquire(_, _, _) {
+    last queue.Ahead.look returned :gone or last Turn.give_way returned true
+  }
+
+  // An exclusive request doesn't wait until it has asked for a place in line, and keeps it
+  // meanwhile.
+  claim before wait_as(_, _, _, _, _) {
+    queue.take_place(folder, wanted) returned _ and queue.Place.leave never called
   }
 
   // No wait for any lock, even a notice's, is longer than the timeout.
   claim before io.File.lock(_, patience, _) { patience <= max(timeout, 0s) }
   claim before io.Folder.lock(_, patience, _) { patience <= max(timeout, 0s) }
   claim never uses io.lock
+  claim before Turn.give_way(_, _, _, patience) { patience <= max(timeout, 0s) }
 
   // It never waits for over a minute without looking again at what it and its callers hold.
   claim before lock_folder.acquire(_, _, patience) {
     patience <= 1m and after lock_folder.acquire returned _ { inheritance.as_waiter returned _ }
+  }
+
+  claim before Turn.give_way(_, _, _, patience) {
+    patience <= 1m and after Turn.give_way returned _ { inheritance.as_waiter returned _ }
   }
 
   // All its waiting is done by `wait_as`, for the request as it last found it.
@@ -48,7 +65,7 @@ pub fn take_turn(folder: Path, wanted: Hold, chain_lines: [Text], timeout: Durat
   }
 
   claim if succeeds and result is :would_deadlock(circle) {
-    last deadlock.circle returned some(circle)
+    last find_deadlock returned some(circle)
   }
 
   started = Clock.monotonic()
@@ -69,6 +86,7 @@ pub fn take_turn(folder: Path, wanted: Hold, chain_lines: [Text], timeout: Durat
 
 fn take_at_once(folder: Path, wanted: Hold, chain_lines: [Text], edit turn: Turn) -> Bool {
   claim before lock_folder.acquire(_, _, patience) { patience == 0s }
+  claim before Turn.give_way(_, _, _, patience) { patience == 0s }
 
   may_try =
     turn.is_first() or turn.give_way(folder, inheritance.as_waiter(folder, wanted, chain_lines), 0s)
@@ -105,12 +123,15 @@ fn wait_as(
 
   claim if succeeds and result is some(:timed_out) { has_run_out(timeout) }
   claim if succeeds and result is some(:would_deadlock(circle)) {
-    last deadlock.circle returned some(circle)
+    last find_deadlock returned some(circle)
   }
 
   // It only waits if it holds nothing, or if its notice is up and its latest search found no
   // circle.
   claim before lock_folder.acquire(_, _, _) { own.held.is_empty() or is_cleared(folder, own) }
+  claim before Turn.give_way(_, locks, waiter, _) {
+    locks == folder and waiter == own and (own.held.is_empty() or is_cleared(folder, own))
+  }
 
   // It only goes on waiting if it holds just what it did then.
   claim before lock_folder.acquire(_, _, _) {
@@ -119,7 +140,7 @@ fn wait_as(
 
   // It searches among all the notices that it has read, and reads them only after posting its own.
   claim before notices.Survey.update(_, _, _) { notices.post(folder, own) returned _ }
-  claim before deadlock.circle(waiter, others) {
+  claim before find_deadlock(waiter, others) {
     notices.Survey.update(_, folder, waiter) returned _
       and (last notices.Survey.waiters returned others or last notices.read_all returned others)
   }
@@ -130,7 +151,7 @@ fn wait_as(
   notice = notices.post(folder, own)
   var survey = notices.Survey.new()
   _ = survey.update(folder, own)
-  if deadlock.circle(own, survey.waiters()) is not none {
+  if find_deadlock(own, survey.waiters()) is not none {
     // Several requests may have seen the circle at once. They look again, one at a time, so that
     // only one of them is refused.
     _one_at_a_time = notices.lock_boards(survey.boards, time_left(timeout, started)) else {
@@ -138,7 +159,7 @@ fn wait_as(
       return :timed_out
     }
 
-    if deadlock.circle(own, notices.read_all(survey.boards)) is some(circle) {
+    if find_deadlock(own, notices.read_all(survey.boards)) is some(circle) {
       notice.withdraw()
       return :would_deadlock(circle)
     }
@@ -149,6 +170,13 @@ fn wait_as(
   outcome
 }
 
+// Only this search can get a request refused. Giving way has its own.
+fn find_deadlock(own: Waiter, others: [Waiter]) -> List<Waiter>? {
+  claim result == deadlock.circle(own, others)
+
+  deadlock.circle(own, others)
+}
+
 spec fn has_run_out(timeout: Duration) -> Bool {
   lock_folder.time_left(timeout, _) returned 0s or notices.lock_boards returned none
 }
@@ -156,7 +184,7 @@ spec fn has_run_out(timeout: Duration) -> Bool {
 spec fn is_cleared(folder: Path, own: Waiter) -> Bool {
   notices.post(folder, own) returned _
     and notices.Notice.withdraw never called
-    and last deadlock.circle(own, _) returned none
+    and last find_deadlock(own, _) returned none
 }
 
 fn wait(

@@ -79,3 +79,71 @@ proof fn nobody_new_hangs(own: Waiter, others: [Waiter], is_reached: [Bool]) {
     stuck_without(own, others, is_reached, group)
   }
 }
+
+// Whether `changed` is `waiter`, but for wanting its file exclusively.
+spec fn stands_for(changed: Waiter, waiter: Waiter) -> Bool {
+  changed.held == waiter.held
+    and changed.wanted.folder == waiter.wanted.folder
+    and changed.wanted.hold.lock == waiter.wanted.hold.lock
+    and changed.wanted.hold.level == waiter.wanted.hold.level
+    and changed.wanted.hold.mode is :exclusive
+}
+
+spec fn all_stand_for(changed: [Waiter], waiters: [Waiter]) -> Bool {
+  changed.size == waiters.size and every i in 0..waiters.size { stands_for(changed[i], waiters[i]) }
+}
+
+proof fn same_circle(own: Waiter, members: [Waiter], changed_own: Waiter, changed: [Waiter]) {
+  require stands_for(changed_own, own), all_stand_for(changed, members)
+  claim is_circle(changed_own, changed) == is_circle_in_line(own, members)
+
+  ring = [own] + members + [own]
+  changed_ring = [changed_own] + changed + [changed_own]
+  prove all_stand_for(changed_ring, ring)
+  prove every i in 0..=members.size {
+    is_kept_out(changed_ring[i], changed_ring[i + 1]) == is_held_up(ring[i], ring[i + 1])
+  }
+}
+
+// Returns what `to` has at the positions where `from` has these members.
+spec fn counterparts(members: [Waiter], from: [Waiter], to: [Waiter]) -> [Waiter] {
+  members.map(member => to.get(from.find(member) else 0) else member)
+}
+
+proof fn is_in_line_too(
+  own: Waiter,
+  others: [Waiter],
+  changed_own: Waiter,
+  in_line: [Waiter],
+  changed: [Waiter],
+) {
+  require stands_for(changed_own, own), all_stand_for(in_line, others)
+  require are_among(changed, in_line), is_circle(changed_own, changed)
+  claim any members: List<Waiter> {
+    are_among(members, others) and is_circle_in_line(own, members)
+  }
+
+  found = counterparts(changed, in_line, others)
+  prove all_stand_for(changed, found)
+  same_circle(own, found, changed_own, changed)
+  prove are_among(found, others) and is_circle_in_line(own, found)
+}
+
+proof fn is_found_too(
+  own: Waiter,
+  others: [Waiter],
+  changed_own: Waiter,
+  in_line: [Waiter],
+  members: [Waiter],
+) {
+  require stands_for(changed_own, own), all_stand_for(in_line, others)
+  require are_among(members, others), is_circle_in_line(own, members)
+  claim any changed: List<Waiter> {
+    are_among(changed, in_line) and is_circle(changed_own, changed)
+  }
+
+  found = counterparts(members, others, in_line)
+  prove all_stand_for(found, members)
+  same_circle(own, members, changed_own, found)
+  prove are_among(found, in_line) and is_circle(changed_own, found)
+}
