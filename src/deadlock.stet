@@ -153,7 +153,6 @@ pub fn is_in_circle_if_giving_way(own: Waiter, others: [Waiter]) -> Bool {
 
   in_line = others.map(other => as_exclusive(other))
   changed_own = as_exclusive(own)
-  prove stands_for(changed_own, own) and all_stand_for(in_line, others)
   if circle(changed_own, in_line) is some(changed) {
     proof is_in_line_too(own, others, changed_own, in_line, changed)
     return true

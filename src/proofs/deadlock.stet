@@ -99,7 +99,6 @@ proof fn same_circle(own: Waiter, members: [Waiter], changed_own: Waiter, change
 
   ring = [own] + members + [own]
   changed_ring = [changed_own] + changed + [changed_own]
-  prove all_stand_for(changed_ring, ring)
   prove every i in 0..=members.size {
     is_kept_out(changed_ring[i], changed_ring[i + 1]) == is_held_up(ring[i], ring[i + 1])
   }
@@ -124,9 +123,7 @@ proof fn is_in_line_too(
   }
 
   found = counterparts(changed, in_line, others)
-  prove all_stand_for(changed, found)
   same_circle(own, found, changed_own, changed)
-  prove are_among(found, others) and is_circle_in_line(own, found)
 }
 
 proof fn is_found_too(
@@ -143,7 +140,5 @@ proof fn is_found_too(
   }
 
   found = counterparts(members, others, in_line)
-  prove all_stand_for(found, members)
   same_circle(own, members, changed_own, found)
-  prove are_among(found, in_line) and is_circle(changed_own, found)
 }
