@@ -2,24 +2,13 @@
 
 ## Open questions about the spec
 
-- **May a script reenter a lock while it holds a later-ranked one?** The spec says that a child can
-  reenter its parent's lock, and also that requests out of rank are refused. Here the ranking
-  governs only locks that the chain doesn't hold yet, so the reentry is allowed. That lets two
-  siblings end up waiting for each other, so the request that would close such a circle is refused
-  before it waits. Whether that happens depends on timing.
-- **What happens to a script that has the variable but not the descriptors?** It's refused. Queueing
-  it as a stranger could leave it waiting for the very script that started it.
-- **Does a lock have to survive a command that unlocks it on purpose?** It doesn't today. The spec
-  passes locks down as descriptors, and Linux lets any process that has one unlock it for all, as with
-  `flock -u 100`. Only a lock that's kept out of the command's reach, in a process of its own, could
-  prevent that, and it would end when that process was killed. So rules 2 and 6 cover whatever exits,
-  is killed or closes its descriptors, but not a script that unlocks one or removes its file.
-- **Should waiters be served in order?** They aren't, so overlapping shared holds can keep an exclusive
-  request waiting for good. A queue would end that, but new shared requests would then wait behind it,
-  which gives circles that today's scripts don't have.
-- **Should a lock's file with a hard link outside its folder be an error?** It isn't, so that a backup by
-  links does no harm. But if a folder of locks is copied with `cp -al` and both are used, scripts that
-  cross them can hang, against rule 7. The alternative is to fail on any file that has two links.
+- **What if the request that was given way to then asks for a lock that the other's caller holds?** Say a
+  script has b, and gives way as it reenters a. The exclusive request gets a, and its command asks for b.
+  Nothing showed that beforehand, and by then rules 2 and 7 leave no way out, so that command's request is
+  refused, against rule 11. It takes scripts that cross their locks, which can be refused by timing anyway.
+  The alternative is that a request which holds a lock never gives way, against rule 10.
+- **Should a folder that can be written but not listed, as with mode 733, work?** It fails with 125. Rules
+  1 and 10 need the listing, to find hard links and places in line.
 
 ## Rules that must always hold
 
@@ -32,17 +21,33 @@
    waiting, and its command doesn't run.
 5. A refusal shows the chain of scripts, and where each lock was first acquired.
 6. A lock is held for as long as anything that inherited it is running, and no longer, whoever is
-   killed.
+   killed. This and rule 2 don't cover a script that unlocks a descriptor, or removes a held lock's file.
 7. Scripts never hang because each is waiting for a lock that another holds, in one folder or several.
+   That doesn't cover hard links between folders.
 8. Whoever can read the ranking, and can list and write the folder, can take, reenter and wait for its
    locks, whoever came first and whatever their umask. These rules hold between users as for one.
 9. Nothing that nestlock makes is writable by someone who can't write the folder. This outranks rule 8.
+10. A later shared request doesn't get in ahead of a waiting exclusive one, unless it reenters a hold that
+    the other waits for, giving way would close a circle, or the other is stopped.
+11. Giving way never makes a script wait for its own caller, and never gets a request refused, but for the
+    open question above.
 
 ## Other rules
 
 - A lock's name has letters, digits, `-`, `_` and `.`, and doesn't start with `-` or `.`. In the
   ranking, `#` starts a comment, and a repeated name is an error.
 - Options go before the lock's name. A `--` after it is optional.
+- The ranking governs only locks that the chain doesn't hold yet, so a held lock may be reentered beneath a
+  later-ranked one. If siblings would then wait for each other, the request that closes the circle is refused.
+- A script that has the variable but not the descriptors is refused.
+- A shared request gives way only to the exclusive ones that were waiting when it came. A stopped one holds
+  it back for up to 8 s, and again once it's continued. One that gets no time to run counts as stopped.
+- In deciding whether giving way would close a circle, every waiting shared request counts as giving way,
+  even if it's stopped or about to get in. Several in one circle may all go ahead.
+- A shared request that holds a lock doesn't give way if its user can't write `DIR/waiting`. Nobody gives
+  way to a user who can't write the folder, or to flock(1).
+- A waiting exclusive request keeps an empty file in DIR, named `.queued-` and more. If it's killed, that
+  stays until another request for the lock is shared or has to wait.
 - Shared holds follow the ranking too. A shared child of an exclusive hold takes turns with its
   exclusive siblings.
 - A parent isn't paused while its child has reentered. Only requests take turns.

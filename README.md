@@ -47,9 +47,9 @@ chain of scripts, outermost first:
 | Exit code | Meaning |
 |-|-|
 | 123 | Refused: the lock is out of rank or not ranked, is wanted exclusively beneath a shared hold, or would deadlock, or a caller's hold can't be verified |
-| 124 | `--timeout` ran out. Without that option it waits for as long as it takes |
+| 124 | `--timeout` ran out, while waiting or giving way. Without that option it waits for as long as it takes |
 | 2, 125 | The command line is wrong, or something else failed, such as reading the ranking |
-| 126, 127 | The command can't be run, or wasn't found |
+| 126, 127 | The command can't be run, or wasn't found. A script with no #! line is run by /bin/sh |
 | any other | The command's own code, or 128 plus the signal that killed it |
 
 ## How it works
@@ -75,6 +75,22 @@ lock. `NESTLOCK_CHAIN` only supplies the scripts' names.
 - **Each lock needs files of its own.** A symbolic link is an error, and so is using one file under
   two names in a folder. Hard links between two folders, as `cp -al` makes, aren't noticed: the folders
   then share those locks, and scripts that cross them can hang.
+
+## Giving way
+
+While an exclusive request waits, later shared requests for that lock wait behind it, so it gets in
+once the readers that were already in have left. That goes for strangers, and for siblings inside a hold.
+No other order is promised. A shared request still goes ahead if it reenters the hold that the other waits
+for, if the other has been stopped for 8 s, or if giving way would close a circle of waiting requests, even
+one that only closes later.
+
+- **nestlock can't know that two shared commands need each other,** as the ends of a pipe do. In
+  `nestlock -s a produce | nestlock -s a consume`, an exclusive request that comes between the two can hang
+  all three. Put both inside one hold: `nestlock -s a sh -c 'produce | consume'`.
+- **Nor can it know what a command will ask for.** If the exclusive request gets in, and then asks for a
+  lock that's held above the one that gave way, that's a deadlock like any other, and it's refused. Scripts
+  in one folder avoid this by taking locks in the order of their ranks, even to reenter them.
+- **A circle through several folders is only seen** by requests that can read them, as above.
 
 ## Several users
 
@@ -126,18 +142,29 @@ The proofs take Stet's standard library, and the kernel's flock, at their word.
   others', and found no circle. It never waits over a minute for the lock without looking again at what
   it holds, and only waits on if that hasn't changed. That the notices list the right holds, that its own
   stays up, and that it reads all that matter while others come and go, is only tested.
+- A request only tries its lock once those whom it found in line are gone or stopped, it has found that
+  giving way would close a circle, or it can't post a notice. If it holds something, it doesn't give way
+  until it has looked for such a circle. Among the requests that it has read about, that search finds one
+  exactly if there is one, counting every shared request as giving way, and always if its own caller was
+  found to hold the file. An exclusive request asks for a place in line before it waits. Making, renewing,
+  finding and judging the places, and noticing a circle that closes later, are only tested.
 - No single wait for a lock is longer than `--timeout`. A request only times out after it has tried the
-  lock, and has either found no time left or given up on the notices' lock. Counting the time that's left
-  is only tested.
+  lock or given way, and has either found no time left or given up on the notices' lock. Counting the time
+  that's left is only tested.
 
 **Only tested,** mostly by the scripts in test/, with real processes and the real kernel:
 
 - The parts named above, which include telling a locked descriptor from one that's merely open.
 - Deadlocks from end to end, in one folder and across several, and that only one request is refused
   when two close a circle at once. The refusals in one folder are also compared with a model.
+- Giving way from end to end, which is compared with a model over random steps in three folders.
+- Permissions, for each first user and three umasks on nine modes of folder. No test changes user: root
+  without its capabilities plays each, with the files' owners swapped to match.
+- Scripts with no #! line, and telling them from binaries.
 - That a request which is allowed does run its command, and reading the command line and the ranking.
 - Passing through make, with and without `-j`, and keeping its jobserver working.
-- That only notices are removed from the folder. Their names are checked on every call.
+- That only notices, places in line and a request's own drafts are removed from the folder. The names of
+  the first two are checked on every call.
 - The messages, signals, and the lock's lifetime when a wrapper is killed or a command closes or
   unlocks its descriptor.
 - Crowds: random trees of a few hundred scripts, in one folder and in three, 200 siblings, and a chain
@@ -145,4 +172,5 @@ The proofs take Stet's standard library, and the kernel's flock, at their word.
 
 Measured by hand: a request that has to wait 200 deep first spends about a second reading its
 ancestors' descriptors. A chain ends at about 800, where its variable outgrows what Linux allows. Each
-waiting sibling reads all the others' notices, so 1,000 at once take about 30 s on four cores.
+waiting sibling reads all the others' notices, so 1,000 at once take about 30 s on four cores. While
+they give way, 200 siblings keep half a core busy watching for a circle, and 1,000 two cores.
