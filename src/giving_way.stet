@@ -39,6 +39,9 @@ pub fn Turn.give_way(edit self, folder: Path, own: Waiter, timeout: Duration) ->
   // It never gives way, for any time, until it has looked for a circle.
   claim before pause(_, _) { has_looked(own) }
   claim if succeeds and not result { has_looked(own) }
+  claim before deadlock.is_in_circle_if_giving_way(_, others) {
+    Survey.update(_, folder, own) returned _ and last Survey.waiters returned others
+  }
 
   started = Clock.monotonic()
   var has_searched = false

@@ -72,10 +72,10 @@ touch first.out
 wait
 END
 
-# One gives way to three, which waits for two. When two asks for what one has, one goes ahead.
+# One gives way to three, which waits for two. When two asks for what one has, one soon goes ahead.
 prints one two three <<'END'
 nestlock b sh -c 'hold one; echo $$ > pid; touch one.go; exec nestlock --shared a echo one' &
-nestlock --shared a sh -c 'hold two; nestlock b echo two' &
+nestlock --shared a sh -c 'hold two; nestlock -t 3s b echo two' &
 await one.in
 await two.in
 nestlock a echo three &
