@@ -92,9 +92,9 @@ def new_folder(name, mode):
     return name
 
 
-def waits(folder, prefix):
+def code_after_waiting(folder, prefix, timeout):
     with stranger_holding_b(folder):
-        return subprocess.run(prefix + nested(folder, "50ms"), capture_output=True).returncode == 124
+        return subprocess.run(prefix + nested(folder, timeout), capture_output=True).returncode
 
 
 def check(mode, owner, first, umask):
@@ -114,14 +114,14 @@ def check(mode, owner, first, umask):
     # The limits in README.md: the folder of notices has just one owner and one group.
     has_group = first == ROOT or first[1] == 2000 or mode & 0o2000 or mode >> 3 & 7 == mode & 7
     for user in users:
-        with acting_as(folder, user) as prefix:
-            taken = subprocess.run(prefix + nested(folder, "20s"), capture_output=True)
-            has_waited = waits(folder, prefix)
-        assert taken.returncode == (0 if can_write(folder, user) else 125), (case, user, taken)
-
         is_left_out = user == LONE_OWNER and first != ROOT and mode & 3 != 3
         is_shared = has_group and not is_left_out and (first == ROOT or can_write(folder, owner))
-        assert has_waited == (can_write(folder, user) and (user == first or bool(is_shared))), (case, user)
+        can_wait = can_write(folder, user) and (user == first or is_shared)
+        with acting_as(folder, user) as prefix:
+            taken = subprocess.run(prefix + nested(folder, "20s"), capture_output=True)
+            code = code_after_waiting(folder, prefix, "50ms" if can_wait else "20s")
+        assert taken.returncode == (0 if can_write(folder, user) else 125), (case, user, taken)
+        assert code == (124 if can_wait else 125), (case, user, code)
 
 
 cases = [
@@ -140,5 +140,5 @@ with contextlib.suppress(OSError):
     os.setxattr(folder, "system.posix_acl_access", acl)
 if os.listxattr(folder):
     assert not nested_wait(folder, [])
-    assert waits(folder, PLAIN)
+    assert code_after_waiting(folder, PLAIN, "50ms") == 124
     assert os.getxattr(f"{folder}/waiting", "system.posix_acl_access") == acl

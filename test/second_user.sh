@@ -70,7 +70,7 @@ flock locks/a.0.lock true
 ./second nestlock a nestlock -t 0s a true
 nestlock b hold again &
 await again.in
-exits 125 ./second nestlock a nestlock -t 50ms b true
+exits 125 ./second nestlock a nestlock -t 20s b true
 touch again.out
 wait
 

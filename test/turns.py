@@ -132,6 +132,11 @@ class World:
 
         self.until(is_settled, "someone waits who shouldn't")
 
+        # Several in one circle may all have seen it, and may still be on their way in.
+        if any(each.is_shared and is_in_circle(each, before, waits_or_gives_way) for each in self.waiting):
+            time.sleep(0.5)
+            self.until(is_settled, "someone waits who shouldn't")
+
     def must_wait(self, request):
         has_reason = any(request.conflicts_with(other) for other in self.inside) or any(
             gives_way(request, other) for other in self.waiting
