@@ -2,13 +2,7 @@
 
 ## Open questions about the spec
 
-- **What if the request that was given way to then asks for a lock that the other's caller holds?** Say a
-  script has b, and gives way as it reenters a. The exclusive request gets a, and its command asks for b.
-  Nothing showed that beforehand, and by then rules 2 and 7 leave no way out, so that command's request is
-  refused, against rule 11. It takes scripts that cross their locks, which can be refused by timing anyway.
-  The alternative is that a request which holds a lock never gives way, against rule 10.
-- **Should a folder that can be written but not listed, as with mode 733, work?** It fails with 125. Rules
-  1 and 10 need the listing, to find hard links and places in line.
+None.
 
 ## Rules that must always hold
 
@@ -30,7 +24,15 @@
 10. A later shared request doesn't get in ahead of a waiting exclusive one, unless it reenters a hold that
     the other waits for, giving way would close a circle, or the other is stopped.
 11. Giving way never makes a script wait for its own caller, and never gets a request refused, but for the
-    open question above.
+    limit that README.md gives: the exclusive request gets in, and then asks for a lock that's held above
+    the one that gave way.
+12. The listing has every hold that lasts throughout the call, and none that ended before it, whoever was
+    killed. That doesn't cover the holds that README.md says Linux hides.
+13. `--status` never waits for a lock, and never makes a request wait, time out or be refused, even if it's
+    stopped halfway. It changes nothing in the folder.
+14. Nothing that's kept for the listing and the reports gets a request in or keeps one out, even if it's
+    missing, forged or can't be written.
+15. The folder doesn't grow with the number of past calls.
 
 ## Other rules
 
@@ -82,3 +84,17 @@
 - A hold that the variable doesn't mention is credited to the parent of the process that locked it. If that
   process has exited, as after `flock 9`, it's credited to an unknown script.
 - If `NESTLOCK_CHAIN` is set but can't be read, the request is refused.
+- A folder that can be written but not listed, as with mode 733, fails with 125.
+- A lock is `held` if it has any hold, even just a reentry. One with only waiters is `free`, and they're listed.
+- A command keeps the name that it was given, even after an `exec`.
+- A hold whose time is unknown is ordered by when the process that took it started, or first if that's gone.
+- A reentry whose outer hold has ended, as when a daemon closes one descriptor, is listed at the first depth.
+- A shared request `gives way` only to an exclusive one that it found in line, and that isn't stopped. Otherwise
+  it `waits`.
+- Only holds on the very file that a request wants are in its way, and not their reentries. No waiting request is
+  in an exclusive one's way.
+- A request that's refused for a deadlock before it has waited doesn't say that it's still waiting.
+- If what's in a request's way can't be looked up, its report goes without that part.
+- In a name, marks that turn the direction of text and bytes that aren't UTF-8 show as `?` too.
+- A request keeps a file in DIR, named `.record-` and more, while it waits or holds. If it's killed, or leaves
+  a daemon, that stays until a later request for the same lock and level finds that it has ended.
