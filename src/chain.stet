@@ -45,13 +45,11 @@ fn Chain.action(self, link: Link) -> Text {
     outer.folder == link.folder and outer.hold.lock == link.hold.lock and outer.hold.level == 0
   }) else return "reentered {what}{place}"
 
-  "reentered {what}{place}, first acquired by {label(first.callers[first.callers.size - 1])}"
+  "reentered {what}{place}, first acquired by {first.callers[first.callers.size - 1].label()}"
 }
 
 fn caller_lines(callers: Callers, action: Str) -> List<Text> {
-  var lines = callers.map(caller => label(caller))
+  var lines = callers.map(caller => caller.label())
   lines[lines.size - 1].add(" {action}")
   lines
 }
-
-fn label(caller: Script) -> Text { "{caller.name} (pid {caller.pid})" }

@@ -9,6 +9,8 @@ pub fn Script.of_process(pid: Int) -> Script {
   Script { name: name_of(procfs.command_line(pid)), pid }
 }
 
+pub fn Script.label(self) -> Text { "{@name} (pid {@pid})" }
+
 // Each interpreter's short options: those that mean that it runs no file, those that take a value,
 // and those that only take one in the same word.
 table Interpreter | inline: Str | valued: Str | attached: Str {
