@@ -89,6 +89,13 @@ fn lock_files(folder: Path) -> Map<FileId, Text> {
   names
 }
 
+// Returns the exclusive hold that each of the folder's files stands for.
+pub fn holds_by_file(folder: Path) -> Map<FileId, Hold> {
+  Map.of_pairs(
+    lock_files(folder).filter_map((id, name) => (id, try hold_on_file(name, :exclusive)))
+  )
+}
+
 // Whether the flock is on this hold's own file, in its mode.
 spec fn carries(flock: Flock, hold: Hold, names: Map<FileId, Text>) -> Bool {
   flock.mode == hold.mode and names.get(flock.file) is some(name) and is_file_of(name, hold)

@@ -16,6 +16,7 @@ import ./own_children
 import ./queue
 import ./rules { Mode }
 import ./sharing
+import ./status
 import ./waiting
 
 const refused_code: u8 = 123
@@ -47,6 +48,7 @@ data Options {
   dir: cli.File?,  // the folder of locks, with their ranking in DIR/ranks (default: $NESTLOCK_DIR)
   shared: Bool,  // let other shared holders in
   timeout: Timeout?,  // give up after this long, such as 30s, or 0s not to wait
+  status: Bool,  // run no command, but list who has LOCK and who waits. Leave LOCK out to list all
   lock: Text,
   command: cli.Rest,
 }
@@ -61,9 +63,16 @@ Options is cli.Cli {
   command as "COMMAND"
 }
 
+// `--status` with no LOCK, which std/cli doesn't let Options leave out before its COMMAND.
+data Overview { dir: Text?, status: Bool }
+
+Overview is cli.Cli { dir as "-d --dir DIR" }
+
 data Request { lock: Text, mode: Mode, timeout: Duration, command_line: command.CommandLine }
 
-fn Options.request(self) -> Request {
+type Task = run(Request) | show_status(lock: Text)
+
+fn Options.task(self) -> Task {
   var words = @command.texts()
   if words.first() is some(first) and first.starts_with("-") {
     if first != "--" {
@@ -73,16 +82,21 @@ fn Options.request(self) -> Request {
     _ = words.remove(0)
   }
 
+  if @status {
+    if words.is_empty() and not @shared and @timeout is none { return :show_status(@lock) }
+    fail cli.invalid("nestlock", "--status takes no command, and no option but --dir")
+  }
+
   if words.is_empty() {
     fail cli.invalid("nestlock", "a command is needed after the lock's name")
   }
 
-  Request {
+  :run(Request {
     lock: @lock,
     mode: if @shared { :shared } else { :exclusive },
     timeout: @timeout else forever,
     command_line: words,
-  }
+  })
 }
 
 fn run_locked(folder: Path, request: Request) -> u8 {
@@ -157,18 +171,47 @@ fn refuse(reason: Str, chain_lines: [Text], circle: [Waiter] = []) -> u8 {
   refused_code
 }
 
-fn main() -> u8 {
-  options = cli.read<Options>("nestlock") catch e { return cli.report(e) }
-  request = options.request() catch e { return cli.report(e) }
-  {
-    folder = options.dir?.path()
-      else settings.path("NESTLOCK_DIR")
-      else return cli.report(
-        cli.invalid("nestlock", "name the folder of locks with --dir or NESTLOCK_DIR")
-      )
+fn show_status(folder: Path, only: Text?) -> u8 {
+  ranking = lock_folder.read_ranking(folder)
+  if only is some(lock) and ranking.rank(lock) is none {
+    io.print_error("nestlock: {messages.refusal(:undeclared, lock, ranking)}")
+    return refused_code
+  }
 
-    run_locked(folder, request)
-  } catch e {
-    io.report(failed_code, "nestlock: {e}")
+  locks: List<Text> = if only is some(lock) { [lock] } else { ranking.locks }
+  for line in status.lines(folder, locks) { Console.print(line) }
+  0
+}
+
+fn folder_in_variable() -> Path {
+  settings.path("NESTLOCK_DIR")
+    else fail cli.invalid("nestlock", "name the folder of locks with --dir or NESTLOCK_DIR")
+}
+
+fn run_command_line() -> u8 {
+  options = cli.read<Options>("nestlock") catch e {
+    words = Env.args()
+    if e.reason is not :too_few or not words.any(word => word == "--status") { fail e }
+    overview = cli.parse<Overview>("nestlock", words.map(word => word[..]))
+    return show_status(
+      overview.dir.map(dir => system.any_path(dir)) else folder_in_variable(),
+      none,
+    )
+  }
+
+  task = options.task()
+  folder = options.dir?.path() else folder_in_variable()
+  match task {
+    :run(request) => run_locked(folder, request)
+    :show_status(lock) => show_status(folder, lock)
+  }
+}
+
+fn main() -> u8 {
+  run_command_line() catch e {
+    match e {
+      cli.Error(mistake) => cli.report(mistake)
+      else => io.report(failed_code, "nestlock: {e}")
+    }
   }
 }

@@ -72,21 +72,69 @@ fn locked_descriptors(process: Path) -> List<LockedDescriptor> {
   var found = List<LockedDescriptor>()
   for name in io.list_names("{process}/fdinfo") {
     number = i32.of(name.to_int() else continue) else continue
-
-    // A descriptor may have been closed since the listing, as the listing's own always is.
-    info = io.read("{process}/fdinfo/{name}") catch io.Error { reason: :missing, .. } { continue }
-    flock = flock_in_fdinfo(info.utf8_lossy()) else continue
-
-    // On btrfs, the device in a lock's line isn't the one that stat gives for the same file.
-    link: Path = "{process}/fd/{name}"
-    metadata = file_details.metadata(link.any_links(), true) else continue
-    found.push(LockedDescriptor {
-      number,
-      flock: Flock { ..flock, file: FileId.of(metadata), descriptor: link.display() },
-    })
+    found.push(LockedDescriptor { number, flock: flock_on(process, name) else continue })
   }
 
   found.sorted_by(descriptor => descriptor.number)
+}
+
+fn flock_on(process: Path, number: Str) -> Flock? {
+  // A descriptor may have been closed since the listing, as the listing's own always is.
+  info = io.read("{process}/fdinfo/{number}") catch io.Error { reason: :missing, .. } {
+    return none
+  }
+
+  flock = try flock_in_fdinfo(info.utf8_lossy())
+
+  // On btrfs, the device in a lock's line isn't the one that stat gives for the same file.
+  link: Path = "{process}/fd/{number}"
+  metadata = try file_details.metadata(link.any_links(), true)
+  Flock { ..flock, file: FileId.of(metadata), descriptor: link.display() }
+}
+
+// Returns a process's flocks on files that have one of these names, in any folder, or none if its
+// descriptors can't be read. It's quick enough to ask of every process.
+pub fn flocks_named(pid: Int, names: Set<Text>) -> List<Flock>? {
+  {
+    links = io.Folder.open_to_read("/proc/{pid}/fd")
+    var flocks = List<Flock>()
+    for number in links.list_names() {
+      target = file_details.link_target_in(links, number) catch e {
+        if e.reason is :denied { return none } else { continue }
+      }
+
+      name = (target.cut_last('/').1 else continue).utf8() else continue
+      if names.has(name) { flocks.push(flock_on("/proc/{pid}", number) else continue) }
+    }
+
+    flocks
+  } catch _ {
+    none
+  }
+}
+
+// Linux fills each read of /proc/locks afresh, with up to this much.
+const page_size = 4096
+
+// Returns the flocks of every user, perhaps more than once.
+//
+// If locks end between two reads, the table moves up, and the lines at that break are skipped. So a
+// long one is read three times, with the breaks in different places.
+pub fn all_flocks() -> List<Flock> {
+  var text = read_lock_table(page_size)
+  if text.size > page_size / 2 {
+    text += read_lock_table(page_size / 3) + read_lock_table(page_size * 2 / 3)
+  }
+
+  text.lines().filter_map(line => parse_flock(line))
+}
+
+fn read_lock_table(first_size: Size) -> Text {
+  file = io.open("/proc/locks") catch io.Error { reason: :missing | :denied, .. } { return "" }
+  var bytes = List.filled(first_size, u8(0))
+  bytes.truncate(file.read_at(0, edit bytes))
+  file.read_with(at: bytes.size, chunk => bytes.extend(chunk))
+  bytes.utf8_lossy()
 }
 
 fn flock_in_fdinfo(info: Str) -> Flock? {
@@ -159,9 +207,10 @@ pub fn ancestors(own: Status, stops: [Int]) -> List<Int> {
   pids
 }
 
+pub fn all_pids() -> List<Int> { io.list_names("/proc").filter_map(name => name.to_int()) }
+
 pub fn children(own: Status) -> List<Int> {
-  pids = io.list_names("/proc").filter_map(name => name.to_int())
-  pids.filter(pid => status(pid)?.parent == own.pid)
+  all_pids().filter(pid => status(pid)?.parent == own.pid)
 }
 
 // Returns no words if the process has exited, or is hidden from this user.

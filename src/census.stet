@@ -1,0 +1,52 @@
+// Finds the holds on a folder's files, and the processes that have each.
+//
+// It asks the kernel alone, and tries no lock. /proc/locks has every user's holds, but in a
+// container it leaves out those whose wrappers are gone. The processes' descriptors show those.
+import tasks
+import ./lock_folder
+import ./procfs { FileId, Flock }
+import ./rules { Hold }
+
+// `holders` leaves out the processes that are hidden.
+pub data Holding { hold: Hold, flock: Flock, holders: Set<Int> }
+
+// `hidden` has the processes whose descriptors can't be read. Only root can read a wrapper's.
+pub data Census { holdings: List<Holding>, hidden: Set<Int> }
+
+pub fn Census.of(files: Map<FileId, Hold>) -> Census {
+  listed = procfs.all_flocks()
+  names = Set.of(files.map((_, hold) => lock_folder.file_name(hold)))
+  var tally = Tally { files, found: Map() }, hidden = Set<Int>()
+  for pid in procfs.all_pids() {
+    // A waiting request has its place in line to renew meanwhile.
+    _ = tasks.yield_now()
+    flocks = procfs.flocks_named(pid, names) else {
+      hidden.add(pid)
+      continue
+    }
+
+    for flock in flocks { tally.add(flock, pid) }
+  }
+
+  for flock in listed { tally.add(flock, none) }
+  Census { holdings: tally.holdings(), hidden }
+}
+
+type Tally { files: Map<FileId, Hold>, found: Map<FileId, List<Holding>> }
+
+fn Tally.add(edit self, flock: Flock, holder: Int?) {
+  hold = @files.get(flock.file) else return
+  edit holdings = @found.get_or_insert(flock.file, [])
+  at = holdings.find_where(holding => holding.is_for(flock)) else holdings.size
+  if at == holdings.size {
+    holdings.push(Holding { hold: Hold { ..hold, mode: flock.mode }, flock, holders: Set() })
+  }
+
+  if holder is some(pid) { holdings[at].holders.add(pid) }
+}
+
+fn Tally.holdings(self) -> List<Holding> { @found.values().flat_map(holdings => holdings) }
+
+pub fn Holding.is_for(self, flock: Flock) -> Bool {
+  @flock.file == flock.file and @flock.owner == flock.owner
+}

@@ -1,0 +1,34 @@
+#!/bin/sh
+# --status's command line, and which locks it calls held.
+set -e
+. "$(dirname "$0")/helpers.sh"
+
+headings() { nestlock --status "$@" | grep -v '^ ' | xargs; }
+
+printf 'c\n# staging\na\nb\n' > locks/ranks
+nestlock --status > got
+printf '%s: free\n' c a b | diff -u - got
+test "$(NESTLOCK_CHAIN=junk nestlock --status b)" = "b: free"
+test "$(ls -A locks)" = ranks
+
+exits 123 nestlock --status z
+said "z isn't in the ranking"
+for wrong in "--status b true" "--shared --status b" "--status -t 1s" "--status -t 1s b" "--status b --shared" "b --status" ""; do
+  exits 2 nestlock $wrong
+done
+exits 125 nestlock --dir missing --status
+
+test "$(nestlock a nestlock --status | grep -v '^ ' | xargs)" = "c: free a: held b: free"
+flock --shared locks/c.0.lock hold c &
+await c.in
+test "$(headings)" = "c: held a: free b: free"
+test "$(headings a)" = "a: free"
+
+# Another folder's files don't count, and nor does a descriptor that's merely open.
+mkdir other
+cp locks/ranks other
+nestlock --dir other c true
+test "$(nestlock --dir other --status c 9< other/c.0.lock)" = "c: free"
+touch c.out
+wait
+test "$(nestlock c sh -c 'flock --unlock 100; nestlock --status c')" = "c: free"
