@@ -3,7 +3,6 @@
 // It asks the kernel alone, and tries no lock. /proc/locks has every user's holds, but in a
 // container it leaves out those whose wrappers are gone. The processes' descriptors show those.
 import tasks
-import ./lock_folder
 import ./procfs { FileId, Flock }
 import ./rules { Hold }
 
@@ -15,12 +14,12 @@ pub data Census { holdings: List<Holding>, hidden: Set<Int> }
 
 pub fn Census.of(files: Map<FileId, Hold>) -> Census {
   listed = procfs.all_flocks()
-  names = Set.of(files.map((_, hold) => lock_folder.file_name(hold)))
+  inodes = Set.of(files.map((file, _) => file.inode))
   var tally = Tally { files, found: Map() }, hidden = Set<Int>()
   for pid in procfs.all_pids() {
     // A waiting request has its place in line to renew meanwhile.
     _ = tasks.yield_now()
-    flocks = procfs.flocks_named(pid, names) else {
+    flocks = procfs.flocks_on(pid, inodes) else {
       hidden.add(pid)
       continue
     }

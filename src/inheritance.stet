@@ -90,6 +90,11 @@ pub fn links_in_variable() -> List<Link>? {
   json.try_decode<List<Link>>(text)
 }
 
+// Returns no links if another process's variable is damaged, or can't be read.
+pub fn links_given_to(pid: Int) -> List<Link> {
+  json.try_decode<List<Link>>(procfs.variable(pid, "NESTLOCK_CHAIN") else return []) else []
+}
+
 // For a hold that the variable doesn't mention, as after `env -i` or beneath flock(1).
 fn rebuilt_link(folder: FileId, owned: OwnedHold) -> Link {
   claim if succeeds { result.folder == folder and result.hold == owned.hold }

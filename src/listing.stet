@@ -11,6 +11,8 @@ pub type State =
 
 pub fn State.is_hold(self) -> Bool { self is :running(_) | :left_to(_) }
 
+pub fn State.names_anyone(self) -> Bool { self is not :running(none) | :left_to([]) }
+
 // One hold or waiting request. `began` only serves to order them.
 pub data Entry { hold: Hold, script: Script?, state: State, age: Duration?, began: Int, kin: Kin }
 

@@ -37,7 +37,7 @@ pub fn is_out_of_reach(failure: io.Error) -> Bool {
 
 // Returns this process's descriptors that carry an flock, in order of their numbers.
 pub fn own_locked_descriptors() -> List<LockedDescriptor> {
-  claim before locked_descriptors(process) { process == own_process }
+  claim before locked_descriptors(process, inodes) { process == own_process and inodes is none }
   claim if succeeds { locked_descriptors returned result }
 
   locked_descriptors(own_process)
@@ -68,49 +68,33 @@ pub fn flocks_of(pids: [Int]) -> List<Flock> {
 
 // The kernel lists a lock in fdinfo only for the open file that took it, and for copies of that
 // descriptor. Opening the same file again shows no lock, so this can't be faked.
-fn locked_descriptors(process: Path) -> List<LockedDescriptor> {
+fn locked_descriptors(process: Path, inodes: read Set<Int>? = none) -> List<LockedDescriptor> {
   var found = List<LockedDescriptor>()
   for name in io.list_names("{process}/fdinfo") {
     number = i32.of(name.to_int() else continue) else continue
-    found.push(LockedDescriptor { number, flock: flock_on(process, name) else continue })
+
+    // A descriptor may have been closed since the listing, as the listing's own always is.
+    info = io.read("{process}/fdinfo/{name}") catch io.Error { reason: :missing, .. } { continue }
+    flock = flock_in_fdinfo(info.utf8_lossy()) else continue
+    if inodes is some(wanted) and not wanted.has(flock.file.inode) { continue }
+
+    // On btrfs, the device in a lock's line isn't the one that stat gives for the same file.
+    link: Path = "{process}/fd/{name}"
+    metadata = file_details.metadata(link.any_links(), true) else continue
+    found.push(LockedDescriptor {
+      number,
+      flock: Flock { ..flock, file: FileId.of(metadata), descriptor: link.display() },
+    })
   }
 
   found.sorted_by(descriptor => descriptor.number)
 }
 
-fn flock_on(process: Path, number: Str) -> Flock? {
-  // A descriptor may have been closed since the listing, as the listing's own always is.
-  info = io.read("{process}/fdinfo/{number}") catch io.Error { reason: :missing, .. } {
-    return none
-  }
-
-  flock = try flock_in_fdinfo(info.utf8_lossy())
-
-  // On btrfs, the device in a lock's line isn't the one that stat gives for the same file.
-  link: Path = "{process}/fd/{number}"
-  metadata = try file_details.metadata(link.any_links(), true)
-  Flock { ..flock, file: FileId.of(metadata), descriptor: link.display() }
-}
-
-// Returns a process's flocks on files that have one of these names, in any folder, or none if its
-// descriptors can't be read. It's quick enough to ask of every process.
-pub fn flocks_named(pid: Int, names: Set<Text>) -> List<Flock>? {
-  {
-    links = io.Folder.open_to_read("/proc/{pid}/fd")
-    var flocks = List<Flock>()
-    for number in links.list_names() {
-      target = file_details.link_target_in(links, number) catch e {
-        if e.reason is :denied { return none } else { continue }
-      }
-
-      name = (target.cut_last('/').1 else continue).utf8() else continue
-      if names.has(name) { flocks.push(flock_on("/proc/{pid}", number) else continue) }
-    }
-
-    flocks
-  } catch _ {
-    none
-  }
+// Returns a process's flocks on these inodes, of any device, or none if its descriptors can't be
+// read.
+pub fn flocks_on(pid: Int, inodes: Set<Int>) -> List<Flock>? {
+  descriptors = locked_descriptors("/proc/{pid}", inodes) catch _ { return none }
+  descriptors.map(descriptor => descriptor.flock)
 }
 
 // Linux fills each read of /proc/locks afresh, with up to this much.
@@ -193,6 +177,28 @@ fn parse_status(stat: [u8]) -> Status? {
   }
 }
 
+// `started` is in nanoseconds since boot. A fork is a process that hasn't run a program of its own,
+// as a subshell hasn't.
+pub data Living { pid: Int, parent: Int, started: Int, is_fork: Bool }
+
+// Returns none if the process has exited, even if it's still a zombie, or is hidden from this user.
+pub fn living(pid: Int) -> Living? { parse_living(try read_if_visible(pid, "stat")) }
+
+const nanos_per_tick = 10_000_000
+const forked_without_exec = 0x40
+
+fn parse_living(stat: [u8]) -> Living? {
+  found = try parse_status(stat)
+  fields = (try stat.cut_last(')').1).words().list()
+  if fields[0] == "Z" or fields[0] == "X" { return none }
+  Living {
+    pid: found.pid,
+    parent: found.parent,
+    started: try (try (try fields.get(19)).to_int()).checked_mul(nanos_per_tick),
+    is_fork: ((try (try fields.get(6)).to_int()) & forked_without_exec) != 0,
+  }
+}
+
 // Returns the IDs of the processes above this one, nearest first, as far as the first of `stops`.
 pub fn ancestors(own: Status, stops: [Int]) -> List<Int> {
   var pids = List<Int>(), pid = own.parent
@@ -218,6 +224,15 @@ pub fn command_line(pid: Int) -> List<Text> {
   bytes = read_if_visible(pid, "cmdline") else return []
   if bytes.is_empty() { return [] }
   (bytes.strip_suffix([0]) else bytes).split(0).map(word => word.utf8_lossy())
+}
+
+// Returns a variable as the process was given it, unless it's another user's.
+pub fn variable(pid: Int, name: Str) -> Text? {
+  for pair in (try read_if_visible(pid, "environ")).split(0) {
+    if pair.strip_prefix("{name}=") is some(value) { return value.utf8_lossy() }
+  }
+
+  none
 }
 
 fn read_if_visible(pid: Int, name: Str) -> List<u8>? {

@@ -49,7 +49,22 @@ END
 printf '#!/bin/sh\nawait_open "$1" /.queued-\n' > bin/await_place
 printf '#!/bin/sh\nawait_open "$1" "/waiting/[0-9a-f]"\n' > bin/await_notice_of
 
-chmod +x bin/await* bin/hold bin/exits
+# Leaves out the IDs, times and folders, which differ from run to run.
+cat > bin/plain <<'END'
+#!/bin/sh
+sed -E 's/ \(pid [0-9]+\)//g; s/ for [0-9]+s,/,/; s# /[^ ]*/# #g'
+END
+
+# Fails unless `nestlock --status` with these arguments, made plain, prints its standard input.
+cat > bin/lists <<'END'
+#!/bin/sh
+set -e
+nestlock --status "$@" > listed
+plain < listed > listed.plain
+diff -u - listed.plain
+END
+
+chmod +x bin/await* bin/hold bin/exits bin/plain bin/lists
 export PATH="$PWD/bin:$PATH" NESTLOCK_DIR="$PWD/locks"
 unset NESTLOCK_CHAIN
 

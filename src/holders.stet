@@ -1,0 +1,129 @@
+// Finds out who is behind a hold: the script that asked for it, and its command or else its heirs.
+//
+// An ID may have been reused, so a process is only named if it was seen to have the hold, or is
+// hidden from this user.
+import ./census { Holding }
+import ./chain { Link }
+import ./inheritance
+import ./listing { Entry, Kin, State }
+import ./procfs { FileId, Living }
+import ./script { Script }
+
+// `everyone` has all the processes, once a wrapper's command has had to be looked for among them.
+pub data Search { folder: FileId, hidden: Set<Int>, everyone: List<Living>? = none }
+
+pub fn Search.entry(edit self, holding: Holding) -> Entry {
+  owner = @owner(holding)
+  link = @link(holding)
+  command = if owner is some(process) { @command_of(process, link is not none) } else { none }
+
+  Entry {
+    hold: holding.hold,
+    script: link.map(told => told.callers[told.callers.size - 1])
+      else if owner is some(process) { named(process.parent) } else { none },
+    state: @state(holding, command, link?.program),
+    age: none,
+    began: owner?.started else 0,
+    kin: Kin {
+      wrapper: link?.wrapper else holding.flock.owner,
+      holders: holding.holders,
+      above: if owner is some(process) { ancestors(process.pid) } else { [] },
+    },
+  }
+}
+
+fn Search.owner(self, holding: Holding) -> Living? {
+  pid = holding.flock.owner
+  if holding.holders.has(pid) or @hidden.has(pid) { procfs.living(pid) } else { none }
+}
+
+// Returns what the hold's wrapper said of it in the variable. In a container, Linux gives 0 for a
+// wrapper that's gone.
+fn Search.link(self, holding: Holding) -> Link? {
+  for pid in holding.holders {
+    link = inheritance.links_given_to(pid).last_where(each => @is_of(each, holding)) else continue
+    is_owner = holding.flock.owner == link.wrapper or holding.flock.owner == 0
+    if is_owner and link.program is not none { return link }
+  }
+
+  none
+}
+
+fn Search.is_of(self, link: Link, holding: Holding) -> Bool {
+  link.folder == @folder and link.hold == holding.hold
+}
+
+// A wrapper starts nothing after its command. Any other program took the lock for itself.
+fn Search.command_of(edit self, owner: Living, is_wrapper: Bool) -> Living? {
+  if not is_wrapper and not is_named_as_wrapper(owner.pid) { return owner }
+  if @everyone is none {
+    @everyone = procfs.all_pids().filter_map(pid => procfs.living(pid))
+  }
+
+  children = (try @everyone).filter(process => process.parent == owner.pid)
+  children.max_by(child => (child.started, child.pid))
+}
+
+fn is_named_as_wrapper(pid: Int) -> Bool {
+  process = named(pid) else return false
+  base_name(process.name) is "nestlock" | "flock"
+}
+
+fn Search.state(self, holding: Holding, command: Living?, program: Text?) -> State {
+  if command is some(process) { return :running(as_command(process.pid, program)) }
+
+  // With its wrapper gone, the command can only be told by its name.
+  heirs = @heirs(holding)
+  if heirs.first_where(heir => runs(heir, program)) is some(heir) {
+    return :running(as_command(heir.pid, program))
+  }
+
+  :left_to(heirs.filter_map(heir => named(heir.pid)))
+}
+
+fn runs(process: Living, program: Text?) -> Bool {
+  not process.is_fork
+    and program is some(name)
+    and named(process.pid) is some(found)
+    and base_name(found.name) == base_name(name)
+}
+
+// Returns the processes that have the hold, and whose parents don't.
+fn Search.heirs(self, holding: Holding) -> List<Living> {
+  var heirs = List<Living>()
+  for pid in holding.holders {
+    process = procfs.living(pid) else continue
+    if holding.holders.has(process.parent) { continue }
+    top = @past_wrappers(process, holding)
+    if not holding.holders.has(top.parent) { heirs.push_unique(top) }
+  }
+
+  heirs
+}
+
+// A wrapper's descriptors are hidden, but it has the hold if it comes no earlier in the chain.
+fn Search.past_wrappers(self, process: Living, holding: Holding) -> Living {
+  links = inheritance.links_given_to(process.pid)
+  first = links.find_last_where(link => @is_of(link, holding)) else return process
+  var top = process
+  for link in reverse links[first..] {
+    if link.wrapper == top.parent and @hidden.has(link.wrapper) {
+      top = procfs.living(link.wrapper) else break
+    }
+  }
+
+  top
+}
+
+fn ancestors(pid: Int) -> List<Int> { procfs.ancestors(procfs.status(pid) else return [], []) }
+
+fn as_command(pid: Int, program: Text?) -> Script? {
+  program.map(name => Script { name, pid }) else named(pid)
+}
+
+fn named(pid: Int) -> Script? {
+  words = procfs.command_line(pid)
+  if words.is_empty() { none } else { Script { name: script.name_of(words), pid } }
+}
+
+fn base_name(path: Str) -> Str { path.cut_last('/').1 else path }
