@@ -41,11 +41,17 @@ fn Tally.add(edit self, flock: Flock, holder: Int?) {
     holdings.push(Holding { hold: Hold { ..hold, mode: flock.mode }, flock, holders: Set() })
   }
 
-  if holder is some(pid) { holdings[at].holders.add(pid) }
+  // Its wrapper may have only just marked it.
+  edit holding = holdings[at]
+  if holding.flock.mark is none { holding.flock.mark = flock.mark }
+  if holder is some(pid) { holding.holders.add(pid) }
 }
 
 fn Tally.holdings(self) -> List<Holding> { @found.values().flat_map(holdings => holdings) }
 
+// Marks tell holds apart even where an ID was reused, or is given as 0.
 pub fn Holding.is_for(self, flock: Flock) -> Bool {
-  @flock.file == flock.file and @flock.owner == flock.owner
+  has_marks = @flock.mark is not none and flock.mark is not none
+  @flock.file == flock.file
+    and if has_marks { @flock.mark == flock.mark } else { @flock.owner == flock.owner }
 }

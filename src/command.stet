@@ -22,9 +22,9 @@ pub type CommandLine = List<Text> where it.size > 0
 
 type Ending = exited(u8) | killed(signal: Int)
 
-// Returns the exit code that a shell would report.
-pub fn run(command_line: CommandLine, variables: [exec.EnvVar]) -> u8 {
-  match run_to_end(command_line, variables) {
+// Returns the exit code that a shell would report. `on_start` is given the command's process ID.
+pub fn run(command_line: CommandLine, variables: [exec.EnvVar], on_start: fn(Int)) -> u8 {
+  match run_to_end(command_line, variables, on_start) {
     :exited(code) => code
     :killed(signal) => {
       // A shell only stops its script at Ctrl-C if the command died of it, so the wrapper does too.
@@ -36,7 +36,7 @@ pub fn run(command_line: CommandLine, variables: [exec.EnvVar]) -> u8 {
   }
 }
 
-fn run_to_end(command_line: CommandLine, variables: [exec.EnvVar]) -> Ending {
+fn run_to_end(command_line: CommandLine, variables: [exec.EnvVar], on_start: fn(Int)) -> Ending {
   program = command_line[0]
   options = exec.Start {
     input: :inherit,
@@ -49,7 +49,10 @@ fn run_to_end(command_line: CommandLine, variables: [exec.EnvVar]) -> Ending {
 
   sockets.receive_signals(forwarded_signals, signals => {
     match start(program, command_line[1..], options) {
-      :started(child) => wait_for(child, signals)
+      :started(child) => {
+        on_start(Exec.pid(child))
+        wait_for(child, signals)
+      }
       :not_runnable =>
         :exited(io.report(cannot_run_code, "nestlock: {program}: this machine can't run it"))
       :failed(:missing) =>

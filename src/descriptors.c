@@ -1,11 +1,49 @@
 // The C side of descriptors.stet.
+#ifndef _GNU_SOURCE
+#define _GNU_SOURCE
+#endif
 #include "stet.h"
 #include <errno.h>
 #include <fcntl.h>
 #include <string.h>
+#include <unistd.h>
+
+static int copy = -1;
 
 static StetOutcome descriptors_copy_for_children(int32_t number, int32_t lowest, StetOutcome ok(void)) {
   // Unlike the original, a copy from F_DUPFD isn't closed on exec.
-  if (fcntl(number, F_DUPFD, lowest) < 0) return stet_fail("%s", strerror(errno));
+  copy = fcntl(number, F_DUPFD, lowest);
+  if (copy < 0) return stet_fail("%s", strerror(errno));
   return ok();
+}
+
+static bool put_mark(int descriptor, int64_t mark) {
+  struct flock range = {.l_type = F_RDLCK, .l_whence = SEEK_SET, .l_start = mark, .l_len = 1};
+  return fcntl(descriptor, F_OFD_SETLK, &range) == 0;
+}
+
+static bool descriptors_mark_copy(int64_t mark) { return put_mark(copy, mark); }
+
+static void descriptors_close_copy(void) {
+  close(copy);
+  copy = -1;
+}
+
+static int open_to_read(Bytes path) {
+  char name[4096];
+  if (path.size >= sizeof name || memchr(path.data, 0, path.size)) return -1;
+  memcpy(name, path.data, path.size);
+  name[path.size] = 0;
+  return open(name, O_RDONLY | O_CLOEXEC | O_NOCTTY | O_NOFOLLOW | O_NONBLOCK);
+}
+
+static bool descriptors_is_marked(Bytes path, int64_t mark) {
+  int descriptor = open_to_read(path);
+  if (descriptor < 0) return false;
+
+  // This only asks what a lock would meet. Another program's lock on a wider range is no mark.
+  struct flock range = {.l_type = F_WRLCK, .l_whence = SEEK_SET, .l_start = mark, .l_len = 1};
+  bool is_marked = fcntl(descriptor, F_OFD_GETLK, &range) == 0 && range.l_type == F_RDLCK && range.l_len == 1;
+  close(descriptor);
+  return is_marked;
 }

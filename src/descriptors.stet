@@ -1,9 +1,20 @@
-// A system call that's made in C. A Start's `extra_fds` would either put a lock at descriptor
+// System calls that are made in C. A Start's `extra_fds` would either put a lock at descriptor
 // 3, which scripts redirect freely, or close the inherited descriptors below it, such as those of
-// make's jobserver.
+// make's jobserver. Nor can std ask about a lock without trying to take it.
 import glue
+
+// A mark is a shared fcntl lock on the one byte at this offset. Like an flock, it lasts until the
+// last copy of its descriptor is closed. But it keeps no flock out, and no other mark.
+pub type Mark = Int where 0 <= it < 1 << 62
 
 pub port Descriptors {
   // Copies a descriptor to the first free number from `lowest` on. Children inherit the copy.
   copy_for_children(number: i32, lowest: i32) fails glue.LibraryError
+
+  // A process only makes one copy, which is its hold.
+  mark_copy(mark: Mark) -> Bool
+  close_copy()
+
+  // It's false too if the path can't be read.
+  is_marked(path: [u8], mark: Mark) readonly -> Bool
 }

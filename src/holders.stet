@@ -7,21 +7,26 @@ import ./chain { Link }
 import ./inheritance
 import ./listing { Entry, Kin, State }
 import ./procfs { FileId, Living }
+import ./records { Found }
 import ./script { Script }
 
 // `everyone` has all the processes, once a wrapper's command has had to be looked for among them.
 pub data Search { folder: FileId, hidden: Set<Int>, everyone: List<Living>? = none }
 
-pub fn Search.entry(edit self, holding: Holding) -> Entry {
+pub fn Search.entry(edit self, holding: Holding, found: Found?) -> Entry {
   owner = @owner(holding)
-  link = @link(holding)
-  command = if owner is some(process) { @command_of(process, link is not none) } else { none }
 
+  // A record that disagrees with the kernel has the IDs of another PID namespace.
+  if found is some(kept) and (owner is none or owner?.pid == kept.record.asker.wrapper) {
+    return @recorded_entry(holding, owner, kept)
+  }
+
+  link = @link(holding)
   Entry {
     hold: holding.hold,
     script: link.map(told => told.callers[told.callers.size - 1])
       else if owner is some(process) { named(process.parent) } else { none },
-    state: @state(holding, command, link?.program),
+    state: @state(holding, @command_of(owner, link is not none), link?.program),
     age: none,
     began: owner?.started else 0,
     kin: Kin {
@@ -30,6 +35,27 @@ pub fn Search.entry(edit self, holding: Holding) -> Entry {
       above: if owner is some(process) { ancestors(process.pid) } else { [] },
     },
   }
+}
+
+fn Search.recorded_entry(edit self, holding: Holding, owner: Living?, found: Found) -> Entry {
+  program = found.record.asker.program
+  state: State = if found.command is some(command) {
+    if procfs.living(command.pid)?.started == command.started {
+      :running(as_command(command.pid, program))
+    } else {
+      @state(holding, none, none)
+    }
+  } else {
+    // Its wrapper is about to start the command or to note it, or was killed first.
+    command = @command_of(owner, true)
+    if owner is not none and command is none {
+      :running(none)
+    } else {
+      @state(holding, command, program)
+    }
+  }
+
+  found.record.entry(holding.hold, state, holding.holders)
 }
 
 fn Search.owner(self, holding: Holding) -> Living? {
@@ -54,7 +80,8 @@ fn Search.is_of(self, link: Link, holding: Holding) -> Bool {
 }
 
 // A wrapper starts nothing after its command. Any other program took the lock for itself.
-fn Search.command_of(edit self, owner: Living, is_wrapper: Bool) -> Living? {
+fn Search.command_of(edit self, taker: Living?, is_wrapper: Bool) -> Living? {
+  owner = try taker
   if not is_wrapper and not is_named_as_wrapper(owner.pid) { return owner }
   if @everyone is none {
     @everyone = procfs.all_pids().filter_map(pid => procfs.living(pid))

@@ -7,6 +7,7 @@ import ./deadlock { PlacedHold, Waiter }
 import ./jobs
 import ./lock_folder { OwnedHold }
 import ./procfs { FileId, Flock }
+import ./records { Asker }
 import ./rules { Hold }
 import ./script { Script }
 
@@ -148,6 +149,19 @@ pub fn as_waiter(folder: Path, wanted: Hold, chain_lines: [Text]) -> Waiter {
 
 fn placed_holds(folder: Path, id: FileId, flocks: [Flock]) -> List<PlacedHold> {
   lock_folder.holds_among(folder, flocks).map(owned => PlacedHold { folder: id, hold: owned.hold })
+}
+
+pub fn Inheritance.asker(self, hold: Hold, command_line: [Text]) -> Asker {
+  outer = @chain.links.last_where(link => {
+    link.folder == @chain.folder and link.hold.lock == hold.lock
+  })
+
+  Asker {
+    script: @callers[@callers.size - 1],
+    wrapper: @wrapper,
+    outer: outer?.wrapper,
+    program: script.name_of(command_line),
+  }
 }
 
 // Returns the variable for a command that runs with this hold.

@@ -1,8 +1,10 @@
 // The folder that has the ranking, and a file for each level of each lock.
+import codec
 import error
 import exec
 import file_details
 import io
+import sha256
 import system
 import ./descriptors { Descriptors }
 import ./procfs { FileId, Flock }
@@ -34,6 +36,10 @@ pub fn file_name(hold: Hold) -> Text {
 
   "{hold.lock}.{hold.level}.lock"
 }
+
+// Stands for a hold's file in the names of others, since a lock's own name may leave no room for
+// more.
+pub fn digest(hold: Hold) -> Text { codec.hex(sha256.sha256(file_name(hold))[..16]) }
 
 // Two holds have one file's name exactly if they're of the same lock and level, even where a lock's
 // own name has dots and digits in it. So holds conflict in the rules exactly when flock keeps them

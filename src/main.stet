@@ -7,6 +7,7 @@ import tasks
 import ./chain
 import ./command
 import ./deadlock { Waiter }
+import ./descriptors
 import ./inheritance
 import ./jobs
 import ./lock_folder
@@ -14,6 +15,7 @@ import ./messages
 import ./notices
 import ./own_children
 import ./queue
+import ./records
 import ./rules { Mode }
 import ./sharing
 import ./status
@@ -27,20 +29,32 @@ const failed_code: u8 = 125
 claim never uses lock_folder.acquire except [waiting.take_turn]
 claim never uses waiting.take_turn except [run_locked]
 claim never uses command.run except [run_locked]
-claim never uses programs except [command.run, lock_folder.acquire, own_children.OwnChildren]
+
+claim never uses programs except [
+  command.run,
+  lock_folder.acquire,
+  descriptors.Descriptors,
+  own_children.OwnChildren,
+]
 
 // That would also take the lock from a descendant that's still running.
 claim never uses io.File.unlock
 
-// Only a file that's named like a notice or a place in line, or this process's own draft, is ever
-// removed.
+// Only a file that's named like a notice, a place in line or a record, or this process's own draft,
+// is ever removed.
 claim never uses io.remove
-claim never uses io.Folder.remove except [notices.remove, queue.remove, sharing.publish]
+
+claim never uses io.Folder.remove except [
+  notices.remove,
+  queue.remove,
+  records.remove,
+  sharing.publish,
+]
 
 // These would make a file or a folder with the permissions that the umask gives it.
 claim never uses io.create_new
 claim never uses io.make_folders
-claim never uses io.Folder.create_new except [sharing.make_file]
+claim never uses io.Folder.create_new except [sharing.make_file, sharing.make_read_only]
 claim never uses io.Folder.make_folders except [sharing.make_folder]
 
 // Runs a command while holding a lock, which the scripts that it calls can reenter.
@@ -118,7 +132,7 @@ fn run_locked(folder: Path, request: Request) -> u8 {
       and rules.decide(lock: request.lock, mode: request.mode) returned wanted
   }
 
-  claim before command.run(words, _) {
+  claim before command.run(words, _, _) {
     words == request.command_line and waiting.take_turn returned :acquired
   }
 
@@ -143,6 +157,7 @@ fn run_locked(folder: Path, request: Request) -> u8 {
     return refuse(messages.refusal(refusal, request.lock, ranking), chain_lines)
   }
 
+  asker = inherited.asker(hold, request.command_line)
   _marks = jobs.disown_all()
   match waiting.take_turn(folder, hold, chain_lines, request.timeout) {
     :acquired => {}
@@ -156,11 +171,15 @@ fn run_locked(folder: Path, request: Request) -> u8 {
     }
   }
 
-  code = command.run(request.command_line, [
+  variables: List<exec.EnvVar> = [
     // The path is absolute, so that it still works after a script changes its working folder.
     exec.any_env("NESTLOCK_DIR", io.real_path(folder)),
     inherited.variable(hold, request.command_line),
-  ])
+  ]
+
+  record = records.post_hold(folder, hold, asker)
+  code = command.run(request.command_line, variables, pid => record.add_command(pid))
+  record.release()
 
   // Returning would drop the marks while the hold still lasts.
   tasks.quit(code)

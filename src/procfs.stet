@@ -5,6 +5,7 @@ import io
 import json { Json }
 import system
 import unix
+import ./descriptors { Mark }
 import ./rules { Mode }
 
 const own_process: Path = "/proc/self"
@@ -17,8 +18,15 @@ pub fn FileId.of(metadata: unix.Metadata) -> FileId {
 }
 
 // `owner` is the process that took the lock, which may have exited since. `descriptor` is the link
-// in /proc that leads to the file, unless it's another user's.
-pub data Flock { file: FileId, mode: Mode, owner: Int, descriptor: Text? = none }
+// in /proc that leads to the file, unless it's another user's. Only a descriptor shows a `mark`.
+pub data Flock {
+  file: FileId,
+  mode: Mode,
+  owner: Int,
+  descriptor: Text? = none,
+  mark: Mark? = none,
+}
+
 pub data LockedDescriptor { number: i32, flock: Flock }
 
 // Returns where the locked file is, or none if it's gone, or can't be reached from this process.
@@ -122,11 +130,20 @@ fn read_lock_table(first_size: Size) -> Text {
 }
 
 fn flock_in_fdinfo(info: Str) -> Flock? {
+  var flock: Flock? = none, mark: Mark? = none
   for line in info.lines() {
-    if parse_flock(line.strip_prefix("lock:") else continue) is some(flock) { return flock }
+    lock = line.strip_prefix("lock:") else continue
+    if flock is none { flock = parse_flock(lock) }
+    if mark is none { mark = parse_mark(lock) }
   }
 
-  none
+  Flock { ..try flock, mark }
+}
+
+// Reads a line such as "2: OFDLCK ADVISORY  READ -1 fe:00:9977933 4096 4096".
+fn parse_mark(line: Str) -> Mark? {
+  [_, "OFDLCK", _, "READ", _, _, first, last] = line.words().list() else return none
+  if first == last { Mark.of(try first.to_int()) } else { none }
 }
 
 // Reads a line such as "1: FLOCK  ADVISORY  WRITE 2370 fe:00:9977933 0 EOF". Returns none for

@@ -7,6 +7,13 @@ test "an flock is read from a descriptor's fdinfo" {
     == Flock { file: FileId { device: 0x11_03a2, inode: 77 }, mode: :shared, owner: 0 }
 }
 
+test "a mark is a shared lock on one byte" {
+  flock = "lock:\t1: FLOCK  ADVISORY  WRITE 2370 fe:00:77 0 EOF\n"
+  range = "lock:\t2: OFDLCK ADVISORY  READ -1 fe:00:77 42"
+  expect (flock_in_fdinfo("{range} 42\n{flock}") else panic("it has an flock")).mark == 42
+  expect flock_in_fdinfo("{flock}{range} {each("43", "EOF")}\n") == flock_in_fdinfo(flock)
+}
+
 test "an open file with no flock holds nothing" {
   rest = each(
     "",

@@ -7,7 +7,6 @@
 import codec
 import file_details
 import io
-import sha256
 import system
 import tasks
 import ./lock_folder
@@ -22,10 +21,7 @@ const lapse = 8s
 
 pub type Name = Text where it.starts_with(".queued-")
 
-// A lock's own name may leave no room for more.
-fn name_prefix(hold: Hold) -> Text {
-  ".queued-{codec.hex(sha256.sha256(lock_folder.file_name(hold))[..16])}-"
-}
+fn name_prefix(hold: Hold) -> Text { ".queued-{lock_folder.digest(hold)}-" }
 
 pub fn remove(folder: io.Folder, name: Name) { folder.remove(name, durable: false) }
 

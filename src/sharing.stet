@@ -22,6 +22,13 @@ pub fn make_file(folder: io.Folder, name: Str, prepare: fn(io.File) fails io.Err
   if is_made { file } else { none }
 }
 
+// It needs no draft, since nobody else is to write it, and its readers can do without it.
+pub fn make_read_only(folder: io.Folder, name: Str) -> io.File {
+  file = folder.create_new(name, none, 0o400)
+  where_supported(() => file_details.set_metadata(file, mode: 0o444))
+  file
+}
+
 // Does nothing if the name is taken.
 pub fn make_folder(folder: io.Folder, name: Str) {
   if folder.exists(name) { return }

@@ -1,9 +1,10 @@
 // Finds out who has each lock.
-import ./census { Census }
+import ./census { Census, Holding }
 import ./holders { Search }
 import ./listing { Entry }
 import ./lock_folder
 import ./procfs { FileId }
+import ./records { Found, Shelf }
 import ./rules { Hold }
 
 // Returns the listing for these locks.
@@ -16,19 +17,51 @@ pub fn lines(folder: Path, locks: [Text]) -> List<Text> {
   locks.flat_map(lock => listing.lines(lock, by_lock.get(lock) else []))
 }
 
+// The kernel says which holds there are. A record only describes one.
 fn holds(folder: Path, files: Map<FileId, Hold>) -> List<Entry> {
-  found = Census.of(files)
-  var search = Search { folder: lock_folder.identity(folder), hidden: found.hidden }
-  var entries = found.holdings.map(holding => search.entry(holding))
-  if entries.all(entry => entry.state.names_anyone()) { return entries }
+  seen = Census.of(files)
+  unclaimed = unclaimed_records(folder, seen.holdings)
+  var search = Search { folder: lock_folder.identity(folder), hidden: seen.hidden }
+  var entries = List<Entry>(), doubtful = List<(Holding, Entry)>()
+  for holding in seen.holdings {
+    found = if holding.flock.mark is some(mark) {
+      records.read_one(folder, holding.hold, mark)
+    } else {
+      unclaimed.get((holding.flock.file, holding.flock.owner)).map(each => each)
+    }
 
-  // One that nobody was found to have has most likely just ended.
-  remaining = procfs.all_flocks()
-  for at, holding in reverse found.holdings {
-    if not entries[at].state.names_anyone() and not remaining.any(flock => holding.is_for(flock)) {
-      _ = entries.remove(at)
+    entry = search.entry(holding, found)
+    if entry.state.names_anyone()
+        or (found is some(kept) and records.is_current(folder, holding.hold, kept.mark)) {
+      entries.push(entry)
+    } else {
+      doubtful.push((holding, entry))
     }
   }
 
-  entries
+  if doubtful.is_empty() { return entries }
+
+  // A hold that nobody was found to have has most likely just ended.
+  remaining = procfs.all_flocks()
+  doubtful.retain(((holding, _)) => remaining.any(flock => holding.is_for(flock)))
+  entries + doubtful.map(((_, entry)) => entry)
+}
+
+// Where no descriptor showed a hold's mark, its record has to be found by its file and its wrapper.
+fn unclaimed_records(folder: Path, holdings: [Holding]) -> Map<(FileId, Int), Found> {
+  var unclaimed = Map<(FileId, Int), Found>()
+  unmarked = holdings.filter(holding => holding.flock.mark is none)
+  if unmarked.is_empty() { return unclaimed }
+
+  shelf = Shelf.of(folder)
+  claimed = Set.of(holdings.filter_map(holding => holding.flock.mark))
+  for file, hold in Map.of(unmarked, holding => (holding.flock.file, holding.hold)) {
+    for mark in shelf.marks(hold) {
+      if claimed.has(mark) or not records.is_current(folder, hold, mark) { continue }
+      found = records.read_one(folder, hold, mark) else continue
+      unclaimed[(file, found.record.asker.wrapper)] = found
+    }
+  }
+
+  unclaimed
 }

@@ -11,7 +11,8 @@ fi
 . "$(dirname "$0")/helpers.sh"
 
 script second <<'END'
-chown -R 1001:1001 locks
+# The first try fails if a record is removed under it.
+chown -R 1001:1001 locks 2> /dev/null || chown -R 1001:1001 locks
 exec setpriv --bounding-set=-all "$@"
 END
 
