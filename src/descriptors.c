@@ -8,7 +8,7 @@
 #include <string.h>
 #include <unistd.h>
 
-static int copy = -1;
+static int copy = -1, marked_folder = -1;
 
 static StetOutcome descriptors_copy_for_children(int32_t number, int32_t lowest, StetOutcome ok(void)) {
   // Unlike the original, a copy from F_DUPFD isn't closed on exec.
@@ -35,6 +35,16 @@ static int open_to_read(Bytes path) {
   memcpy(name, path.data, path.size);
   name[path.size] = 0;
   return open(name, O_RDONLY | O_CLOEXEC | O_NOCTTY | O_NOFOLLOW | O_NONBLOCK);
+}
+
+static bool descriptors_mark_folder(Bytes path, int64_t mark) {
+  marked_folder = open_to_read(path);
+  return put_mark(marked_folder, mark);
+}
+
+static void descriptors_unmark_folder(void) {
+  close(marked_folder);
+  marked_folder = -1;
 }
 
 static bool descriptors_is_marked(Bytes path, int64_t mark) {

@@ -15,6 +15,10 @@ pub port Descriptors {
   mark_copy(mark: Mark) -> Bool
   close_copy()
 
+  // The mark lasts until it's taken off, or this process exits. Children don't inherit it.
+  mark_folder(path: [u8], mark: Mark) -> Bool
+  unmark_folder()
+
   // It's false too if the path can't be read.
   is_marked(path: [u8], mark: Mark) readonly -> Bool
 }

@@ -22,6 +22,9 @@ pub fn Turn.new(folder: Path, wanted: Hold) -> Turn {
 // Once it is, it stays so. It always is for an exclusive request.
 pub fn Turn.is_first(edit self) -> Bool { @ahead.look() is :gone }
 
+// The places that it found in line, less those that it has seen go.
+pub fn Turn.places_ahead(self) -> List<Text> { @ahead.names.map(name => copy name[..]) }
+
 // Waits until the request may try its lock. Returns false if the time runs out.
 pub fn Turn.give_way(edit self, folder: Path, own: Waiter, timeout: Duration) -> Bool {
   // It goes ahead exactly when it finds nobody waiting ahead of it, a circle, or no way to look for

@@ -123,7 +123,7 @@ fn run_locked(folder: Path, request: Request) -> u8 {
   }
 
   // There's no waiting until the chain is verified and the rules have allowed that very hold.
-  claim before waiting.take_turn(locks, wanted, _, _) {
+  claim before waiting.take_turn(locks, wanted, _, _, _) {
     locks == folder
       and (every inheritance.discover(_, told) returned inherited {
         (any inheritance.links_in_variable returned some(links) { links == told })
@@ -159,7 +159,7 @@ fn run_locked(folder: Path, request: Request) -> u8 {
 
   asker = inherited.asker(hold, request.command_line)
   _marks = jobs.disown_all()
-  match waiting.take_turn(folder, hold, chain_lines, request.timeout) {
+  match waiting.take_turn(folder, hold, chain_lines, request.timeout, asker) {
     :acquired => {}
     :would_deadlock(circle) => {
       reason = messages.would_deadlock(request.lock, inherited.chain.folder, circle)
@@ -179,7 +179,7 @@ fn run_locked(folder: Path, request: Request) -> u8 {
 
   record = records.post_hold(folder, hold, asker)
   code = command.run(request.command_line, variables, pid => record.add_command(pid))
-  record.release()
+  record.end_hold(folder)
 
   // Returning would drop the marks while the hold still lasts.
   tasks.quit(code)

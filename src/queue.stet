@@ -26,7 +26,7 @@ fn name_prefix(hold: Hold) -> Text { ".queued-{lock_folder.digest(hold)}-" }
 pub fn remove(folder: io.Folder, name: Name) { folder.remove(name, durable: false) }
 
 // It counts for as long as its file is open.
-pub type Place { folder: io.Folder, name: Name, file: io.File }
+pub type Place { folder: io.Folder, pub readonly name: Name, file: io.File }
 
 // Returns none for a shared request, and for a user who can write the lock's file but not its
 // folder.
@@ -67,7 +67,7 @@ pub fn Place.leave(take self) {
 
 // The exclusive requests that were in line when this one came. It gives way to no later ones, so
 // they can't keep it out for good either.
-pub type Ahead { folder: io.Folder, names: List<Name> }
+pub type Ahead { folder: io.Folder, pub readonly names: List<Name> }
 
 pub type Standing = waiting | stopped | gone
 
@@ -106,6 +106,12 @@ fn standing(folder: io.Folder, name: Name) -> Standing {
   // Its request was killed. In a sticky folder, it's for its own user to remove.
   remove(folder, name) catch io.Error { reason: :denied, .. } {}
   :gone
+}
+
+// Whether a place is there and hasn't lapsed. It tries no lock, so it can't tell if it was killed.
+pub fn is_renewed(folder: Path, name: Str) -> Bool {
+  place = io.Folder.open_to_read(folder).stat(name) catch _ { return false }
+  place is some(found) and not has_lapsed(found.modified.moment(), Clock.now())
 }
 
 // The clock may have been set back since.

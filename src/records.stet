@@ -1,8 +1,9 @@
 // What a request writes down about itself, for the listing and the reports.
 //
 // No record decides who gets a lock, and nothing here fails: one that can't be written or read is
-// just missing. A record's name ends in a mark, which is put on its hold before the record is made.
-// So it's current for just as long as the hold's descriptor is open anywhere, whoever is killed.
+// just missing. A record's name ends in a mark, which is made first, and goes on the request's
+// hold, or on the folder while it waits. So the kernel knows which records are current, whoever is
+// killed.
 import io
 import json { Json }
 import system
@@ -33,11 +34,12 @@ pub fn now() -> BootTime { Process.read_clock(:since_boot) }
 pub data Command { pid: Int, started: Int }
 pub Command is Json
 
-pub data Record { asker: Asker, since: BootTime }
+// `places` are in line: an exclusive waiter's own, or those that a shared one found ahead of it.
+pub data Record { asker: Asker, since: BootTime, places: List<Text> = [] }
 pub Record is Json
 pub Asker is Json
 
-pub fn Record.entry(self, hold: Hold, state: State, holders: Set<Int>) -> Entry {
+pub fn Record.entry(self, hold: Hold, state: State, holders: Set<Int> = Set()) -> Entry {
   // It's only in the future if it was forged, or is from another time namespace.
   elapsed = now() - @since
   Entry {
@@ -59,10 +61,23 @@ pub data Found { mark: Mark, record: Record, command: Command? }
 
 pub type Name = Text where it.starts_with(".record-")
 
-fn name_prefix(hold: Hold) -> Text { ".record-{lock_folder.digest(hold)}-holds-" }
+// The records of all the holds on one file, or of those who wait for it in one mode.
+pub type Series = holding(Hold) | waiting(Hold)
 
-fn name_of(hold: Hold, mark: Mark) -> Name {
-  Name.of("{name_prefix(hold)}{mark}") else panic("it has the prefix")
+fn Series.prefix(self) -> Text {
+  match self {
+    :holding(hold) => ".record-{lock_folder.digest(hold)}-holds-"
+    :waiting(hold) => ".record-{lock_folder.digest(hold)}-wants-{hold.mode.name}-"
+  }
+}
+
+fn Series.name(self, mark: Mark) -> Name {
+  Name.of("{@prefix()}{mark}") else panic("it has the prefix")
+}
+
+fn Series.marked_path(self, folder: Path) -> List<u8> {
+  name: Text = if self is :holding(hold) { lock_folder.file_name(hold) } else { "." }
+  system.raw_name_bytes("{folder.display()}/{name}")
 }
 
 pub fn remove(folder: Path, name: Name) {
@@ -78,20 +93,22 @@ pub fn Shelf.of(folder: Path) -> Shelf {
 }
 
 // Some of these may have ended.
-pub fn Shelf.marks(self, hold: Hold) -> List<Mark> {
-  prefix = name_prefix(hold)
+fn Shelf.marks(self, series: Series) -> List<Mark> {
+  prefix = series.prefix()
   @names.filter_map(name => Mark.of(try (try name.strip_prefix(prefix)).parse_digits(10)))
 }
 
-pub fn is_current(folder: Path, hold: Hold, mark: Mark) -> Bool {
-  Descriptors.is_marked(
-    system.raw_name_bytes("{folder.display()}/{lock_folder.file_name(hold)}"),
-    mark,
-  )
+pub fn Shelf.current(self, series: Series) -> List<Found> {
+  marks = @marks(series).filter(mark => is_current(@folder, series, mark))
+  marks.filter_map(mark => read_one(@folder, series, mark))
 }
 
-pub fn read_one(folder: Path, hold: Hold, mark: Mark) -> Found? {
-  text = io.Folder.open_to_read(folder).read_text(name_of(hold, mark), max_record_bytes) catch _ {
+pub fn is_current(folder: Path, series: Series, mark: Mark) -> Bool {
+  Descriptors.is_marked(series.marked_path(folder), mark)
+}
+
+pub fn read_one(folder: Path, series: Series, mark: Mark) -> Found? {
+  text = io.Folder.open_to_read(folder).read_text(series.name(mark), max_record_bytes) catch _ {
     return none
   }
 
@@ -105,36 +122,58 @@ pub fn read_one(folder: Path, hold: Hold, mark: Mark) -> Found? {
 
 // Removes the records of the requests that were killed, and of the holds that daemons have let go.
 fn sweep(folder: Path, hold: Hold) {
-  marks = Shelf.of(folder).marks(hold)
-  start = Random.below(marks.size)
-  var current = 0
-  for mark in marks[start..] + marks[..start] {
-    if is_current(folder, hold, mark) { current += 1 } else { remove(folder, name_of(hold, mark)) }
-    if current == sweep_limit { break }
+  shelf = Shelf.of(folder)
+  all: List<Series> = [
+    :holding(hold),
+    :waiting(Hold { ..hold, mode: :exclusive }),
+    :waiting(Hold { ..hold, mode: :shared }),
+  ]
+
+  for series in all {
+    marks = shelf.marks(series)
+    start = Random.below(marks.size)
+    var current = 0
+    for mark in marks[start..] + marks[..start] {
+      if is_current(folder, series, mark) {
+        current += 1
+      } else {
+        remove(folder, series.name(mark))
+      }
+
+      if current == sweep_limit { break }
+    }
   }
 }
 
 // This process's own record.
-pub type Posted { folder: Path, hold: Hold, mark: Mark, file: io.File? }
+pub type Posted { series: Series, mark: Mark, file: io.File? }
+
+fn new_mark() -> Mark { Random.below(1 << 62) }
 
 // Call it once the hold has been passed down.
 pub fn post_hold(folder: Path, hold: Hold, asker: Asker) -> Posted {
-  record = Record { asker, since: now() }
-  mark: Mark = Random.below(1 << 62)
-  file = if Descriptors.mark_copy(mark) { write(folder, name_of(hold, mark), record) } else { none }
+  var posted = Posted { series: :holding(hold), mark: new_mark(), file: none }
+  if Descriptors.mark_copy(posted.mark) { posted.write(folder, Record { asker, since: now() }) }
   sweep(folder, hold)
-  Posted { folder, hold, mark, file }
+  posted
 }
 
-fn write(folder: Path, name: Name, record: Record) -> io.File? {
-  {
-    file = sharing.make_read_only(io.Folder.open_to_edit(folder), name)
-    file.add(json.encode(record) + "\n")
-    file
-  } catch _ {
-    remove(folder, name)
-    none
+pub fn post_wait(folder: Path, wanted: Hold, asker: Asker, places: [Text]) -> Posted {
+  var posted = Posted { series: :waiting(wanted), mark: new_mark(), file: none }
+  if Descriptors.mark_folder(posted.series.marked_path(folder), posted.mark) {
+    posted.write(folder, Record { asker, since: now(), places })
   }
+
+  sweep(folder, wanted)
+  posted
+}
+
+fn Posted.write(edit self, folder: Path, record: Record) {
+  {
+    file = sharing.make_read_only(io.Folder.open_to_edit(folder), @series.name(@mark))
+    file.add(json.encode(record) + "\n")
+    @file = file
+  } catch _ {}
 }
 
 pub fn Posted.add_command(self, pid: Int) {
@@ -149,7 +188,12 @@ pub fn Posted.add_command(self, pid: Int) {
 }
 
 // Gives up this process's share of the hold. The record stays if anything else still has it.
-pub fn Posted.release(self) {
+pub fn Posted.end_hold(self, folder: Path) {
   Descriptors.close_copy()
-  if not is_current(@folder, @hold, @mark) { remove(@folder, name_of(@hold, @mark)) }
+  if not is_current(folder, @series, @mark) { remove(folder, @series.name(@mark)) }
+}
+
+pub fn Posted.end_wait(self, folder: Path) {
+  Descriptors.unmark_folder()
+  remove(folder, @series.name(@mark))
 }

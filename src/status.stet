@@ -4,6 +4,7 @@ import ./holders { Search }
 import ./listing { Entry }
 import ./lock_folder
 import ./procfs { FileId }
+import ./queue
 import ./records { Found, Shelf }
 import ./rules { Hold }
 
@@ -13,8 +14,36 @@ pub fn lines(folder: Path, locks: [Text]) -> List<Text> {
   wanted = Set.of(locks)
   files.retain((_, hold) => wanted.has(hold.lock))
 
-  by_lock = holds(folder, files).group_by(entry => entry.hold.lock)
+  held = holds(folder, files)
+  shelf = Shelf.of(folder)
+  waiting = files.values().flat_map(hold => waiters(folder, shelf, hold))
+
+  // A request that has just got in may not have traded its one record for the other yet.
+  entering = Set.of(held.filter(entry => entry.age is none).map(entry => entry.kin.wrapper))
+  entries = held + waiting.filter(entry => not entering.has(entry.kin.wrapper))
+  by_lock = entries.group_by(entry => entry.hold.lock)
   locks.flat_map(lock => listing.lines(lock, by_lock.get(lock) else []))
+}
+
+// Returns the requests that wait for this hold's file, in either mode.
+fn waiters(folder: Path, shelf: Shelf, hold: Hold) -> List<Entry> {
+  exclusive = Hold { ..hold, mode: :exclusive }
+  shared = Hold { ..hold, mode: :shared }
+  writers = shelf.current(:waiting(exclusive)).map(found => found.record)
+  places = writers.flat_map(writer => writer.places)
+  in_line = Set.of(places.filter(place => queue.is_renewed(folder, place)))
+
+  var entries = writers.map(writer => writer.entry(exclusive, :waits(writer.asker.program)))
+  for found in shelf.current(:waiting(shared)) {
+    reader = found.record
+    program = reader.asker.program
+    is_behind = reader.places.any(place => in_line.has(place))
+    entries.push(
+      reader.entry(shared, if is_behind { :gives_way(program) } else { :waits(program) })
+    )
+  }
+
+  entries
 }
 
 // The kernel says which holds there are. A record only describes one.
@@ -25,14 +54,14 @@ fn holds(folder: Path, files: Map<FileId, Hold>) -> List<Entry> {
   var entries = List<Entry>(), doubtful = List<(Holding, Entry)>()
   for holding in seen.holdings {
     found = if holding.flock.mark is some(mark) {
-      records.read_one(folder, holding.hold, mark)
+      records.read_one(folder, :holding(holding.hold), mark)
     } else {
       unclaimed.get((holding.flock.file, holding.flock.owner)).map(each => each)
     }
 
     entry = search.entry(holding, found)
     if entry.state.names_anyone()
-        or (found is some(kept) and records.is_current(folder, holding.hold, kept.mark)) {
+        or (found is some(kept) and records.is_current(folder, :holding(holding.hold), kept.mark)) {
       entries.push(entry)
     } else {
       doubtful.push((holding, entry))
@@ -56,10 +85,8 @@ fn unclaimed_records(folder: Path, holdings: [Holding]) -> Map<(FileId, Int), Fo
   shelf = Shelf.of(folder)
   claimed = Set.of(holdings.filter_map(holding => holding.flock.mark))
   for file, hold in Map.of(unmarked, holding => (holding.flock.file, holding.hold)) {
-    for mark in shelf.marks(hold) {
-      if claimed.has(mark) or not records.is_current(folder, hold, mark) { continue }
-      found = records.read_one(folder, hold, mark) else continue
-      unclaimed[(file, found.record.asker.wrapper)] = found
+    for found in shelf.current(:holding(hold)) {
+      if not claimed.has(found.mark) { unclaimed[(file, found.record.asker.wrapper)] = found }
     }
   }
 

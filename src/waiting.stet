@@ -10,6 +10,7 @@ import ./inheritance
 import ./lock_folder { time_left }
 import ./notices
 import ./queue
+import ./records { Asker }
 import ./rules { Hold }
 
 pub type Outcome = acquired | timed_out | would_deadlock(others: List<Waiter>)
@@ -22,7 +23,13 @@ const slowest_look = 1m
 // An exclusive request that was stopped may be continued, and then comes first again.
 const look_past_stopped = 200ms
 
-pub fn take_turn(folder: Path, wanted: Hold, chain_lines: [Text], timeout: Duration) -> Outcome {
+pub fn take_turn(
+  folder: Path,
+  wanted: Hold,
+  chain_lines: [Text],
+  timeout: Duration,
+  asker: Asker,
+) -> Outcome {
   claim before lock_folder.acquire(locks, hold, _) { locks == folder and hold == wanted }
   claim if succeeds { (result is :acquired) == (lock_folder.acquire returned true) }
 
@@ -74,13 +81,19 @@ pub fn take_turn(folder: Path, wanted: Hold, chain_lines: [Text], timeout: Durat
   if time_left(timeout, started) == 0s { return :timed_out }
 
   place = queue.take_place(folder, wanted)
-    else return keep_waiting(folder, wanted, chain_lines, edit turn, timeout, started)
-  outcome = tasks.cancel_when(
-    () => keep_waiting(folder, wanted, chain_lines, edit turn, timeout, started),
-    () => place.keep(),
-  )
+  places: List<Text> = if place is some(own) { [own.name] } else { turn.places_ahead() }
+  record = records.post_wait(folder, wanted, asker, places)
+  outcome = if place is some(own) {
+    tasks.cancel_when(
+      () => keep_waiting(folder, wanted, chain_lines, edit turn, timeout, started),
+      () => own.keep(),
+    )
+  } else {
+    keep_waiting(folder, wanted, chain_lines, edit turn, timeout, started)
+  }
 
-  place.leave()
+  record.end_wait(folder)
+  if take place is some(own) { own.leave() }
   outcome
 }
 

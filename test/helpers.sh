@@ -49,6 +49,9 @@ END
 printf '#!/bin/sh\nawait_open "$1" /.queued-\n' > bin/await_place
 printf '#!/bin/sh\nawait_open "$1" "/waiting/[0-9a-f]"\n' > bin/await_notice_of
 
+# Waits until the request with this process ID has made its record, to wait or to hold.
+printf '#!/bin/sh\nawait_open "$1" /.record-\n' > bin/await_record
+
 # Leaves out the IDs, times and folders, which differ from run to run.
 cat > bin/plain <<'END'
 #!/bin/sh

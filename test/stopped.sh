@@ -25,11 +25,18 @@ nestlock --shared --timeout 10s b true
 nestlock --shared --timeout 0s b true
 sleep 1
 exits 124 nestlock --shared --timeout 0s a true
+lists c <<'END'
+c: held
+  stopped.sh holds it (exclusive), running hold
+  stopped.sh waits (exclusive), to run sh -c
+  stopped.sh waits (shared), to run sh -c
+END
 
 # Once it's continued it comes first again, even for a request that had stopped giving way to it.
 kill -CONT $on_b $on_c
 sleep 2
 exits 124 nestlock --shared --timeout 0s b true
+nestlock --status c | grep -q 'gives way'
 touch long.out reader.out holder.out
 wait
 trap - EXIT
