@@ -31,6 +31,13 @@ pub fn Census.of(files: Map<FileId, Hold>) -> Census {
   Census { holdings: tally.holdings(), hidden }
 }
 
+// Keeps the holds that would keep this one out, apart from those of its own callers.
+pub fn Census.keep_strangers(edit self, wanted: Hold, callers: [Flock]) {
+  @holdings.retain(holding => {
+    holding.hold.conflicts_with(wanted) and not callers.any(flock => holding.is_for(flock))
+  })
+}
+
 type Tally { files: Map<FileId, Hold>, found: Map<FileId, List<Holding>> }
 
 fn Tally.add(edit self, flock: Flock, holder: Int?) {

@@ -126,10 +126,7 @@ pub fn as_waiter(folder: Path, wanted: Hold, chain_lines: [Text]) -> Waiter {
     result.wanted.hold == wanted and lock_folder.identity(folder) returned result.wanted.folder
   }
 
-  own = procfs.own_status()
-  inherited = procfs.own_locked_descriptors().map(descriptor => descriptor.flock)
-  flocks = inherited + jobs.flocks_above(own, procfs.ancestors(own, []), inherited)
-
+  flocks = callers_flocks()
   own_id = lock_folder.identity(folder)
   var held = placed_holds(folder, own_id, flocks), other_folders = List<Text>()
   for name in lock_folder.folders_among(flocks) {
@@ -145,6 +142,13 @@ pub fn as_waiter(folder: Path, wanted: Hold, chain_lines: [Text]) -> Waiter {
   }
 
   Waiter { held, other_folders, wanted: PlacedHold { folder: own_id, hold: wanted }, chain_lines }
+}
+
+// Returns the flocks that this process's callers have now, whether or not they passed them down.
+pub fn callers_flocks() -> List<Flock> {
+  own = procfs.own_status()
+  inherited = procfs.own_locked_descriptors().map(descriptor => descriptor.flock)
+  inherited + jobs.flocks_above(own, procfs.ancestors(own, []), inherited)
 }
 
 fn placed_holds(folder: Path, id: FileId, flocks: [Flock]) -> List<PlacedHold> {

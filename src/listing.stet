@@ -28,6 +28,18 @@ pub fn lines(lock: Str, entries: [Entry]) -> List<Text> {
   ["{lock}: {standing}"] + arrange(entries).map(row => "  ".repeat(row.depth + 1) + line(row.entry))
 }
 
+const most_in_its_way = 10
+
+// Returns the part of a report that lists these, under its heading.
+pub fn in_its_way(entries: [Entry]) -> List<Text> {
+  if entries.is_empty() { return [] }
+
+  var shown: List<Text> = ["in its way:"]
+  for row in arrange(entries).first_items(most_in_its_way) { shown.push("  " + line(row.entry)) }
+  if entries.size > most_in_its_way { shown.push("  and {entries.size - most_in_its_way} more") }
+  shown
+}
+
 // Puts each reentry beneath its outer hold. Among siblings, holds come first, and then the oldest.
 pub fn arrange(entries: [Entry]) -> List<Row> {
   outers = entries.map(entry => outer_of(entry, entries))

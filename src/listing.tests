@@ -94,3 +94,14 @@ test "a reentry isn't put beneath a stranger" {
   expect shape([stranger, held_by(orphan, [11])]) == [(0, 1), (0, 2)]
   expect shape([stranger, orphan, entry(0, :shared, 3, running)]) == [(0, 1), (0, 2), (0, 3)]
 }
+
+test "the first ten in a request's way are shown, and the rest are counted" {
+  count = each(1, 10, 11, 25)
+  waiters = List.filled_by(count, at => entry(3, :exclusive, count - at, :waits("x")))
+  first =
+    List.filled_by(min(count, 10), at => "  s (pid {at + 1}) waits (exclusive) for 1s, to run x")
+  rest: List<Text> = if count > 10 { ["  and {count - 10} more"] } else { [] }
+  expect in_its_way(waiters) == ["in its way:"] + first + rest
+}
+
+expect in_its_way([]).is_empty()

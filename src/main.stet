@@ -16,6 +16,7 @@ import ./notices
 import ./own_children
 import ./queue
 import ./records
+import ./reports { Reporter }
 import ./rules { Mode }
 import ./sharing
 import ./status
@@ -139,7 +140,7 @@ fn run_locked(folder: Path, request: Request) -> u8 {
   // Unless it fails or runs the command, it prints a report that was given this request's chain.
   claim if succeeds { command.run called or io.print_error called }
   claim before io.print_error(text) { messages.report returned text }
-  claim before messages.report(_, lines, _) {
+  claim before messages.report(_, lines, _, _) {
     chain.Chain.lines(lock: request.lock, mode: request.mode) returned lines
   }
 
@@ -157,16 +158,17 @@ fn run_locked(folder: Path, request: Request) -> u8 {
     return refuse(messages.refusal(refusal, request.lock, ranking), chain_lines)
   }
 
-  asker = inherited.asker(hold, request.command_line)
+  var reporter = Reporter.new(inherited.asker(hold, request.command_line))
   _marks = jobs.disown_all()
-  match waiting.take_turn(folder, hold, chain_lines, request.timeout, asker) {
+  match waiting.take_turn(folder, hold, chain_lines, request.timeout, edit reporter) {
     :acquired => {}
     :would_deadlock(circle) => {
       reason = messages.would_deadlock(request.lock, inherited.chain.folder, circle)
       return refuse(reason, chain_lines, circle)
     }
     :timed_out => {
-      io.print_error(messages.report("timed out waiting for {request.lock}", chain_lines))
+      headline = "timed out waiting for {request.lock}"
+      io.print_error(messages.report(headline, chain_lines, in_its_way: reporter.in_its_way))
       return timed_out_code
     }
   }
@@ -177,7 +179,7 @@ fn run_locked(folder: Path, request: Request) -> u8 {
     inherited.variable(hold, request.command_line),
   ]
 
-  record = records.post_hold(folder, hold, asker)
+  record = records.post_hold(folder, hold, reporter.asker)
   code = command.run(request.command_line, variables, pid => record.add_command(pid))
   record.end_hold(folder)
 

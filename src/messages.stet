@@ -35,14 +35,19 @@ pub fn would_deadlock(lock: Str, folder: FileId, circle: [Waiter]) -> Text {
 }
 
 // `circle` has the other requests in a deadlock.
-pub fn report(headline: Str, chain_lines: [Text], circle: [Waiter] = []) -> Text {
+pub fn report(
+  headline: Str,
+  chain_lines: [Text],
+  circle: [Waiter] = [],
+  in_its_way: [Text] = [],
+) -> Text {
   var text = "nestlock: {headline}\nchain of scripts, outermost first:{indented(chain_lines)}"
   for waiter in circle {
     text.add("\nwhich waits for this chain:{indented(waiter.chain_lines)}")
   }
 
   if not circle.is_empty() { text.add("\nwhich waits for the first chain") }
-  text
+  ([text] + in_its_way).join("\n")
 }
 
 fn indented(lines: [Text]) -> Text { lines.map(line => "\n  {line}").join("") }

@@ -1,6 +1,7 @@
-// Finds out who has each lock.
+// Finds out who has each lock and who waits, for the listing and for a request's reports.
 import ./census { Census, Holding }
 import ./holders { Search }
+import ./inheritance
 import ./listing { Entry }
 import ./lock_folder
 import ./procfs { FileId }
@@ -14,7 +15,7 @@ pub fn lines(folder: Path, locks: [Text]) -> List<Text> {
   wanted = Set.of(locks)
   files.retain((_, hold) => wanted.has(hold.lock))
 
-  held = holds(folder, files)
+  held = holds(folder, Census.of(files))
   shelf = Shelf.of(folder)
   waiting = files.values().flat_map(hold => waiters(folder, shelf, hold))
 
@@ -23,6 +24,35 @@ pub fn lines(folder: Path, locks: [Text]) -> List<Text> {
   entries = held + waiting.filter(entry => not entering.has(entry.kin.wrapper))
   by_lock = entries.group_by(entry => entry.hold.lock)
   locks.flat_map(lock => listing.lines(lock, by_lock.get(lock) else []))
+}
+
+// Returns the part of this process's report that says what keeps it from this hold. A request goes
+// on without it if it can't be looked up.
+pub fn in_its_way(folder: Path, wanted: Hold, places_ahead: [Text]) -> List<Text> {
+  listing.in_its_way(
+    keeping_out(folder, wanted) + given_way_to(folder, wanted, places_ahead)
+  ) catch _ {
+    []
+  }
+}
+
+fn keeping_out(folder: Path, wanted: Hold) -> List<Entry> {
+  var files = lock_folder.holds_by_file(folder)
+  files.retain((_, hold) => hold.conflicts_with(wanted))
+
+  var seen = Census.of(files)
+  seen.keep_strangers(wanted, inheritance.callers_flocks())
+  holds(folder, seen)
+}
+
+fn given_way_to(folder: Path, wanted: Hold, places_ahead: [Text]) -> List<Entry> {
+  in_line = Set.of(places_ahead.filter(place => queue.is_renewed(folder, place)))
+  if in_line.is_empty() { return [] }
+
+  exclusive = Hold { ..wanted, mode: :exclusive }
+  writers = Shelf.of(folder).current(:waiting(exclusive)).map(found => found.record)
+  ahead = writers.filter(writer => writer.places.any(place => in_line.has(place)))
+  ahead.map(writer => writer.entry(exclusive, :waits(writer.asker.program)))
 }
 
 // Returns the requests that wait for this hold's file, in either mode.
@@ -47,8 +77,7 @@ fn waiters(folder: Path, shelf: Shelf, hold: Hold) -> List<Entry> {
 }
 
 // The kernel says which holds there are. A record only describes one.
-fn holds(folder: Path, files: Map<FileId, Hold>) -> List<Entry> {
-  seen = Census.of(files)
+fn holds(folder: Path, seen: Census) -> List<Entry> {
   unclaimed = unclaimed_records(folder, seen.holdings)
   var search = Search { folder: lock_folder.identity(folder), hidden: seen.hidden }
   var entries = List<Entry>(), doubtful = List<(Holding, Entry)>()

@@ -10,7 +10,8 @@ import ./inheritance
 import ./lock_folder { time_left }
 import ./notices
 import ./queue
-import ./records { Asker }
+import ./records
+import ./reports { Reporter }
 import ./rules { Hold }
 
 pub type Outcome = acquired | timed_out | would_deadlock(others: List<Waiter>)
@@ -28,7 +29,7 @@ pub fn take_turn(
   wanted: Hold,
   chain_lines: [Text],
   timeout: Duration,
-  asker: Asker,
+  edit reporter: Reporter,
 ) -> Outcome {
   claim before lock_folder.acquire(locks, hold, _) { locks == folder and hold == wanted }
   claim if succeeds { (result is :acquired) == (lock_folder.acquire returned true) }
@@ -78,11 +79,14 @@ pub fn take_turn(
   started = Clock.monotonic()
   var turn = Turn.new(folder, wanted)
   if take_at_once(folder, wanted, chain_lines, edit turn) { return :acquired }
-  if time_left(timeout, started) == 0s { return :timed_out }
+  if time_left(timeout, started) == 0s {
+    reporter.note_timeout(folder, wanted, turn.places_ahead())
+    return :timed_out
+  }
 
   place = queue.take_place(folder, wanted)
   places: List<Text> = if place is some(own) { [own.name] } else { turn.places_ahead() }
-  record = records.post_wait(folder, wanted, asker, places)
+  record = records.post_wait(folder, wanted, reporter.asker, places)
   outcome = if place is some(own) {
     tasks.cancel_when(
       () => keep_waiting(folder, wanted, chain_lines, edit turn, timeout, started),
@@ -93,6 +97,7 @@ pub fn take_turn(
   }
 
   record.end_wait(folder)
+  if outcome is :timed_out { reporter.note_timeout(folder, wanted, turn.places_ahead()) }
   if take place is some(own) { own.leave() }
   outcome
 }

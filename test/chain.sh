@@ -3,7 +3,7 @@
 set -e
 . "$(dirname "$0")/helpers.sh"
 
-printed() { sed 's/pid [0-9]*/pid N/g' errors > got; diff -u - got; }
+printed() { sed 's/pid [0-9]*/pid N/g; s/ for [0-9]*s,/ for Ns,/' errors > got; diff -u - got; }
 
 echo 'echo $$ > release.pid; nestlock b ./pack' | script release
 echo './stage' | script pack
@@ -47,7 +47,7 @@ echo 'nestlock b ./middle "$@"' | script outer
 echo 'nestlock --shared b ./inner "$@"' | script middle
 echo 'nestlock "$@" true' | script inner
 shows_chain() {
-  printed <<END
+  { cat <<END; [ -z "$3" ] || printf '%s\n' 'in its way:' "  $3"; } | printed
 nestlock: $1
 chain of scripts, outermost first:
   ./outer (pid N) first acquired b (exclusive)
@@ -63,7 +63,7 @@ shows_chain "refused: d isn't in the ranking" d
 nestlock c hold stranger &
 await stranger.in
 exits 124 ./outer -t 10ms c
-shows_chain "timed out waiting for c" c
+shows_chain "timed out waiting for c" c "$0 (pid N) holds it (exclusive) for Ns, running hold (pid N)"
 touch stranger.out
 wait
 
