@@ -26,6 +26,8 @@ const refused_code: u8 = 123
 const timed_out_code: u8 = 124
 const failed_code: u8 = 125
 
+const default_report_after = 30s
+
 // There's no other way to take a hold or to run a command, so `run_locked`'s claims cover them all.
 claim never uses lock_folder.acquire except [waiting.take_turn]
 claim never uses waiting.take_turn except [run_locked]
@@ -63,6 +65,7 @@ data Options {
   dir: cli.File?,  // the folder of locks, with their ranking in DIR/ranks (default: $NESTLOCK_DIR)
   shared: Bool,  // let other shared holders in
   timeout: Timeout?,  // give up after this long, such as 30s, or 0s not to wait
+  report_after: Timeout?,  // say who is in the way after waiting this long (default: 30s)
   status: Bool,  // run no command, but list who has LOCK and who waits. Leave LOCK out to list all
   lock: Text,
   command: cli.Rest,
@@ -74,6 +77,7 @@ Options is cli.Cli {
   dir as "-d --dir DIR"
   shared as "-s --shared"
   timeout as "-t --timeout TIME"
+  report_after as "--report-after TIME"
   lock as "LOCK"
   command as "COMMAND"
 }
@@ -83,7 +87,13 @@ data Overview { dir: Text?, status: Bool }
 
 Overview is cli.Cli { dir as "-d --dir DIR" }
 
-data Request { lock: Text, mode: Mode, timeout: Duration, command_line: command.CommandLine }
+data Request {
+  lock: Text,
+  mode: Mode,
+  timeout: Duration,
+  report_after: Duration,
+  command_line: command.CommandLine,
+}
 
 type Task = run(Request) | show_status(lock: Text)
 
@@ -98,7 +108,8 @@ fn Options.task(self) -> Task {
   }
 
   if @status {
-    if words.is_empty() and not @shared and @timeout is none { return :show_status(@lock) }
+    has_options = @shared or @timeout is not none or @report_after is not none
+    if words.is_empty() and not has_options { return :show_status(@lock) }
     fail cli.invalid("nestlock", "--status takes no command, and no option but --dir")
   }
 
@@ -110,6 +121,7 @@ fn Options.task(self) -> Task {
     lock: @lock,
     mode: if @shared { :shared } else { :exclusive },
     timeout: @timeout else forever,
+    report_after: @report_after else default_report_after,
     command_line: words,
   })
 }
@@ -158,7 +170,8 @@ fn run_locked(folder: Path, request: Request) -> u8 {
     return refuse(messages.refusal(refusal, request.lock, ranking), chain_lines)
   }
 
-  var reporter = Reporter.new(inherited.asker(hold, request.command_line))
+  asker = inherited.asker(hold, request.command_line)
+  var reporter = Reporter.new(asker, request.report_after, request.timeout)
   _marks = jobs.disown_all()
   match waiting.take_turn(folder, hold, chain_lines, request.timeout, edit reporter) {
     :acquired => {}
@@ -179,7 +192,7 @@ fn run_locked(folder: Path, request: Request) -> u8 {
     inherited.variable(hold, request.command_line),
   ]
 
-  record = records.post_hold(folder, hold, reporter.asker)
+  record = records.post_hold(folder, hold, asker)
   code = command.run(request.command_line, variables, pid => record.add_command(pid))
   record.end_hold(folder)
 

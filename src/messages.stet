@@ -50,6 +50,10 @@ pub fn report(
   ([text] + in_its_way).join("\n")
 }
 
+pub fn still_waiting(lock: Str, in_its_way: [Text]) -> Text {
+  (["nestlock: still waiting for {lock}"] + in_its_way).join("\n")
+}
+
 fn indented(lines: [Text]) -> Text { lines.map(line => "\n  {line}").join("") }
 
 fn ranked(lock: Str, ranking: Ranking) -> Text {

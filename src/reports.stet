@@ -1,12 +1,38 @@
 // What a request says about its wait.
+import io
+import ./lock_folder { time_left }
+import ./messages
 import ./records { Asker }
 import ./rules { Hold }
 import ./status
 
-// `in_its_way` has the lines for its timeout's report.
-pub type Reporter { pub readonly asker: Asker, pub readonly in_its_way: List<Text> }
+// `due` is how long into its wait it has yet to say that it's still waiting. `in_its_way` has the
+// lines for its timeout's report.
+pub type Reporter { pub readonly asker: Asker, due: Duration?, pub readonly in_its_way: List<Text> }
 
-pub fn Reporter.new(take asker: Asker) -> Reporter { Reporter { asker, in_its_way: [] } }
+pub fn Reporter.new(take asker: Asker, report_after: Duration, timeout: Duration) -> Reporter {
+  Reporter { asker, due: if report_after < timeout { report_after } else { none }, in_its_way: [] }
+}
+
+pub fn Reporter.time_until_due(self, started: MonotonicTime) -> Duration {
+  time_left(@due else return forever, started)
+}
+
+// Returns whether it printed.
+pub fn Reporter.report_if_due(
+  edit self,
+  folder: Path,
+  wanted: Hold,
+  places_ahead: [Text],
+  started: MonotonicTime,
+) -> Bool {
+  if @time_until_due(started) > 0s { return false }
+  @due = none
+  io.print_error(
+    messages.still_waiting(wanted.lock, status.in_its_way(folder, wanted, places_ahead))
+  )
+  true
+}
 
 // Call it before leaving the line, which may let others in who were never in the way.
 pub fn Reporter.note_timeout(edit self, folder: Path, wanted: Hold, places_ahead: [Text]) {

@@ -47,7 +47,7 @@ pub fn take_turn(
 
   // An exclusive request doesn't wait until it has asked for a place in line, and keeps it
   // meanwhile.
-  claim before wait_as(_, _, _, _, _) {
+  claim before wait_as(_, _, _, _, _, _) {
     queue.take_place(folder, wanted) returned _ and queue.Place.leave never called
   }
 
@@ -68,7 +68,7 @@ pub fn take_turn(
 
   // All its waiting is done by `wait_as`, for the request as it last found it.
   claim never uses lock_folder.acquire except [take_at_once, wait_as]
-  claim before wait_as(locks, own, _, _, _) {
+  claim before wait_as(locks, own, _, _, _, _) {
     locks == folder and last inheritance.as_waiter(folder, wanted, _) returned own
   }
 
@@ -89,11 +89,11 @@ pub fn take_turn(
   record = records.post_wait(folder, wanted, reporter.asker, places)
   outcome = if place is some(own) {
     tasks.cancel_when(
-      () => keep_waiting(folder, wanted, chain_lines, edit turn, timeout, started),
+      () => keep_waiting(folder, wanted, chain_lines, edit turn, edit reporter, timeout, started),
       () => own.keep(),
     )
   } else {
-    keep_waiting(folder, wanted, chain_lines, edit turn, timeout, started)
+    keep_waiting(folder, wanted, chain_lines, edit turn, edit reporter, timeout, started)
   }
 
   record.end_wait(folder)
@@ -116,12 +116,15 @@ fn keep_waiting(
   wanted: Hold,
   chain_lines: [Text],
   edit turn: Turn,
+  edit reporter: Reporter,
   timeout: Duration,
   started: MonotonicTime,
 ) -> Outcome {
   while time_left(timeout, started) > 0s {
     own = inheritance.as_waiter(folder, wanted, chain_lines)
-    if wait_as(folder, own, edit turn, timeout, started) is some(outcome) { return outcome }
+    if wait_as(folder, own, edit turn, edit reporter, timeout, started) is some(outcome) {
+      return outcome
+    }
   }
 
   :timed_out
@@ -132,6 +135,7 @@ fn wait_as(
   folder: Path,
   own: Waiter,
   edit turn: Turn,
+  edit reporter: Reporter,
   timeout: Duration,
   started: MonotonicTime,
 ) -> Outcome? {
@@ -164,7 +168,9 @@ fn wait_as(
   }
 
   // Nobody can be waiting for a request that holds nothing.
-  if own.held.is_empty() { return wait(folder, own, edit turn, timeout, started) }
+  if own.held.is_empty() {
+    return wait(folder, own, edit turn, edit reporter, timeout, started)
+  }
 
   notice = notices.post(folder, own)
   var survey = notices.Survey.new()
@@ -183,7 +189,7 @@ fn wait_as(
     }
   }
 
-  outcome = wait(folder, own, edit turn, timeout, started)
+  outcome = wait(folder, own, edit turn, edit reporter, timeout, started)
   notice.withdraw()
   outcome
 }
@@ -209,14 +215,18 @@ fn wait(
   folder: Path,
   own: Waiter,
   edit turn: Turn,
+  edit reporter: Reporter,
   timeout: Duration,
   started: MonotonicTime,
 ) -> Outcome? {
   loop {
     until_look = max(first_look, min(Clock.monotonic() - started, slowest_look))
-    patience = min(until_look, time_left(timeout, started))
+    patience = min(min(until_look, reporter.time_until_due(started)), time_left(timeout, started))
     if take_in_turn(folder, own, edit turn, patience) { return :acquired }
-    if time_left(timeout, started) == 0s { return :timed_out }
+
+    // The lock may come free during a report, so it's tried again even if that used up the time.
+    has_reported = reporter.report_if_due(folder, own.wanted.hold, turn.places_ahead(), started)
+    if not has_reported and time_left(timeout, started) == 0s { return :timed_out }
     if inheritance.as_waiter(folder, own.wanted.hold, own.chain_lines).held != own.held {
       return none
     }

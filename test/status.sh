@@ -13,9 +13,13 @@ test "$(ls -A locks)" = ranks
 
 exits 123 nestlock --status z
 said "z isn't in the ranking"
-for wrong in "--status b true" "--shared --status b" "--status -t 1s" "--status -t 1s b" "--status b --shared" "b --status" ""; do
-  exits 2 nestlock $wrong
+for option in --shared "--timeout 1s" "--report-after 30s"; do
+  exits 2 nestlock $option --status
+  exits 2 nestlock --status $option b
 done
+for wrong in "--status b true" "--status b --shared" "b --status" ""; do exits 2 nestlock $wrong; done
+exits 2 env -u NESTLOCK_DIR nestlock --status
+test "$(env -u NESTLOCK_DIR nestlock --status -d locks | wc -l)" = 3
 exits 125 nestlock --dir missing --status
 
 test "$(nestlock a nestlock --status | grep -v '^ ' | xargs)" = "c: free a: held b: free"
