@@ -245,7 +245,9 @@ pub fn command_line(pid: Int) -> List<Text> {
 
 // Returns a variable as the process was given it, unless it's another user's.
 pub fn variable(pid: Int, name: Str) -> Text? {
-  for pair in (try read_if_visible(pid, "environ")).split(0) {
+  // This fails from the moment that a process starts to exit.
+  bytes = io.read("/proc/{pid}/environ") catch _ { return none }
+  for pair in bytes.split(0) {
     if pair.strip_prefix("{name}=") is some(value) { return value.utf8_lossy() }
   }
 
