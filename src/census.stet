@@ -3,6 +3,7 @@
 // It asks the kernel alone, and tries no lock. /proc/locks has every user's holds, but in a
 // container it leaves out those whose wrappers are gone. The processes' descriptors show those.
 import tasks
+import ./lock_folder
 import ./procfs { FileId, Flock }
 import ./rules { Hold }
 
@@ -12,33 +13,74 @@ pub data Holding { hold: Hold, flock: Flock, holders: Set<Int> }
 // `hidden` has the processes whose descriptors can't be read. Only root can read a wrapper's.
 pub data Census { holdings: List<Holding>, hidden: Set<Int> }
 
-pub fn Census.of(files: Map<FileId, Hold>) -> Census {
-  listed = procfs.all_flocks()
-  inodes = Set.of(files.map((file, _) => file.inode))
-  var tally = Tally { files, found: Map() }, hidden = Set<Int>()
+// `unlikely` processes are only looked at if the table says that they took a hold.
+pub fn Census.of(files: Map<FileId, Hold>, unlikely: Set<Int>, is_thorough: Bool) -> Census {
+  var tally = Tally.new(files)
   for pid in procfs.all_pids() {
-    // A waiting request has its place in line to renew meanwhile.
-    _ = tasks.yield_now()
-    flocks = procfs.flocks_on(pid, inodes) else {
-      hidden.add(pid)
-      continue
-    }
-
-    for flock in flocks { tally.add(flock, pid) }
+    if not unlikely.has(pid) { tally.look_at(pid) }
   }
 
-  for flock in listed { tally.add(flock, none) }
-  Census { holdings: tally.holdings(), hidden }
+  // Reading the table briefly pauses every flock on the machine, so it isn't done for nothing.
+  if not tally.has_all() {
+    for flock in procfs.all_flocks(is_thorough) {
+      // The hold may have begun since its owner was looked at.
+      if files.has(flock.file) and not tally.has(flock) { tally.look_at(flock.owner) }
+      tally.add(flock, none)
+    }
+  }
+
+  tally.census()
+}
+
+// Only looks at these processes, so it's quick, but may miss holds and holders.
+pub fn Census.among(files: Map<FileId, Hold>, pids: [Int]) -> Census {
+  var tally = Tally.new(files)
+  for pid in pids { tally.look_at(pid) }
+  tally.census()
 }
 
 // Keeps the holds that would keep this one out, apart from those of its own callers.
-pub fn Census.keep_strangers(edit self, wanted: Hold, callers: [Flock]) {
+pub fn Census.keeping_out(take self, wanted: Hold, callers: [Flock]) -> Census {
   @holdings.retain(holding => {
     holding.hold.conflicts_with(wanted) and not callers.any(flock => holding.is_for(flock))
   })
+
+  self
 }
 
-type Tally { files: Map<FileId, Hold>, found: Map<FileId, List<Holding>> }
+type Tally {
+  files: Map<FileId, Hold>,
+  suffix: Text,
+  found: Map<FileId, List<Holding>>,
+  hidden: Set<Int>,
+}
+
+fn Tally.new(files: Map<FileId, Hold>) -> Tally {
+  suffix: Text = if files.values() is [only] { lock_folder.file_name(only) } else { ".lock" }
+  Tally { files, suffix, found: Map(), hidden: Set() }
+}
+
+fn Tally.look_at(edit self, pid: Int) {
+  // A waiting request has its place in line to renew meanwhile.
+  _ = tasks.yield_now()
+  flocks = procfs.flocks_ending_in(pid, @suffix) else {
+    @hidden.add(pid)
+    return
+  }
+
+  for flock in flocks { @add(flock, pid) }
+}
+
+fn Tally.has(self, flock: Flock) -> Bool {
+  @found.get(flock.file) is some(holdings) and holdings.any(holding => holding.is_for(flock))
+}
+
+// An exclusive hold is the only one on its file.
+fn Tally.has_all(self) -> Bool {
+  @files.all((file, _) => {
+    @found.get(file) is some(holdings) and holdings.any(holding => holding.hold.mode is :exclusive)
+  })
+}
 
 fn Tally.add(edit self, flock: Flock, holder: Int?) {
   hold = @files.get(flock.file) else return
@@ -54,7 +96,9 @@ fn Tally.add(edit self, flock: Flock, holder: Int?) {
   if holder is some(pid) { holding.holders.add(pid) }
 }
 
-fn Tally.holdings(self) -> List<Holding> { @found.values().flat_map(holdings => holdings) }
+fn Tally.census(self) -> Census {
+  Census { holdings: @found.values().flat_map(holdings => holdings), hidden: @hidden }
+}
 
 // Marks tell holds apart even where an ID was reused, or is given as 0.
 pub fn Holding.is_for(self, flock: Flock) -> Bool {

@@ -3,8 +3,11 @@
 #define _GNU_SOURCE
 #endif
 #include "stet.h"
+#include <dirent.h>
 #include <errno.h>
 #include <fcntl.h>
+#include <stdio.h>
+#include <stdlib.h>
 #include <string.h>
 #include <unistd.h>
 
@@ -15,6 +18,23 @@ static StetOutcome descriptors_copy_for_children(int32_t number, int32_t lowest,
   copy = fcntl(number, F_DUPFD, lowest);
   if (copy < 0) return stet_fail("%s", strerror(errno));
   return ok();
+}
+
+static I32ListOrNone descriptors_ending_in(int64_t pid, Text suffix) {
+  char path[4096];
+  snprintf(path, sizeof path, "/proc/%lld/fd", (long long)pid);
+  DIR *links = opendir(path);
+  I32ListOrNone found = {.is_some = links != NULL};
+  for (struct dirent *link; found.is_some && (link = readdir(links));) {
+    ssize_t size = readlinkat(dirfd(links), link->d_name, path, sizeof path);
+    if (size < 0 && errno == EACCES) found.is_some = false;
+    if (size >= (ssize_t)suffix.size && memcmp(path + size - suffix.size, suffix.data, suffix.size) == 0) {
+      stet_push(&found.value, atoi(link->d_name));
+    }
+  }
+
+  if (links) closedir(links);
+  return found;
 }
 
 static bool put_mark(int descriptor, int64_t mark) {

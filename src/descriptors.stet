@@ -11,6 +11,10 @@ pub port Descriptors {
   // Copies a descriptor to the first free number from `lowest` on. Children inherit the copy.
   copy_for_children(number: i32, lowest: i32) fails glue.LibraryError
 
+  // Returns a process's descriptors whose paths end in this, or none if they can't be read. It's
+  // quick enough to ask of every process, where reading each one's fdinfo isn't.
+  ending_in(pid: Int, suffix: Str) readonly -> List<i32>?
+
   // A process only makes one copy, which is its hold.
   mark_copy(mark: Mark) -> Bool
   close_copy()

@@ -172,6 +172,7 @@ fn run_locked(folder: Path, request: Request) -> u8 {
 
   asker = inherited.asker(hold, request.command_line)
   var reporter = Reporter.new(asker, request.report_after, request.timeout)
+  records.sweep(folder, hold)
   _marks = jobs.disown_all()
   match waiting.take_turn(folder, hold, chain_lines, request.timeout, edit reporter) {
     :acquired => {}
@@ -195,6 +196,7 @@ fn run_locked(folder: Path, request: Request) -> u8 {
   record = records.post_hold(folder, hold, asker)
   code = command.run(request.command_line, variables, pid => record.add_command(pid))
   record.end_hold(folder)
+  records.sweep(folder, hold)
 
   // Returning would drop the marks while the hold still lasts.
   tasks.quit(code)

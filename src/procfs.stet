@@ -5,7 +5,7 @@ import io
 import json { Json }
 import system
 import unix
-import ./descriptors { Mark }
+import ./descriptors { Descriptors, Mark }
 import ./rules { Mode }
 
 const own_process: Path = "/proc/self"
@@ -45,7 +45,7 @@ pub fn is_out_of_reach(failure: io.Error) -> Bool {
 
 // Returns this process's descriptors that carry an flock, in order of their numbers.
 pub fn own_locked_descriptors() -> List<LockedDescriptor> {
-  claim before locked_descriptors(process, inodes) { process == own_process and inodes is none }
+  claim before locked_descriptors(process) { process == own_process }
   claim if succeeds { locked_descriptors returned result }
 
   locked_descriptors(own_process)
@@ -76,33 +76,35 @@ pub fn flocks_of(pids: [Int]) -> List<Flock> {
 
 // The kernel lists a lock in fdinfo only for the open file that took it, and for copies of that
 // descriptor. Opening the same file again shows no lock, so this can't be faked.
-fn locked_descriptors(process: Path, inodes: read Set<Int>? = none) -> List<LockedDescriptor> {
+fn locked_descriptors(process: Path) -> List<LockedDescriptor> {
   var found = List<LockedDescriptor>()
   for name in io.list_names("{process}/fdinfo") {
     number = i32.of(name.to_int() else continue) else continue
-
-    // A descriptor may have been closed since the listing, as the listing's own always is.
-    info = io.read("{process}/fdinfo/{name}") catch io.Error { reason: :missing, .. } { continue }
-    flock = flock_in_fdinfo(info.utf8_lossy()) else continue
-    if inodes is some(wanted) and not wanted.has(flock.file.inode) { continue }
-
-    // On btrfs, the device in a lock's line isn't the one that stat gives for the same file.
-    link: Path = "{process}/fd/{name}"
-    metadata = file_details.metadata(link.any_links(), true) else continue
-    found.push(LockedDescriptor {
-      number,
-      flock: Flock { ..flock, file: FileId.of(metadata), descriptor: link.display() },
-    })
+    found.push(LockedDescriptor { number, flock: flock_on(process, number) else continue })
   }
 
   found.sorted_by(descriptor => descriptor.number)
 }
 
-// Returns a process's flocks on these inodes, of any device, or none if its descriptors can't be
-// read.
-pub fn flocks_on(pid: Int, inodes: Set<Int>) -> List<Flock>? {
-  descriptors = locked_descriptors("/proc/{pid}", inodes) catch _ { return none }
-  descriptors.map(descriptor => descriptor.flock)
+fn flock_on(process: Path, number: i32) -> Flock? {
+  // A descriptor may have been closed since the listing, as the listing's own always is.
+  info = io.read("{process}/fdinfo/{number}") catch io.Error { reason: :missing, .. } {
+    return none
+  }
+
+  flock = try flock_in_fdinfo(info.utf8_lossy())
+
+  // On btrfs, the device in a lock's line isn't the one that stat gives for the same file.
+  link: Path = "{process}/fd/{number}"
+  metadata = try file_details.metadata(link.any_links(), true)
+  Flock { ..flock, file: FileId.of(metadata), descriptor: link.display() }
+}
+
+// Returns a process's flocks on the files whose paths end in this, or none if its descriptors can't
+// be read. A file on a disk that's out of order doesn't hide the rest.
+pub fn flocks_ending_in(pid: Int, suffix: Str) -> List<Flock>? {
+  numbers = try Descriptors.ending_in(pid, suffix)
+  numbers.filter_map(number => flock_on("/proc/{pid}", number) catch _ { none })
 }
 
 // Linux fills each read of /proc/locks afresh, with up to this much.
@@ -110,11 +112,11 @@ const page_size = 4096
 
 // Returns the flocks of every user, perhaps more than once.
 //
-// If locks end between two reads, the table moves up, and the lines at that break are skipped. So a
-// long one is read three times, with the breaks in different places.
-pub fn all_flocks() -> List<Flock> {
+// If locks end between two reads, the table moves up, and the lines at that break are skipped. To
+// be thorough, a long one is read three times, with the breaks in different places.
+pub fn all_flocks(is_thorough: Bool) -> List<Flock> {
   var text = read_lock_table(page_size)
-  if text.size > page_size / 2 {
+  if is_thorough and text.size > page_size / 2 {
     text += read_lock_table(page_size / 3) + read_lock_table(page_size * 2 / 3)
   }
 

@@ -12,7 +12,7 @@ import ./descriptors { Descriptors, Mark }
 import ./listing { Entry, Kin, State }
 import ./lock_folder
 import ./procfs
-import ./rules { Hold }
+import ./rules { Hold, Mode }
 import ./script { Script }
 import ./sharing
 
@@ -98,6 +98,12 @@ fn Shelf.marks(self, series: Series) -> List<Mark> {
   @names.filter_map(name => Mark.of(try (try name.strip_prefix(prefix)).parse_digits(10)))
 }
 
+// Returns the wrappers that wait for this hold's file, or did until lately.
+pub fn Shelf.waiting_wrappers(self, hold: Hold) -> Set<Int> {
+  marks = Mode.all.flat_map(mode => @marks(:waiting(Hold { ..hold, mode })))
+  Set.of(marks.map(mark => mark % pid_limit))
+}
+
 pub fn Shelf.current(self, series: Series) -> List<Found> {
   marks = @marks(series).filter(mark => is_current(@folder, series, mark))
   marks.filter_map(mark => read_one(@folder, series, mark))
@@ -121,7 +127,8 @@ pub fn read_one(folder: Path, series: Series, mark: Mark) -> Found? {
 }
 
 // Removes the records of the requests that were killed, and of the holds that daemons have let go.
-fn sweep(folder: Path, hold: Hold) {
+// In a crowd it takes a while, so don't call it while others wait for this process.
+pub fn sweep(folder: Path, hold: Hold) {
   shelf = Shelf.of(folder)
   all: List<Series> = [
     :holding(hold),
@@ -148,23 +155,26 @@ fn sweep(folder: Path, hold: Hold) {
 // This process's own record.
 pub type Posted { series: Series, mark: Mark, file: io.File? }
 
-fn new_mark() -> Mark { Random.below(1 << 62) }
+// Linux's process IDs are all below this.
+const pid_limit = 1 << 22
+
+// A mark ends in its wrapper's ID, so that a crowd of waiters can be told without reading their
+// records.
+fn new_mark(asker: Asker) -> Mark { Random.below(1 << 40) * pid_limit + asker.wrapper }
 
 // Call it once the hold has been passed down.
 pub fn post_hold(folder: Path, hold: Hold, asker: Asker) -> Posted {
-  var posted = Posted { series: :holding(hold), mark: new_mark(), file: none }
+  var posted = Posted { series: :holding(hold), mark: new_mark(asker), file: none }
   if Descriptors.mark_copy(posted.mark) { posted.write(folder, Record { asker, since: now() }) }
-  sweep(folder, hold)
   posted
 }
 
 pub fn post_wait(folder: Path, wanted: Hold, asker: Asker, places: [Text]) -> Posted {
-  var posted = Posted { series: :waiting(wanted), mark: new_mark(), file: none }
+  var posted = Posted { series: :waiting(wanted), mark: new_mark(asker), file: none }
   if Descriptors.mark_folder(posted.series.marked_path(folder), posted.mark) {
     posted.write(folder, Record { asker, since: now(), places })
   }
 
-  sweep(folder, wanted)
   posted
 }
 

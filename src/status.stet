@@ -15,7 +15,7 @@ pub fn lines(folder: Path, locks: [Text]) -> List<Text> {
   wanted = Set.of(locks)
   files.retain((_, hold) => wanted.has(hold.lock))
 
-  held = holds(folder, Census.of(files))
+  held = holds(folder, Census.of(files, Set(), is_thorough: true), is_thorough: true)
   shelf = Shelf.of(folder)
   waiting = files.values().flat_map(hold => waiters(folder, shelf, hold))
 
@@ -40,9 +40,28 @@ fn keeping_out(folder: Path, wanted: Hold) -> List<Entry> {
   var files = lock_folder.holds_by_file(folder)
   files.retain((_, hold) => hold.conflicts_with(wanted))
 
-  var seen = Census.of(files)
-  seen.keep_strangers(wanted, inheritance.callers_flocks())
-  holds(folder, seen)
+  // An exclusive hold is the only one. If its command is running, no other process matters.
+  shelf = Shelf.of(folder)
+  if shelf.current(:holding(wanted)) is [found] and found.command is some(command) {
+    likely =
+      holds(folder, of_strangers(Census.among(files, [command.pid]), wanted), is_thorough: false)
+    if likely is [only] and only.hold.mode is :exclusive and only.state is :running(some(_)) {
+      return likely
+    }
+  }
+
+  // A whole crowd may be reporting at once.
+  seen = Census.of(files, shelf.waiting_wrappers(wanted), is_thorough: false)
+  holds(folder, of_strangers(seen, wanted), is_thorough: false)
+}
+
+fn of_strangers(take seen: Census, wanted: Hold) -> Census {
+  // The callers' own holds take a while to read, and are seldom on this file.
+  own = procfs.own_status()
+  above = Set.of(procfs.ancestors(own, []))
+  may_be_callers =
+    seen.holdings.any(holding => above.has(holding.flock.owner) or above.has_any(holding.holders))
+  seen.keeping_out(wanted, if may_be_callers { inheritance.callers_flocks() } else { [] })
 }
 
 fn given_way_to(folder: Path, wanted: Hold, places_ahead: [Text]) -> List<Entry> {
@@ -77,7 +96,7 @@ fn waiters(folder: Path, shelf: Shelf, hold: Hold) -> List<Entry> {
 }
 
 // The kernel says which holds there are. A record only describes one.
-fn holds(folder: Path, seen: Census) -> List<Entry> {
+fn holds(folder: Path, seen: Census, is_thorough: Bool) -> List<Entry> {
   unclaimed = unclaimed_records(folder, seen.holdings)
   var search = Search { folder: lock_folder.identity(folder), hidden: seen.hidden }
   var entries = List<Entry>(), doubtful = List<(Holding, Entry)>()
@@ -100,7 +119,7 @@ fn holds(folder: Path, seen: Census) -> List<Entry> {
   if doubtful.is_empty() { return entries }
 
   // A hold that nobody was found to have has most likely just ended.
-  remaining = procfs.all_flocks()
+  remaining = procfs.all_flocks(is_thorough)
   doubtful.retain(((holding, _)) => remaining.any(flock => holding.is_for(flock)))
   entries + doubtful.map(((_, entry)) => entry)
 }

@@ -32,8 +32,8 @@ def status(*words):
 
 
 @contextlib.contextmanager
-def holding(*words):
-    line = [NESTLOCK, *words, "sh", "-c", "echo; cat"]
+def holding(*words, program=NESTLOCK):
+    line = [program, *words, "sh", "-c", "echo; cat"]
     with subprocess.Popen(line, stdin=subprocess.PIPE, stdout=subprocess.PIPE) as holder:
         holder.stdout.readline()
         yield
@@ -45,6 +45,7 @@ def waiting(*words):
     before = set(glob.glob("locks/.record-*"))
     with subprocess.Popen([NESTLOCK, *words, "true"]) as waiter:
         while not any(map(os.path.getsize, set(glob.glob("locks/.record-*")) - before)):
+            assert waiter.poll() is None
             time.sleep(0.01)
         yield
         waiter.kill()
@@ -56,7 +57,8 @@ def snapshot():
 
 
 def leaves_the_folder_alone():
-    with holding("a"), waiting("a"), waiting("-s", "a"):
+    # flock(1) doesn't clear away what the killed requests leave.
+    with holding("locks/a.0.lock", program="flock"), waiting("a"), waiting("-s", "a"):
         pass
     before = snapshot()
     assert any(".queued-" in path for path in before) and any(".record-" in path for path in before)

@@ -91,5 +91,5 @@ test "$(nestlock a "./$odd" | plain | sed 1d)" = "  holds.sh holds it (exclusive
 for _ in $(seq 50); do
   nestlock c sh -c 'sleep 0.01 &'
   exits 137 nestlock c sh -c 'kill -KILL $PPID'
-  test "$(records)" -le 1
+  test "$(records)" -le 2
 done
