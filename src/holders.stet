@@ -2,6 +2,7 @@
 //
 // An ID may have been reused, so a process is only named if it was seen to have the hold, or is
 // hidden from this user.
+import unix
 import ./census { Holding }
 import ./chain { Link }
 import ./inheritance
@@ -26,7 +27,7 @@ pub fn Search.entry(edit self, holding: Holding, found: Found?) -> Entry {
     hold: holding.hold,
     script: link.map(told => told.callers[told.callers.size - 1])
       else if owner is some(process) { named(process.parent) } else { none },
-    state: @state(holding, @command_of(owner, link is not none), link?.program),
+    state: @state(holding, owner, link?.program),
     age: none,
     began: owner?.started else 0,
     kin: Kin {
@@ -39,20 +40,12 @@ pub fn Search.entry(edit self, holding: Holding, found: Found?) -> Entry {
 
 fn Search.recorded_entry(edit self, holding: Holding, owner: Living?, found: Found) -> Entry {
   program = found.record.asker.program
-  state: State = if found.command is some(command) {
-    if procfs.living(command.pid)?.started == command.started {
-      :running(as_command(command.pid, program))
-    } else {
-      @state(holding, none, none)
-    }
-  } else {
+  state: State = match found.command {
+    some(command) if command.is_running() => :running(Script { name: program, pid: command.pid })
+    some(_) => left_to(@heirs(holding))
+
     // Its wrapper is about to start the command or to note it, or was killed first.
-    command = @command_of(owner, true)
-    if owner is not none and command is none {
-      :running(none)
-    } else {
-      @state(holding, command, program)
-    }
+    none => @state(holding, owner, program)
   }
 
   found.record.entry(holding.hold, state, holding.holders)
@@ -79,33 +72,36 @@ fn Search.is_of(self, link: Link, holding: Holding) -> Bool {
   link.folder == @folder and link.hold == holding.hold
 }
 
-// A wrapper starts nothing after its command. Any other program took the lock for itself.
-fn Search.command_of(edit self, taker: Living?, is_wrapper: Bool) -> Living? {
-  owner = try taker
-  if not is_wrapper and not is_named_as_wrapper(owner.pid) { return owner }
+// Works out what no record says. `program` is what a wrapper is known to have been given to run.
+fn Search.state(edit self, holding: Holding, owner: Living?, program: Text?) -> State {
+  if owner is some(process) {
+    // Any other program took the lock for itself.
+    is_wrapper = program is not none or is_named_as_wrapper(process.pid)
+    command = if is_wrapper { @youngest_child(process.pid) } else { process }
+    return :running(if command is some(found) { as_command(found.pid, program) } else { none })
+  }
+
+  // With its wrapper gone, the command can only be told by its name.
+  heirs = @heirs(holding)
+  heir = heirs.first_where(each => runs(each, program)) else return left_to(heirs)
+  :running(as_command(heir.pid, program))
+}
+
+fn left_to(heirs: [Living]) -> State { :left_to(heirs.filter_map(heir => named(heir.pid))) }
+
+// A wrapper starts nothing after its command.
+fn Search.youngest_child(edit self, wrapper: Int) -> Living? {
   if @everyone is none {
     @everyone = procfs.all_pids().filter_map(pid => procfs.living(pid))
   }
 
-  children = (try @everyone).filter(process => process.parent == owner.pid)
+  children = (try @everyone).filter(process => process.parent == wrapper)
   children.max_by(child => (child.started, child.pid))
 }
 
 fn is_named_as_wrapper(pid: Int) -> Bool {
-  process = named(pid) else return false
-  base_name(process.name) is "nestlock" | "flock"
-}
-
-fn Search.state(self, holding: Holding, command: Living?, program: Text?) -> State {
-  if command is some(process) { return :running(as_command(process.pid, program)) }
-
-  // With its wrapper gone, the command can only be told by its name.
-  heirs = @heirs(holding)
-  if heirs.first_where(heir => runs(heir, program)) is some(heir) {
-    return :running(as_command(heir.pid, program))
-  }
-
-  :left_to(heirs.filter_map(heir => named(heir.pid)))
+  name = base_name((named(pid) else return false).name)
+  name is "nestlock" | "flock" or (Process.program_name() is :ok(own) and base_name(own) == name)
 }
 
 fn runs(process: Living, program: Text?) -> Bool {

@@ -30,9 +30,13 @@ pub type BootTime = Int where it >= 0
 
 pub fn now() -> BootTime { Process.read_clock(:since_boot) }
 
-// Its start tells it from a later process with the same ID.
-pub data Command { pid: Int, started: Int }
+// Its start tells it from a later process with the same ID. It has none if it had already exited.
+pub data Command { pid: Int, started: Int? }
 pub Command is Json
+
+pub fn Command.is_running(self) -> Bool {
+  procfs.living(@pid) is some(process) and process.started == @started
+}
 
 // `places` are in line: an exclusive waiter's own, or those that a shared one found ahead of it.
 pub data Record { asker: Asker, since: BootTime, places: List<Text> = [] }
@@ -190,9 +194,8 @@ pub fn Posted.add_command(self, pid: Int) {
   some(file) = @file else return
   {
     // The ID is no use if /proc belongs to another PID namespace.
-    command = procfs.living(pid) else return
-    if command.parent == procfs.own_status().pid {
-      file.add(json.encode(Command { pid, started: command.started }))
+    if procfs.own_status().pid == Process.pid() {
+      file.add(json.encode(Command { pid, started: procfs.living(pid)?.started }))
     }
   } catch _ {}
 }

@@ -2,13 +2,14 @@
 """Scripts ask for locks, leave and are killed at random, a step at a time, beside a model of who must wait.
 
 After each step, everything that got in or was refused had to be allowed to, and everything that still
-waits has to have a reason, and a way for that reason to end.
+waits has to have a reason, and a way for that reason to end. The listing has to agree with the model too.
 """
 import concurrent.futures
 import contextlib
 import dataclasses
 import os
 import random
+import re
 import signal
 import subprocess
 import sys
@@ -48,6 +49,18 @@ def is_in_circle(start, waiting, waits):
     return start in reached
 
 
+def in_order(siblings):
+    """Those that got in during one step may have done so in any order."""
+    return sorted(line for line in siblings if "holds" in line[0]) + [line for line in siblings if "holds" not in line[0]]
+
+
+def as_tree(lines, indent):
+    siblings = []
+    while lines and lines[0].startswith(indent):
+        siblings.append((lines.pop(0).removeprefix(indent), as_tree(lines, indent + "  ")))
+    return in_order(siblings)
+
+
 class World:
     """Each request's command is a shell that reads its lines from a pipe. Number 0 is above them all."""
 
@@ -66,7 +79,7 @@ class World:
         n, option = request.number, "--shared" if request.is_shared else ""
         os.mkfifo(f"{self.top}/{n}.pipe")
         self.pipes[request] = open(f"{self.top}/{n}.pipe", "r+b", buffering=0)
-        command = f"sh -c 'echo yes > {n}.in; exec sh < {n}.pipe'"
+        command = f"sh -c 'echo $$ > {n}.in; exec sh < {n}.pipe'"
         start = f'"$PROGRAM" {option} -d {request.file[0]} a {command} & echo $! > {n}.pid'
         return f"({start}; wait $!; echo $? > {n}.code) 2> {n}.errors &\n"
 
@@ -137,6 +150,31 @@ class World:
             time.sleep(0.5)
             self.until(is_settled, "someone waits who shouldn't")
 
+    def expected_lines(self, folder, outer=None):
+        lines = []
+        for request in self.inside + self.waiting:
+            reentered = [None] + [caller for caller in request.callers if caller.file[0] == folder]
+            if request.file[0] == folder and reentered[-1] is outer:
+                mode = "shared" if request.is_shared else "exclusive"
+                if request in self.inside:
+                    words = f"holds it ({mode}), running sh -c (pid {self.note(request, 'in')})"
+                else:
+                    is_behind = any(gives_way(request, other) for other in self.waiting)
+                    words = f"{'gives way' if is_behind else 'waits'} ({mode}), to run sh -c"
+                lines.append((words, self.expected_lines(folder, request)))
+        return in_order(lines)
+
+    def listed_lines(self, folder):
+        status = [os.environ["PROGRAM"], "-d", f"{self.top}/{folder}", "--status"]
+        lines = subprocess.run(status, capture_output=True, text=True, check=True).stdout.splitlines()
+        return as_tree([re.sub(r"\S.*?\(pid \d+\) (.*) for \d+s", r"\1", line) for line in lines[1:]], "  ")
+
+    def check_listing(self, folder):
+        # A request makes its record a moment after the model has seen it.
+        deadline = time.monotonic() + 30
+        while (listed := self.listed_lines(folder)) != (expected := self.expected_lines(folder)):
+            assert time.monotonic() < deadline, (self.top, folder, listed, expected)
+
     def must_wait(self, request):
         has_reason = any(request.conflicts_with(other) for other in self.inside) or any(
             gives_way(request, other) for other in self.waiting
@@ -161,6 +199,8 @@ def play(seed):
                 world.leave(rng.choice(world.inside))
             else:
                 world.kill(rng.choice(world.waiting))
+            for folder in FOLDERS:
+                world.check_listing(folder)
     finally:
         os.killpg(world.process.pid, signal.SIGKILL)
         world.process.wait()
