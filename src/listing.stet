@@ -24,6 +24,8 @@ pub data Row { depth: Size, entry: Entry }
 
 // Returns a lock's heading, and a line for each of its entries.
 pub fn lines(lock: Str, entries: [Entry]) -> List<Text> {
+  claim result.size == entries.size + 1
+
   standing = if entries.any(entry => entry.state.is_hold()) { "held" } else { "free" }
   ["{lock}: {standing}"] + arrange(entries).map(row => "  ".repeat(row.depth + 1) + line(row.entry))
 }
@@ -32,6 +34,9 @@ const most_in_its_way = 10
 
 // Returns the part of a report that lists these, under its heading.
 pub fn in_its_way(entries: [Entry]) -> List<Text> {
+  // It has a heading, up to ten lines, and one for the rest.
+  claim result.size == if entries.is_empty() { 0 } else { 1 + min(entries.size, 11) }
+
   if entries.is_empty() { return [] }
 
   var shown: List<Text> = ["in its way:"]
@@ -42,6 +47,14 @@ pub fn in_its_way(entries: [Entry]) -> List<Text> {
 
 // Puts each reentry beneath its outer hold. Among siblings, holds come first, and then the oldest.
 pub fn arrange(entries: [Entry]) -> List<Row> {
+  // Whatever a record says of its kin, no entry is lost, repeated or made up.
+  claim result.size == entries.size
+  claim every entry in entries {
+    any row in result { row.entry == entry }
+  }
+
+  claim every row in result { entries.has(row.entry) }
+
   outers = entries.map(entry => outer_of(entry, entries))
   paths = List.filled_by(entries.size, at => path_to(at, entries, outers))
   positions = List.filled_by(entries.size, at => at).sorted_by(at => paths[at][..])
@@ -85,6 +98,9 @@ fn may_reenter(inner: Entry, outer: Entry) -> Bool {
 const unknown = "unknown"
 
 pub fn line(entry: Entry) -> Text {
+  // No name can start a line of its own, or send the terminal a command.
+  claim every byte in result.bytes { byte >= ' ' and byte != 0x7f }
+
   (verb, rest) = match entry.state {
     :running(command) => ("holds it", "running {label(command)}")
     :left_to([]) => ("holds it", "left to {unknown}")

@@ -40,6 +40,9 @@ claim never uses programs except [
   own_children.OwnChildren,
 ]
 
+// Only the listing and the reports read a record, so none decides who gets a lock.
+claim never uses records.read_one except [status.lines, status.in_its_way]
+
 // That would also take the lock from a descendant that's still running.
 claim never uses io.File.unlock
 
@@ -149,9 +152,18 @@ fn run_locked(folder: Path, request: Request) -> u8 {
     words == request.command_line and waiting.take_turn returned :acquired
   }
 
+  // The wrapper keeps its own copy of the hold until the command has ended.
+  claim before descriptors.Descriptors.close_copy() { command.run returned _ }
+
   // Unless it fails or runs the command, it prints a report that was given this request's chain.
-  claim if succeeds { command.run called or io.print_error called }
-  claim before io.print_error(text) { messages.report returned text }
+  claim if succeeds {
+    command.run called or any io.print_error(text) returned _ { messages.report returned text }
+  }
+
+  claim before io.print_error(text) {
+    messages.report returned text or messages.still_waiting returned text
+  }
+
   claim before messages.report(_, lines, _, _) {
     chain.Chain.lines(lock: request.lock, mode: request.mode) returned lines
   }
@@ -208,6 +220,16 @@ fn refuse(reason: Str, chain_lines: [Text], circle: [Waiter] = []) -> u8 {
 }
 
 fn show_status(folder: Path, only: Text?) -> u8 {
+  // It only reads, and doesn't so much as try a lock.
+  claim never uses files except [
+    files.read,
+    descriptors.Descriptors.ending_in,
+    descriptors.Descriptors.is_marked,
+  ]
+  claim never uses io.File.lock
+  claim never uses io.Folder.lock
+  claim never uses io.lock
+
   ranking = lock_folder.read_ranking(folder)
   if only is some(lock) and ranking.rank(lock) is none {
     io.print_error("nestlock: {messages.refusal(:undeclared, lock, ranking)}")

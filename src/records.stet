@@ -133,6 +133,8 @@ pub fn read_one(folder: Path, series: Series, mark: Mark) -> Found? {
 // Removes the records of the requests that were killed, and of the holds that daemons have let go.
 // In a crowd it takes a while, so don't call it while others wait for this process.
 pub fn sweep(folder: Path, hold: Hold) {
+  claim succeeds
+
   shelf = Shelf.of(folder)
   all: List<Series> = [
     :holding(hold),
@@ -168,12 +170,16 @@ fn new_mark(asker: Asker) -> Mark { Random.below(1 << 40) * pid_limit + asker.wr
 
 // Call it once the hold has been passed down.
 pub fn post_hold(folder: Path, hold: Hold, asker: Asker) -> Posted {
+  claim succeeds
+
   var posted = Posted { series: :holding(hold), mark: new_mark(asker), file: none }
   if Descriptors.mark_copy(posted.mark) { posted.write(folder, Record { asker, since: now() }) }
   posted
 }
 
 pub fn post_wait(folder: Path, wanted: Hold, asker: Asker, places: [Text]) -> Posted {
+  claim succeeds
+
   var posted = Posted { series: :waiting(wanted), mark: new_mark(asker), file: none }
   if Descriptors.mark_folder(posted.series.marked_path(folder), posted.mark) {
     posted.write(folder, Record { asker, since: now(), places })
@@ -191,6 +197,8 @@ fn Posted.write(edit self, folder: Path, record: Record) {
 }
 
 pub fn Posted.add_command(self, pid: Int) {
+  claim succeeds
+
   some(file) = @file else return
   {
     // The ID is no use if /proc belongs to another PID namespace.
@@ -202,11 +210,15 @@ pub fn Posted.add_command(self, pid: Int) {
 
 // Gives up this process's share of the hold. The record stays if anything else still has it.
 pub fn Posted.end_hold(self, folder: Path) {
+  claim succeeds
+
   Descriptors.close_copy()
   if not is_current(folder, @series, @mark) { remove(folder, @series.name(@mark)) }
 }
 
 pub fn Posted.end_wait(self, folder: Path) {
+  claim succeeds
+
   Descriptors.unmark_folder()
   remove(folder, @series.name(@mark))
 }

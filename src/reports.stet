@@ -11,6 +11,8 @@ import ./status
 pub type Reporter { pub readonly asker: Asker, due: Duration?, pub readonly in_its_way: List<Text> }
 
 pub fn Reporter.new(take asker: Asker, report_after: Duration, timeout: Duration) -> Reporter {
+  claim if timeout <= report_after { result.due is none } else { result.due == report_after }
+
   Reporter { asker, due: if report_after < timeout { report_after } else { none }, in_its_way: [] }
 }
 
@@ -26,6 +28,13 @@ pub fn Reporter.report_if_due(
   places_ahead: [Text],
   started: MonotonicTime,
 ) -> Bool {
+  // It says so at most once, and only when the time has come.
+  claim result == (io.print_error called)
+  claim if result { @due is none } else { @due == old @due }
+  claim before io.print_error(_) {
+    (old @due) is some(due) and time_left(due, started) returned 0s
+  }
+
   if @time_until_due(started) > 0s { return false }
   @due = none
   io.print_error(

@@ -1,5 +1,6 @@
 // Finds out who has each lock and who waits, for the listing and for a request's reports.
 import ./census { Census, Holding }
+import ./descriptors { Descriptors }
 import ./holders { Search }
 import ./inheritance
 import ./listing { Entry }
@@ -29,6 +30,9 @@ pub fn lines(folder: Path, locks: [Text]) -> List<Text> {
 // Returns the part of this process's report that says what keeps it from this hold. A request goes
 // on without it if it can't be looked up.
 pub fn in_its_way(folder: Path, wanted: Hold, places_ahead: [Text]) -> List<Text> {
+  claim succeeds
+  claim never uses files except [files.read, Descriptors.ending_in, Descriptors.is_marked]
+
   listing.in_its_way(
     keeping_out(folder, wanted) + given_way_to(folder, wanted, places_ahead)
   ) catch _ {
