@@ -25,6 +25,7 @@ import ./waiting
 const refused_code: u8 = 123
 const timed_out_code: u8 = 124
 const failed_code: u8 = 125
+const closed_pipe_code: u8 = 141
 
 const default_report_after = 30s
 
@@ -237,7 +238,8 @@ fn show_status(folder: Path, only: Text?) -> u8 {
   }
 
   locks: List<Text> = if only is some(lock) { [lock] } else { ranking.locks }
-  for line in status.lines(folder, locks) { Console.print(line) }
+  text = status.lines(folder, locks).map(line => "{line}\n").join("")
+  io.write_stdout(text) catch io.Error { reason: :closed, .. } { return closed_pipe_code }
   0
 }
 

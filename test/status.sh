@@ -21,6 +21,7 @@ for wrong in "--status b true" "--status b --shared" "b --status" ""; do exits 2
 exits 2 env -u NESTLOCK_DIR nestlock --status
 test "$(env -u NESTLOCK_DIR nestlock --status -d locks | wc -l)" = 3
 exits 125 nestlock --dir missing --status
+exits 125 nestlock --status > /dev/full
 
 test "$(nestlock a nestlock --status | grep -v '^ ' | xargs)" = "c: free a: held b: free"
 flock --shared locks/c.0.lock hold c &
