@@ -70,8 +70,8 @@ None.
   several locks' files in one folder are the same file, all but the last by name fail too.
 - A waiting request leaves a notice in `DIR/waiting`, named by 32 hex digits. Anything else there is left
   alone.
-- What nestlock makes can be read by anyone who can reach it. It gets the folder's write permissions as
-  they are then, and its group, ACL and owner where its maker may give those. The command keeps its
+- What nestlock makes can be read by anyone who can reach it. A record is read-only. The rest gets the
+  folder's write permissions as they are then, and its group, ACL and owner where its maker may give those. The command keeps its
   caller's umask.
 - A request that's killed as it makes a file can leave a `.draft-` behind, which does no harm.
 - SIGTERM, SIGHUP, SIGINT, SIGQUIT, SIGUSR1 and SIGUSR2 are passed on to the command. While it and
@@ -84,7 +84,6 @@ None.
 - A hold that the variable doesn't mention is credited to the parent of the process that locked it. If that
   process has exited, as after `flock 9`, it's credited to an unknown script.
 - If `NESTLOCK_CHAIN` is set but can't be read, the request is refused.
-- A folder that can be written but not listed, as with mode 733, fails with 125.
 - A lock is `held` if it has any hold, even just a reentry. One with only waiters is `free`, and they're listed.
 - A command keeps the name that it was given, even after an `exec`.
 - A hold whose time is unknown is ordered by when the process that took it started, or first if that's gone.
@@ -96,5 +95,8 @@ None.
 - A request that's refused for a deadlock before it has waited doesn't say that it's still waiting.
 - If what's in a request's way can't be looked up, its report goes without that part.
 - In a name, marks that turn the direction of text and bytes that aren't UTF-8 show as `?` too.
+- A hold says `running unknown` while its wrapper has yet to start the command. With no record and no wrapper,
+  the command is told from a daemon by its name.
+- If the listing can't be written, `--status` exits 125, or 141 for a closed pipe.
 - A request keeps a file in DIR, named `.record-` and more, while it waits or holds. If it's killed, or leaves
   a daemon, that stays until a later request for the same lock and level finds that it has ended.

@@ -3,7 +3,8 @@
 Passes held locks down through nested build scripts, so a child can reenter its parent's lock while
 siblings still exclude each other. It's for Linux, and needs /proc.
 
-    nestlock [--dir DIR] [--shared] [--timeout 30s] LOCK COMMAND...
+    nestlock [--dir DIR] [--shared] [--timeout 30s] [--report-after 30s] LOCK COMMAND...
+    nestlock [--dir DIR] --status [LOCK]
 
 To build it, run `stet release -o out/nestlock`, which needs a C compiler. Keep the whole of out/
 together, and put it on your PATH.
@@ -52,12 +53,74 @@ chain of scripts, outermost first:
 | 126, 127 | The command can't be run, or wasn't found. A script with no #! line is run by /bin/sh |
 | any other | The command's own code, or 128 plus the signal that killed it |
 
+## Who has a lock
+
+`nestlock --status` lists every ranked lock, or just the one that you name. It only needs to read the
+folder. It exits 0, or 123 for a lock that isn't ranked.
+
+```text
+toolchain: free
+rootfs: held
+  release.sh (pid 4100) holds it (exclusive) for 73s, running stage.sh (pid 4102)
+    stage.sh (pid 4102) holds it (shared) for 12s, running pack.sh (pid 4110)
+    stage.sh (pid 4102) waits (exclusive) for 9s, to run strip
+    stage.sh (pid 4102) gives way (shared) for 4s, to run du
+  nightly.sh (pid 5200) waits (exclusive) for 40s, to run wipe.sh
+image: held
+  make (pid 3000) holds it (exclusive) for 900s, left to ccache (pid 3107)
+```
+
+Each line begins with the script that asked, and a reentry is beneath the hold that it reenters. Holds come
+before waiters, and each oldest first. What can't be found out is `unknown`.
+
+A request that times out adds `in its way:` to its report, with the first ten such lines for the holds that
+keep it out and the requests that it gives way to. One that has waited for 30 s, or for `--report-after`,
+prints `nestlock: still waiting for LOCK` and the same on standard error, once, and waits on.
+
+### Ending a daemon that has a lock
+
+`left to` means that the command has ended, and that these processes inherited its hold. Stop each, with its
+children, and look again, since a child that outlives it keeps the lock:
+
+```console
+$ nestlock --status image
+image: held
+  make (pid 3000) holds it (exclusive) for 900s, left to ccache (pid 3107)
+$ pkill -P 3107; kill 3107
+$ nestlock --status image
+image: free
+```
+
+If it says `left to unknown`, run it as root. Don't remove the lock's file. So that it doesn't happen again,
+start the daemon outside the hold, or close its descriptors from 100 up and unset `NESTLOCK_CHAIN`.
+
+### What it can't see
+
+- **Only root can read another user's processes,** or any wrapper's. So another user's daemon is `unknown`,
+  as is a request of your own that's still waiting after its script has exited, if the hold was left to it.
+- **Linux hides some holds altogether,** and a lock that has only those shows as `free`. If you can't read
+  any process that has a hold, it's only in /proc/locks. That leaves out the holds of other machines and
+  other containers, and inside a container those whose wrapper is gone. On btrfs and some overlays, it
+  doesn't say which file is meant. A hold that /proc/locks leaves out can also be missed if it's passed
+  from one short-lived process to the next during the call.
+- **/proc/locks moves while it's read,** once the machine has more than about 70 locks. `--status` then
+  reads it three times over, so it only misses a hold that's there alone if locks end at the wrong place in
+  all three. A report reads it once.
+- **A waiter is only listed if it could write its record in the folder.** So one whose user can't write there
+  isn't, nor is flock(1), nor an earlier version, and nobody is shown to give way to those.
+- **A hold that has no record has no time.** That goes for the same three. Its names come from its processes,
+  so the script behind `flock 9` is `unknown`, and two such holds that one process took on a file show as one.
+
 ## How it works
 
 A chain's first hold on `rootfs` is an flock on `rootfs.0.lock`. Its children compete for
 `rootfs.1.lock`, theirs for `rootfs.2.lock`, and so on. Each of these is passed down as a descriptor,
 numbered 100 or above, and counts only if the kernel says that this very descriptor carries the
 lock. `NESTLOCK_CHAIN` only supplies the scripts' names.
+
+The listing takes its holds from the kernel too. Their names and times, and the waiters, come from the
+`.record-` files in the folder, which no request needs. A record counts for as long as its request has a
+shared fcntl lock on one byte of the lock's file, or of the folder while it waits.
 
 - **A lock lasts until everything that inherited it has exited.** That includes a daemon that the
   command starts, unless the daemon closes those descriptors.
@@ -94,8 +157,10 @@ one that only closes later.
 
 ## Several users
 
-Whoever can read the ranking, and can list and write the folder, can use its locks. What nestlock makes
-there gets the folder's write permissions, whatever the umask, and anyone who can reach it can read it.
+Whoever can read the ranking, and can list and write the folder, can use its locks. One that can be written
+but not listed, as with mode 733, fails with 125. What nestlock makes
+there gets the folder's write permissions, whatever the umask, but for the records, which are read-only.
+Anyone who can reach it can read it.
 
 - **Without root, `DIR/waiting` can't always be given to just the folder's writers.** nestlock then leaves
   some out. They can still take the locks and wait for them, but exit 125 if they have to wait while they
@@ -151,6 +216,15 @@ The proofs take Stet's standard library, and the kernel's flock, at their word.
 - No single wait for a lock is longer than `--timeout`. A request only times out after it has tried the
   lock or given way, and has either found no time left or given up on the notices' lock. Counting the time
   that's left is only tested.
+- `--status` changes no file and tries no lock. Its two calls in C, which only read, are taken on trust.
+- Only the listing and the reports read what a record says. Writing or removing a record, or looking up who's
+  in the way, never fails a request, short of a panic. The wrapper keeps its hold until the command has ended.
+- Arranging the listing loses no hold or waiter that was found, and adds none. No line has an ASCII control
+  character. Finding them, their order and their wording are only tested.
+- Of the holds that were found, those that are picked as in a request's way are exactly the ones that conflict
+  with it and weren't found to be its callers'. That part of a report never has more than twelve lines.
+- A request's reporter only says that it's still waiting once the time has come, and then never again, and not
+  if the timeout is no longer. That it's asked in time is only tested.
 
 **Only tested,** mostly by the scripts in test/, with real processes and the real kernel:
 
@@ -158,13 +232,18 @@ The proofs take Stet's standard library, and the kernel's flock, at their word.
 - Deadlocks from end to end, in one folder and across several, and that only one request is refused
   when two close a circle at once. The refusals in one folder are also compared with a model.
 - Giving way from end to end, which is compared with a model over random steps in three folders.
+- The listing from end to end, which is compared with that model after each step. Also with killed wrappers,
+  daemons, flock(1), processes that can't be read and a busy /proc/locks. Containers, btrfs and NFS aren't
+  tested.
+- That a stopped `--status`, and records that are missing, forged or can't be written, keep nobody out and get
+  nobody in, and that records don't pile up.
 - Permissions, for each first user and three umasks on nine modes of folder. No test changes user: root
   without its capabilities plays each, with the files' owners swapped to match.
 - Scripts with no #! line, and telling them from binaries.
 - That a request which is allowed does run its command, and reading the command line and the ranking.
 - Passing through make, with and without `-j`, and keeping its jobserver working.
-- That only notices, places in line and a request's own drafts are removed from the folder. The names of
-  the first two are checked on every call.
+- That only notices, places in line, records and a request's own drafts are removed from the folder. The
+  names of the first three are checked on every call.
 - The messages, signals, and the lock's lifetime when a wrapper is killed or a command closes or
   unlocks its descriptor.
 - Crowds: random trees of a few hundred scripts, in one folder and in three, 200 siblings, and a chain
@@ -172,5 +251,7 @@ The proofs take Stet's standard library, and the kernel's flock, at their word.
 
 Measured by hand: a request that has to wait 200 deep first spends about a second reading its
 ancestors' descriptors. A chain ends at about 800, where its variable outgrows what Linux allows. Each
-waiting sibling reads all the others' notices, so 1,000 at once take about 30 s on four cores. While
-they give way, 200 siblings keep half a core busy watching for a circle, and 1,000 two cores.
+waiting sibling reads all the others' notices, so 1,000 at once take about 50 s on four cores, counting
+the reports that they make after 30 s. While they give way, 200 siblings keep half a core busy watching for a
+circle, and 1,000 two cores. `--status` takes 0.1 s among 200 waiters, 1 s for a chain 200 deep, and 12 s for
+one 700 deep. A record adds about 5% to an uncontended call.
