@@ -33,12 +33,21 @@ None.
 14. Nothing that's kept for the listing and the reports gets a request in or keeps one out, even if it's
     missing, forged or can't be written.
 15. The folder doesn't grow with the number of past calls.
+16. The command never starts without every lock that was named. A call that can't have one keeps none.
+17. The order in which a list's names are written never changes which locks are taken, or in what order.
 
 ## Other rules
 
 - A lock's name has letters, digits, `-`, `_` and `.`, and doesn't start with `-` or `.`. In the
   ranking, `#` starts a comment, and a repeated name is an error.
 - Options go before the lock's name. A `--` after it is optional.
+- LOCK is only a list if it has a comma. So an empty LOCK is refused as unranked, with 123.
+- Rule 4 covers a whole list: if the rules refuse any of its locks, the call takes none and waits for none.
+  The refusal names an unranked lock first, the earliest by name, and otherwise the first by rank.
+- A list asks for each lock only once it has those before it, and has no place in line for it until then.
+  Each is tried once, even if `--timeout` has run out.
+- A list that times out, or would deadlock, has a line in its chain for each lock that it had taken, and then
+  asks for just the one that it couldn't have. The scripts above the one that asked are only named once.
 - The ranking governs only locks that the chain doesn't hold yet, so a held lock may be reentered beneath a
   later-ranked one. If siblings would then wait for each other, the request that closes the circle is refused.
 - A script that has the variable but not the descriptors is refused.
@@ -95,8 +104,10 @@ None.
 - A request that's refused for a deadlock before it has waited doesn't say that it's still waiting.
 - If what's in a request's way can't be looked up, its report goes without that part.
 - In a name, marks that turn the direction of text and bytes that aren't UTF-8 show as `?` too.
-- A hold says `running unknown` while its wrapper has yet to start the command. With no record and no wrapper,
-  the command is told from a daemon by its name.
+- A hold says `running unknown` while its wrapper has all its locks and has yet to start the command. With no
+  record and no wrapper, the command is told from a daemon by its name.
+- Each of a list's holds is timed from when it was taken, and each wait from when it began. A hold says
+  `waiting for` the next lock even while the call gives way, and in a report as in the listing.
 - If the listing can't be written, `--status` exits 125, or 141 for a closed pipe.
-- A request keeps a file in DIR, named `.record-` and more, while it waits or holds. If it's killed, or leaves
+- A request keeps a file in DIR, named `.record-` and more, for each wait or hold. If it's killed, or leaves
   a daemon, that stays until a later request for the same lock and level finds that it has ended.
