@@ -99,7 +99,20 @@ data Request {
   command_line: command.CommandLine,
 }
 
-type Task = run(Request) | show_status(lock: Text)
+type Task = run(Request) | show_status(locks: List<Text>)
+
+fn names_in(list: Str) -> List<Text> {
+  names: List<Text> = list.split(',').map(name => copy name)
+  if names.size > 1 and names.has("") {
+    fail cli.invalid("nestlock", "the list of locks has an empty name")
+  }
+
+  if Set.of(names).size < names.size {
+    fail cli.invalid("nestlock", "the list of locks has a name twice")
+  }
+
+  names
+}
 
 fn Options.task(self) -> Task {
   var words = @command.texts()
@@ -113,7 +126,7 @@ fn Options.task(self) -> Task {
 
   if @status {
     has_options = @shared or @timeout is not none or @report_after is not none
-    if words.is_empty() and not has_options { return :show_status(@lock) }
+    if words.is_empty() and not has_options { return :show_status(names_in(@lock)) }
     fail cli.invalid("nestlock", "--status takes no command, and no option but --dir")
   }
 
@@ -220,7 +233,7 @@ fn refuse(reason: Str, chain_lines: [Text], circle: [Waiter] = []) -> u8 {
   refused_code
 }
 
-fn show_status(folder: Path, only: Text?) -> u8 {
+fn show_status(folder: Path, only: List<Text>?) -> u8 {
   // It only reads, and doesn't so much as try a lock.
   claim never uses files except [
     files.read,
@@ -232,12 +245,12 @@ fn show_status(folder: Path, only: Text?) -> u8 {
   claim never uses io.lock
 
   ranking = lock_folder.read_ranking(folder)
-  if only is some(lock) and ranking.rank(lock) is none {
+  locks: List<Text> = if only is some(names) { ranking.in_order(names) } else { copy ranking.locks }
+  if locks.first_where(lock => ranking.rank(lock) is none) is some(lock) {
     io.print_error("nestlock: {messages.refusal(:undeclared, lock, ranking)}")
     return refused_code
   }
 
-  locks: List<Text> = if only is some(lock) { [lock] } else { ranking.locks }
   text = status.lines(folder, locks).map(line => "{line}\n").join("")
   io.write_stdout(text) catch io.Error { reason: :closed, .. } { return closed_pipe_code }
   0
@@ -263,7 +276,7 @@ fn run_command_line() -> u8 {
   folder = options.dir?.path() else folder_in_variable()
   match task {
     :run(request) => run_locked(folder, request)
-    :show_status(lock) => show_status(folder, lock)
+    :show_status(locks) => show_status(folder, locks)
   }
 }
 

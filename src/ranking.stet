@@ -40,3 +40,9 @@ pub fn Ranking.rank(self, lock: Str) -> Int? {
 
   (try @locks.find(lock)) + 1
 }
+
+// Returns the named locks in order of rank. Any that aren't declared come first, by name, so that
+// how they were written doesn't even choose the refusal.
+pub fn Ranking.in_order(self, names: [Text]) -> List<Text> {
+  names.filter(name => not @locks.has(name)).sorted() + @locks.filter(lock => names.has(lock))
+}

@@ -16,3 +16,10 @@ test "a name can't leave the folder, hide or look like an option" {
 test "a lock has only one rank" {
   expect Ranking.parse("a\nb\n\na\n") fails BadLine { number: 4, mistake: :repeated }
 }
+
+test "a list is put in order of rank, after any names that aren't ranked" {
+  ranking = Ranking.parse("toolchain\nrootfs\nkernel\nimage\n")
+  var names: List<Text> = ["image", "z", "rootfs", "toolchain", "y"]
+  names.swap(each(0..5), each(0..5))
+  expect ranking.in_order(names) == ["y", "z", "toolchain", "rootfs", "image"]
+}

@@ -13,6 +13,15 @@ test "$(ls -A locks)" = ranks
 
 exits 123 nestlock --status z
 said "z isn't in the ranking"
+
+# A list is shown in order of rank. One name isn't a list, even if it's empty.
+test "$(headings b,c)" = "c: free b: free"
+for list in a,a a,b,a z,z a, ,a a,,b ,; do exits 2 nestlock --status $list; done
+exits 123 nestlock --status ''
+exits 123 nestlock --status a,z,y > got
+said "y isn't in the ranking"
+test ! -s got
+
 for option in --shared "--timeout 1s" "--report-after 30s"; do
   exits 2 nestlock $option --status
   exits 2 nestlock --status $option b
@@ -28,6 +37,7 @@ flock --shared locks/c.0.lock hold c &
 await c.in
 test "$(headings)" = "c: held a: free b: free"
 test "$(headings a)" = "a: free"
+test "$(headings a,c)" = "c: held a: free"
 
 # Another folder's files don't count, and nor does a descriptor that's merely open.
 mkdir other
