@@ -10,7 +10,7 @@ import ./script { Script }
 // The script that ran a wrapper, after any others between it and the previous wrapper.
 pub type Callers = List<Script> where it.size > 0
 
-// One run of the wrapper. `program` names what it ran, if that's known.
+// One hold that a wrapper took. `program` names what it ran, if that's known.
 pub data Link { folder: FileId, hold: Hold, callers: Callers, wrapper: Int, program: Text? }
 pub Link is Json
 

@@ -11,12 +11,17 @@
 #include <string.h>
 #include <unistd.h>
 
-static int copy = -1, marked_folder = -1;
+static int *copies, copy_count, marked_folder = -1;
 
 static StetOutcome descriptors_copy_for_children(int32_t number, int32_t lowest, StetOutcome ok(void)) {
+  int *grown = realloc(copies, (copy_count + 1) * sizeof *copies);
+  if (!grown) return stet_fail("%s", strerror(errno));
+  copies = grown;
+
   // Unlike the original, a copy from F_DUPFD isn't closed on exec.
-  copy = fcntl(number, F_DUPFD, lowest);
+  int copy = fcntl(number, F_DUPFD, lowest);
   if (copy < 0) return stet_fail("%s", strerror(errno));
+  copies[copy_count++] = copy;
   return ok();
 }
 
@@ -42,11 +47,12 @@ static bool put_mark(int descriptor, int64_t mark) {
   return fcntl(descriptor, F_OFD_SETLK, &range) == 0;
 }
 
-static bool descriptors_mark_copy(int64_t mark) { return put_mark(copy, mark); }
+static bool descriptors_mark_copy(int64_t mark) {
+  return copy_count > 0 && put_mark(copies[copy_count - 1], mark);
+}
 
-static void descriptors_close_copy(void) {
-  close(copy);
-  copy = -1;
+static void descriptors_close_copies(void) {
+  while (copy_count > 0) close(copies[--copy_count]);
 }
 
 static int open_to_read(Bytes path) {

@@ -15,9 +15,11 @@ pub port Descriptors {
   // quick enough to ask of every process, where reading each one's fdinfo isn't.
   ending_in(pid: Int, suffix: Str) readonly -> List<i32>?
 
-  // A process only makes one copy, which is its hold.
+  // Marks the latest copy.
   mark_copy(mark: Mark) -> Bool
-  close_copy()
+
+  // The copies are this process's holds. The latest is closed first.
+  close_copies()
 
   // The mark lasts until it's taken off, or this process exits. Children don't inherit it.
   mark_folder(path: [u8], mark: Mark) -> Bool

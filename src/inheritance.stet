@@ -8,7 +8,7 @@ import ./jobs
 import ./lock_folder { OwnedHold }
 import ./procfs { FileId, Flock }
 import ./records { Asker }
-import ./rules { Hold }
+import ./rules { Hold, Mode }
 import ./script { Script }
 
 // `callers` are the scripts between the chain's last link and this wrapper, whose ID is `wrapper`.
@@ -155,6 +155,11 @@ fn placed_holds(folder: Path, id: FileId, flocks: [Flock]) -> List<PlacedHold> {
   lock_folder.holds_among(folder, flocks).map(owned => PlacedHold { folder: id, hold: owned.hold })
 }
 
+// Returns the chain's lines for a request for this lock.
+pub fn Inheritance.lines(self, lock: Str, mode: Mode) -> List<Text> {
+  @chain.lines(@callers, lock, mode)
+}
+
 pub fn Inheritance.asker(self, hold: Hold, command_line: [Text]) -> Asker {
   outer = @chain.links.last_where(link => {
     link.folder == @chain.folder and link.hold.lock == hold.lock
@@ -168,15 +173,21 @@ pub fn Inheritance.asker(self, hold: Hold, command_line: [Text]) -> Asker {
   }
 }
 
-// Returns the variable for a command that runs with this hold.
-pub fn Inheritance.variable(self, hold: Hold, command_line: [Text]) -> exec.EnvVar {
-  link = Link {
+// Adds a hold that this wrapper has taken. Its next follows straight on, from the same script.
+pub fn Inheritance.add(edit self, hold: Hold, command_line: [Text]) {
+  @chain.links.push(Link {
     folder: @chain.folder,
     hold,
     callers: @callers,
     wrapper: @wrapper,
     program: script.name_of(command_line),
-  }
+  })
 
-  exec.any_env("NESTLOCK_CHAIN", json.encode(@chain.links + [link]))
+  @chain.held.push(hold)
+  @callers = [@callers[@callers.size - 1]]
+}
+
+// Returns the variable for a command that runs with these holds.
+pub fn Inheritance.variable(self) -> exec.EnvVar {
+  exec.any_env("NESTLOCK_CHAIN", json.encode(@chain.links))
 }

@@ -64,7 +64,8 @@ claim never uses io.make_folders
 claim never uses io.Folder.create_new except [sharing.make_file, sharing.make_read_only]
 claim never uses io.Folder.make_folders except [sharing.make_folder]
 
-// Runs a command while holding a lock, which the scripts that it calls can reenter.
+// Runs a command while holding a lock, which the scripts that it calls can reenter. LOCK may be a
+// list, such as image,rootfs.
 data Options {
   dir: cli.File?,  // the folder of locks, with their ranking in DIR/ranks (default: $NESTLOCK_DIR)
   shared: Bool,  // let other shared holders in
@@ -92,7 +93,7 @@ data Overview { dir: Text?, status: Bool }
 Overview is cli.Cli { dir as "-d --dir DIR" }
 
 data Request {
-  lock: Text,
+  locks: List<Text>,
   mode: Mode,
   timeout: Duration,
   report_after: Duration,
@@ -135,7 +136,7 @@ fn Options.task(self) -> Task {
   }
 
   :run(Request {
-    lock: @lock,
+    locks: names_in(@lock),
     mode: if @shared { :shared } else { :exclusive },
     timeout: @timeout else forever,
     report_after: @report_after else default_report_after,
@@ -145,7 +146,7 @@ fn Options.task(self) -> Task {
 
 fn run_locked(folder: Path, request: Request) -> u8 {
   // The rules are given this folder's ranking, and the holds that the descriptors prove.
-  claim before rules.decide(ranking, held, _, _) {
+  claim before rules.decide_all(ranking, held, _, _) {
     lock_folder.read_ranking(folder) returned ranking
       and any inheritance.discover(locks, _) returned inherited {
         locks == folder and held == inherited.chain.held
@@ -153,21 +154,31 @@ fn run_locked(folder: Path, request: Request) -> u8 {
   }
 
   // There's no waiting until the chain is verified and the rules have allowed that very hold.
-  claim before waiting.take_turn(locks, wanted, _, _, _) {
+  claim before waiting.take_turn(locks, wanted, _, _, _, _, _) {
     locks == folder
       and (every inheritance.discover(_, told) returned inherited {
         (any inheritance.links_in_variable returned some(links) { links == told })
           and chain.Chain.unproven_link(inherited.chain) returned none
       })
-      and rules.decide(lock: request.lock, mode: request.mode) returned wanted
+      and any rules.decide_all(_, _, _, mode) returned holds {
+        mode == request.mode and holds.has(wanted)
+      }
   }
 
+  // The command doesn't start without every lock that was named.
   claim before command.run(words, _, _) {
-    words == request.command_line and waiting.take_turn returned :acquired
+    words == request.command_line and every lock in request.locks {
+      any waiting.take_turn(_, hold) returned :acquired {
+        hold.lock == lock and hold.mode == request.mode
+      }
+    }
   }
 
-  // The wrapper keeps its own copy of the hold until the command has ended.
-  claim before descriptors.Descriptors.close_copy() { command.run returned _ }
+  // The wrapper keeps its own copies of the holds until the command has ended.
+  claim before command.run(_, _, _) { descriptors.Descriptors.close_copies never called }
+  claim before descriptors.Descriptors.close_copies() {
+    command.run never called or command.run returned _ or command.run failed _
+  }
 
   // Unless it fails or runs the command, it prints a report that was given this request's chain.
   claim if succeeds {
@@ -179,52 +190,68 @@ fn run_locked(folder: Path, request: Request) -> u8 {
   }
 
   claim before messages.report(_, lines, _, _) {
-    chain.Chain.lines(lock: request.lock, mode: request.mode) returned lines
+    chain.Chain.lines(mode: request.mode) returned lines
   }
 
   ranking = lock_folder.read_ranking(folder)
+  locks = ranking.in_order(request.locks)
   told = inheritance.links_in_variable()
-  inherited = inheritance.discover(folder, told else [])
-  held = inherited.chain.held
-  chain_lines = inherited.chain.lines(inherited.callers, request.lock, request.mode)
-  if told is none { return refuse(messages.damaged_variable, chain_lines) }
+  var inherited = inheritance.discover(folder, told else [])
+  first_lines = inherited.lines(locks[0], request.mode)
+  if told is none { return refuse(messages.damaged_variable, first_lines) }
   if inherited.chain.unproven_link() is some(link) {
-    return refuse(messages.unproven(link.hold.lock), chain_lines)
+    return refuse(messages.unproven(link.hold.lock), first_lines)
   }
 
-  hold = rules.decide(ranking, held, request.lock, request.mode) catch refusal {
-    return refuse(messages.refusal(refusal, request.lock, ranking), chain_lines)
+  holds = rules.decide_all(ranking, inherited.chain.held, locks, request.mode) catch refused {
+    reason = messages.refusal(refused.reason, refused.lock, ranking)
+    return refuse(reason, inherited.lines(refused.lock, request.mode))
   }
 
-  asker = inherited.asker(hold, request.command_line)
-  var reporter = Reporter.new(asker, request.report_after, request.timeout)
-  records.sweep(folder, hold)
+  for hold in holds { records.sweep(folder, hold) }
+
+  // These have to outlast the holds, so every way out ends those first.
   _marks = jobs.disown_all()
-  match waiting.take_turn(folder, hold, chain_lines, request.timeout, edit reporter) {
-    :acquired => {}
-    :would_deadlock(circle) => {
-      reason = messages.would_deadlock(request.lock, inherited.chain.folder, circle)
-      return refuse(reason, chain_lines, circle)
+  var posted = List<records.Posted>()
+  var reporter = Reporter.new(request.report_after, request.timeout)
+  started = Clock.monotonic()
+  code = {
+    for hold in holds {
+      asker = inherited.asker(hold, request.command_line)
+      lines = inherited.lines(hold.lock, hold.mode)
+      match waiting.take_turn(folder, hold, asker, lines, edit reporter, request.timeout, started) {
+        :acquired => {}
+        :would_deadlock(circle) => {
+          records.end_holds(folder, posted)
+          reason = messages.would_deadlock(hold.lock, inherited.chain.folder, circle)
+          return refuse(reason, lines, circle)
+        }
+        :timed_out => {
+          records.end_holds(folder, posted)
+          headline = "timed out waiting for {hold.lock}"
+          io.print_error(messages.report(headline, lines, in_its_way: reporter.in_its_way))
+          return timed_out_code
+        }
+      }
+
+      posted.push(records.post_hold(folder, hold, asker))
+      inherited.add(hold, request.command_line)
     }
-    :timed_out => {
-      headline = "timed out waiting for {request.lock}"
-      io.print_error(messages.report(headline, chain_lines, in_its_way: reporter.in_its_way))
-      return timed_out_code
-    }
+
+    variables: List<exec.EnvVar> = [
+      // The path is absolute, so that it still works after a script changes its working folder.
+      exec.any_env("NESTLOCK_DIR", io.real_path(folder)),
+      inherited.variable(),
+    ]
+
+    command.run(request.command_line, variables, pid => records.note_command(posted, pid))
+  } catch e {
+    records.end_holds(folder, posted)
+    fail e
   }
 
-  variables: List<exec.EnvVar> = [
-    // The path is absolute, so that it still works after a script changes its working folder.
-    exec.any_env("NESTLOCK_DIR", io.real_path(folder)),
-    inherited.variable(hold, request.command_line),
-  ]
-
-  record = records.post_hold(folder, hold, asker)
-  code = command.run(request.command_line, variables, pid => record.add_command(pid))
-  record.end_hold(folder)
-  records.sweep(folder, hold)
-
-  // Returning would drop the marks while the hold still lasts.
+  records.end_holds(folder, posted)
+  for hold in holds { records.sweep(folder, hold) }
   tasks.quit(code)
 }
 

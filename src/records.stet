@@ -196,24 +196,30 @@ fn Posted.write(edit self, folder: Path, record: Record) {
   } catch _ {}
 }
 
-pub fn Posted.add_command(self, pid: Int) {
+pub fn note_command(posted: [Posted], pid: Int) {
   claim succeeds
 
-  some(file) = @file else return
   {
     // The ID is no use if /proc belongs to another PID namespace.
     if procfs.own_status().pid == Process.pid() {
-      file.add(json.encode(Command { pid, started: procfs.living(pid)?.started }))
+      line = json.encode(Command { pid, started: procfs.living(pid)?.started })
+      for own in posted {
+        if own.file is some(file) {
+          file.add(line) catch _ {}
+        }
+      }
     }
   } catch _ {}
 }
 
-// Gives up this process's share of the hold. The record stays if anything else still has it.
-pub fn Posted.end_hold(self, folder: Path) {
+// Gives up this process's share of its holds. A record stays if anything else still has its hold.
+pub fn end_holds(folder: Path, posted: [Posted]) {
   claim succeeds
 
-  Descriptors.close_copy()
-  if not is_current(folder, @series, @mark) { remove(folder, @series.name(@mark)) }
+  Descriptors.close_copies()
+  for own in posted {
+    if not is_current(folder, own.series, own.mark) { remove(folder, own.series.name(own.mark)) }
+  }
 }
 
 pub fn Posted.end_wait(self, folder: Path) {

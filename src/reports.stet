@@ -1,19 +1,18 @@
-// What a request says about its wait.
+// What a call says about its waiting, for however many locks.
 import io
 import ./lock_folder { time_left }
 import ./messages
-import ./records { Asker }
 import ./rules { Hold }
 import ./status
 
 // `due` is how long into its wait it has yet to say that it's still waiting. `in_its_way` has the
 // lines for its timeout's report.
-pub type Reporter { pub readonly asker: Asker, due: Duration?, pub readonly in_its_way: List<Text> }
+pub type Reporter { due: Duration?, pub readonly in_its_way: List<Text> }
 
-pub fn Reporter.new(take asker: Asker, report_after: Duration, timeout: Duration) -> Reporter {
+pub fn Reporter.new(report_after: Duration, timeout: Duration) -> Reporter {
   claim if timeout <= report_after { result.due is none } else { result.due == report_after }
 
-  Reporter { asker, due: if report_after < timeout { report_after } else { none }, in_its_way: [] }
+  Reporter { due: if report_after < timeout { report_after } else { none }, in_its_way: [] }
 }
 
 pub fn Reporter.time_until_due(self, started: MonotonicTime) -> Duration {

@@ -80,6 +80,18 @@ pub fn decide(ranking: Ranking, held: [Hold], lock: Text, mode: Mode) -> Hold {
   Hold { lock, level, mode }
 }
 
+pub data Refused { lock: Text, reason: Refusal }
+
+// Returns the hold to wait for on each lock, or fails with the first that's Refused.
+pub fn decide_all(ranking: Ranking, held: [Hold], locks: [Text], mode: Mode) -> List<Hold> {
+  var holds = List<Hold>()
+  for lock in locks {
+    holds.push(decide(ranking, held, lock, mode) catch reason { fail Refused { lock, reason } })
+  }
+
+  holds
+}
+
 fn next_level(held: [Hold], lock: Text) -> Size {
   claim every hold in held { hold.lock != lock or hold.level < result }
   claim result == 0 or any hold in held { hold.lock == lock and hold.level == result - 1 }

@@ -41,3 +41,18 @@ test "a reentry counts for nothing without the hold beneath it" {
   held: List<Hold> = each([exclusive("a", 1)], [sharing("a", 0), exclusive("a", 1)])
   expect decide(abc(), held, "b", :shared) fails :unsupported(Hold { lock: "a", level: 1, .. })
 }
+
+test "a list may mix reentries with new locks, and is refused if any of them is" {
+  held: List<Hold> = [exclusive("a", 0), sharing("b", 0)]
+  expect decide_all(abc(), held, ["a", "b", "c"], :shared)
+    == [sharing("a", 1), sharing("b", 1), sharing("c", 0)]
+  expect decide_all(abc(), held, ["a", "b", "c"], :exclusive) fails Refused {
+    lock: "b",
+    reason: :exclusive_beneath_shared,
+  }
+
+  expect decide_all(abc(), held[1..], ["a", "b"], :shared) fails Refused {
+    lock: "a",
+    reason: :out_of_rank("b"),
+  }
+}

@@ -10,7 +10,7 @@ import ./inheritance
 import ./lock_folder { time_left }
 import ./notices
 import ./queue
-import ./records
+import ./records { Asker }
 import ./reports { Reporter }
 import ./rules { Hold }
 
@@ -24,12 +24,15 @@ const slowest_look = 1m
 // An exclusive request that was stopped may be continued, and then comes first again.
 const look_past_stopped = 200ms
 
+// The timeout and the reporter both count from `started`, which may be an earlier lock's turn.
 pub fn take_turn(
   folder: Path,
   wanted: Hold,
+  asker: Asker,
   chain_lines: [Text],
-  timeout: Duration,
   edit reporter: Reporter,
+  timeout: Duration,
+  started: MonotonicTime,
 ) -> Outcome {
   claim before lock_folder.acquire(locks, hold, _) { locks == folder and hold == wanted }
   claim if succeeds { (result is :acquired) == (lock_folder.acquire returned true) }
@@ -76,7 +79,6 @@ pub fn take_turn(
     last find_deadlock returned some(circle)
   }
 
-  started = Clock.monotonic()
   var turn = Turn.new(folder, wanted)
   if take_at_once(folder, wanted, chain_lines, edit turn) { return :acquired }
   if time_left(timeout, started) == 0s {
@@ -86,7 +88,7 @@ pub fn take_turn(
 
   place = queue.take_place(folder, wanted)
   places: List<Text> = if place is some(own) { [own.name] } else { turn.places_ahead() }
-  record = records.post_wait(folder, wanted, reporter.asker, places)
+  record = records.post_wait(folder, wanted, asker, places)
   outcome = if place is some(own) {
     tasks.cancel_when(
       () => keep_waiting(folder, wanted, chain_lines, edit turn, edit reporter, timeout, started),
