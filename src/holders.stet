@@ -43,6 +43,7 @@ fn Search.recorded_entry(edit self, holding: Holding, owner: Living?, found: Fou
   state: State = match found.command {
     some(command) if command.is_running() => :running(Script { name: program, pid: command.pid })
     some(_) => left_to(@heirs(holding))
+    none if found.awaited is some(lock) => :waiting_for(lock)
 
     // Its wrapper is about to start the command or to note it, or was killed first.
     none => @state(holding, owner, program)

@@ -6,10 +6,11 @@ import ./script { Script }
 pub type State =
   | running(command: Script?)
   | left_to(heirs: List<Script>)
+  | waiting_for(later_lock: Text)
   | waits(program: Text)
   | gives_way(program: Text)
 
-pub fn State.is_hold(self) -> Bool { self is :running(_) | :left_to(_) }
+pub fn State.is_hold(self) -> Bool { self is :running(_) | :left_to(_) | :waiting_for(_) }
 
 pub fn State.names_anyone(self) -> Bool { self is not :running(none) | :left_to([]) }
 
@@ -108,6 +109,7 @@ pub fn line(entry: Entry) -> Text {
       "holds it",
       "left to {heirs.sorted_by(heir => heir.pid).map(heir => label(heir)).join(", ")}",
     )
+    :waiting_for(lock) => ("holds it", "waiting for {lock}")
     :waits(program) => ("waits", "to run {program}")
     :gives_way(program) => ("gives way", "to run {program}")
   }

@@ -63,6 +63,11 @@ test "a lock that's only waited for is free" {
     == ["a: free", "  s (pid 7) waits (shared) for 1s, to run du"]
 }
 
+test "a lock is held while its call waits for a later one" {
+  expect lines("a", [entry(0, :exclusive, 7, :waiting_for("image"))])
+    == ["a: held", "  s (pid 7) holds it (exclusive) for 1s, waiting for image"]
+}
+
 test "heirs come by rising pid, and control characters are replaced" {
   heirs: List<Script> = [process("two\nlines\t\u{1b}[2J\u{7f}\u{9b}", 100), process("é", 99)]
   expect line(entry(0, :exclusive, 7, :left_to(heirs)))

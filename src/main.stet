@@ -217,6 +217,7 @@ fn run_locked(folder: Path, request: Request) -> u8 {
   started = Clock.monotonic()
   code = {
     for hold in holds {
+      records.note_awaited(posted, hold.lock)
       asker = inherited.asker(hold, request.command_line)
       lines = inherited.lines(hold.lock, hold.mode)
       match waiting.take_turn(folder, hold, asker, lines, edit reporter, request.timeout, started) {
@@ -238,6 +239,8 @@ fn run_locked(folder: Path, request: Request) -> u8 {
       inherited.add(hold, request.command_line)
     }
 
+    // The command may look at the listing before it has been noted there.
+    if holds.size > 1 { records.note_awaited(posted, none) }
     variables: List<exec.EnvVar> = [
       // The path is absolute, so that it still works after a script changes its working folder.
       exec.any_env("NESTLOCK_DIR", io.real_path(folder)),

@@ -60,8 +60,12 @@ pub fn Record.entry(self, hold: Hold, state: State, holders: Set<Int> = Set()) -
   }
 }
 
-// A hold's command goes on a second line, once it has started.
-pub data Found { mark: Mark, record: Record, command: Command? }
+data Awaited { lock: Text }
+Awaited is Json
+
+// A hold's second line has the later lock that its call is waiting for, or its command once that
+// has started.
+pub data Found { mark: Mark, record: Record, awaited: Text?, command: Command? }
 
 pub type Name = Text where it.starts_with(".record-")
 
@@ -126,6 +130,7 @@ pub fn read_one(folder: Path, series: Series, mark: Mark) -> Found? {
   Found {
     mark,
     record: try json.try_decode<Record>(first),
+    awaited: json.try_decode<Awaited>(second else "")?.lock,
     command: json.try_decode<Command>(second else ""),
   }
 }
@@ -158,8 +163,8 @@ pub fn sweep(folder: Path, hold: Hold) {
   }
 }
 
-// This process's own record.
-pub type Posted { series: Series, mark: Mark, file: io.File? }
+// This process's own record. Its second line begins at `second_line`.
+pub type Posted { series: Series, mark: Mark, file: io.File?, second_line: Size = 0 }
 
 // Linux's process IDs are all below this.
 const pid_limit = 1 << 22
@@ -191,9 +196,25 @@ pub fn post_wait(folder: Path, wanted: Hold, asker: Asker, places: [Text]) -> Po
 fn Posted.write(edit self, folder: Path, record: Record) {
   {
     file = sharing.make_read_only(io.Folder.open_to_edit(folder), @series.name(@mark))
-    file.add(json.encode(record) + "\n")
+    line = json.encode(record) + "\n"
+    file.add(line)
+    @second_line = line.size
     @file = file
   } catch _ {}
+}
+
+// Says which lock the call is waiting for now, if any. The last is cut off first, which works even
+// on a full disk.
+pub fn note_awaited(posted: [Posted], lock: Text?) {
+  claim succeeds
+
+  for own in posted {
+    some(file) = own.file else continue
+    {
+      file.resize(own.second_line)
+      if lock is some(name) { file.add(json.encode(Awaited { lock: name })) }
+    } catch _ {}
+  }
 }
 
 pub fn note_command(posted: [Posted], pid: Int) {

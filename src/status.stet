@@ -21,8 +21,9 @@ pub fn lines(folder: Path, locks: [Text]) -> List<Text> {
   waiting = files.values().flat_map(hold => waiters(folder, shelf, hold))
 
   // A request that has just got in may not have traded its one record for the other yet.
-  entering = Set.of(held.filter(entry => entry.age is none).map(entry => entry.kin.wrapper))
-  entries = held + waiting.filter(entry => not entering.has(entry.kin.wrapper))
+  unrecorded = held.filter(entry => entry.age is none)
+  entering = Set.of(unrecorded.map(entry => (entry.kin.wrapper, entry.hold)))
+  entries = held + waiting.filter(entry => not entering.has((entry.kin.wrapper, entry.hold)))
   by_lock = entries.group_by(entry => entry.hold.lock)
   locks.flat_map(lock => listing.lines(lock, by_lock.get(lock) else []))
 }

@@ -78,6 +78,21 @@ test "$(nestlock --status a | sed 's/.*left to//')" = "$(sed 's/.*left to//' lis
 touch inner.out
 nestlock -t 20s a true
 
+# A hidden wrapper may also have one lock, and be waiting for the next.
+nestlock b hold between &
+await between.in
+$second nestlock b,a true &
+await_notice_of $!
+$second lists a,b <<'END'
+a: held
+  other_users.sh holds it (exclusive), waiting for b
+b: held
+  other_users.sh holds it (exclusive), running hold
+  other_users.sh waits (exclusive), to run true
+END
+touch between.out
+wait
+
 # Hidden holds are only in /proc/locks, whose lines move while it's read. None is missed.
 cat > churn.py <<'END'
 import fcntl, os, sys, time
