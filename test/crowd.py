@@ -8,6 +8,7 @@ import sys
 NAMES = "abc"
 seed = int(sys.argv[1]) if len(sys.argv) > 1 else 1
 FOLDERS = sys.argv[2:] or ["locks"]
+LONGEST_LIST = int(os.environ.get("LONGEST_LIST", 1))
 LOCKS = [(folder, name) for folder in FOLDERS for name in NAMES]
 rng = random.Random(seed)
 for folder in FOLDERS:
@@ -18,7 +19,7 @@ os.environ.pop("NESTLOCK_CHAIN", None)
 
 # A script's name begins with its callers' names, as in "3.0.2.".
 requests = {}
-forbidden = set()
+forbidden = {}
 
 
 def is_forbidden(held, lock, is_shared):
@@ -28,15 +29,25 @@ def is_forbidden(held, lock, is_shared):
     return any(name[0] == lock[0] and name > lock for name, _ in held)
 
 
+def pick_locks():
+    folder, first = rng.choice(LOCKS)
+    others = rng.sample(NAMES.replace(first, ""), rng.randrange(LONGEST_LIST)) if LONGEST_LIST > 1 else []
+    return [(folder, name) for name in [first] + others]
+
+
 def call(name, held):
     """Writes a script and its descendants, and returns the line that starts it."""
-    lock, is_shared = rng.choice(LOCKS), rng.random() < 0.3
-    requests[name] = (lock, is_shared)
+    locks, is_shared = pick_locks(), rng.random() < 0.3
+    requests[name] = (set(locks), is_shared)
+
+    # A list is allowed just if a wrapper for each lock would be, one inside the other in order of rank.
+    for lock in sorted(locks):
+        if is_forbidden(held, lock, is_shared):
+            forbidden.setdefault(name, lock[1])
+        held = held + [(lock, is_shared)]
     children = []
-    if is_forbidden(held, lock, is_shared):
-        forbidden.add(name)
-    elif len(held) < 3:
-        children = [call(f"{name}{n}.", held + [(lock, is_shared)]) for n in range(rng.randint(1, 4))]
+    if name not in forbidden and name.count(".") <= 3:
+        children = [call(f"{name}{n}.", held) for n in range(rng.randint(1, 4))]
 
     # Some scripts leave their children running.
     ending = "wait" if rng.random() < 0.8 else ""
@@ -44,7 +55,8 @@ def call(name, held):
         lines = [f"echo in {name} >> log", *children, "sleep 0.005", ending, f"echo out {name} >> log"]
         script.write("\n".join(lines))
     option = "--shared" if is_shared else ""
-    return f'("$PROGRAM" {option} -d {lock[0]} {lock[1]} sh {name}sh 2> {name}errors; echo $? {name} >> log) &'
+    listed = ",".join(lock[1] for lock in locks)
+    return f'("$PROGRAM" {option} -d {locks[0][0]} {listed} sh {name}sh 2> {name}errors; echo $? {name} >> log) &'
 
 
 # The output closes once the last orphan has exited.
@@ -55,10 +67,10 @@ inside, entered, codes = set(), set(), {}
 for line in open("log"):
     event, name = line.split()
     if event == "in":
-        lock, is_shared = requests[name]
+        locks, is_shared = requests[name]
         for other in inside:
-            if requests[other][0] == lock and not name.startswith(other):
-                assert is_shared and requests[other][1], f"{name} and {other} both had {lock}"
+            if requests[other][0] & locks and not name.startswith(other):
+                assert is_shared and requests[other][1], f"{name} and {other} both had one of {locks}"
         inside.add(name)
         entered.add(name)
     elif event == "out":
@@ -75,6 +87,7 @@ for name in requests:
     outcome = (codes[name], name in entered)
     if name in forbidden:
         assert outcome == (123, False) and "would deadlock" not in errors, (name, outcome, errors)
+        assert f"asks for {forbidden[name]} (" in errors, (name, errors)
     elif "would deadlock" in errors:
         assert outcome == (123, False), (name, outcome)
         deadlocks += 1
