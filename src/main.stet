@@ -21,6 +21,7 @@ import ./rules { Mode }
 import ./sharing
 import ./status
 import ./waiting
+import ./ranking
 
 const refused_code: u8 = 123
 const timed_out_code: u8 = 124
@@ -153,16 +154,28 @@ fn run_locked(folder: Path, request: Request) -> u8 {
       }
   }
 
-  // There's no waiting until the chain is verified and the rules have allowed that very hold.
+  // They're asked about all the locks that were named, in order of rank.
+  claim before rules.decide_all(given, _, locks, mode) {
+    mode == request.mode and ranking.Ranking.in_order(given, request.locks) returned locks
+  }
+
+  // There's no waiting until the chain is verified and the rules have allowed every hold. Those are
+  // then taken one at a time, in that order.
   claim before waiting.take_turn(locks, wanted, _, _, _, _, _) {
     locks == folder
       and (every inheritance.discover(_, told) returned inherited {
         (any inheritance.links_in_variable returned some(links) { links == told })
           and chain.Chain.unproven_link(inherited.chain) returned none
       })
-      and any rules.decide_all(_, _, _, mode) returned holds {
-        mode == request.mode and holds.has(wanted)
-      }
+      and (every waiting.take_turn returned outcome { outcome is :acquired })
+      and any rules.decide_all returned holds { holds.get(waiting.take_turn.calls.size) == wanted }
+  }
+
+  // The waits all count from one moment, and have one reporter.
+  claim Reporter.new.calls.size <= 1
+  claim before waiting.take_turn(_, _, _, _, _, timeout, started) {
+    timeout == request.timeout
+      and every waiting.take_turn(started: earlier) returned _ { earlier == started }
   }
 
   // The command doesn't start without every lock that was named.
@@ -175,10 +188,18 @@ fn run_locked(folder: Path, request: Request) -> u8 {
   }
 
   // The wrapper keeps its own copies of the holds until the command has ended.
-  claim before command.run(_, _, _) { descriptors.Descriptors.close_copies never called }
-  claim before descriptors.Descriptors.close_copies() {
-    command.run never called or command.run returned _ or command.run failed _
+  claim before command.run(_, _, _) {
+    descriptors.Descriptors.close_copies never called and last io.real_path returned _
   }
+
+  claim before descriptors.Descriptors.close_copies() {
+    command.run returned _
+      or command.run failed _
+      or not (last waiting.take_turn returned :acquired and last io.real_path returned _)
+  }
+
+  // If it returns or fails, it keeps none that it took.
+  claim after waiting.take_turn returned :acquired { descriptors.Descriptors.close_copies called }
 
   // Unless it fails or runs the command, it prints a report that was given this request's chain.
   claim if succeeds {
@@ -190,7 +211,9 @@ fn run_locked(folder: Path, request: Request) -> u8 {
   }
 
   claim before messages.report(_, lines, _, _) {
-    chain.Chain.lines(mode: request.mode) returned lines
+    any chain.Chain.lines(_, _, lock, mode) returned given {
+      given == lines and mode == request.mode and any name in request.locks { name == lock }
+    }
   }
 
   ranking = lock_folder.read_ranking(folder)
@@ -216,7 +239,14 @@ fn run_locked(folder: Path, request: Request) -> u8 {
   var reporter = Reporter.new(request.report_after, request.timeout)
   started = Clock.monotonic()
   code = {
-    for hold in holds {
+    for at, hold in holds {
+      invariant waiting.take_turn.calls.size == at
+      invariant every i in 0..at {
+        any waiting.take_turn(_, taken) returned :acquired {
+          taken.lock == locks[i] and taken.mode == request.mode
+        }
+      }
+
       records.note_awaited(posted, hold.lock)
       asker = inherited.asker(hold, request.command_line)
       lines = inherited.lines(hold.lock, hold.mode)

@@ -4,6 +4,7 @@ const name_characters =
   ascii_set_where(c => c is 'a'..='z' | 'A'..='Z' | '0'..='9' | '-' | '_' | '.')
 
 pub type Ranking { pub readonly locks: List<Text> }
+  claim @locks.all_distinct(lock => lock)
 
 pub table Mistake | message: Str {
   bad_name        | "expected one lock's name, in letters, digits, '-', '_' and '.', not starting with '-' or '.'"
@@ -44,5 +45,30 @@ pub fn Ranking.rank(self, lock: Str) -> Int? {
 // Returns the named locks in order of rank. Any that aren't declared come first, by name, so that
 // how they were written doesn't even choose the refusal.
 pub fn Ranking.in_order(self, names: [Text]) -> List<Text> {
+  claim every name in names { result.has(name) }
+  claim every lock in result { names.has(lock) }
+  claim every i in 0..result.size {
+    every j in i + 1..result.size {
+      if @locks.find(result[i]) is some(earlier) {
+        @locks.find(result[j]) is some(later) and earlier < later
+      }
+    }
+  }
+
+  // `written_order_is_ignored` needs the exact result.
+  claim result
+    == names.filter(name => not @locks.has(name)).sorted() + @locks.filter(lock => names.has(lock))
+
   names.filter(name => not @locks.has(name)).sorted() + @locks.filter(lock => names.has(lock))
+}
+
+pub proof fn written_order_is_ignored(ranking: Ranking, names: [Text], shuffled: [Text]) {
+  require is_permutation(names, shuffled)
+  claim ranking.in_order(names) == ranking.in_order(shuffled)
+
+  spec unranked = names.filter(name => not ranking.locks.has(name))
+  spec others = shuffled.filter(name => not ranking.locks.has(name))
+  prove is_permutation(unranked, others)
+  prove unranked.sorted() == others.sorted()
+  filter_same(ranking.locks, lock => names.has(lock), lock => shuffled.has(lock))
 }

@@ -84,6 +84,23 @@ pub data Refused { lock: Text, reason: Refusal }
 
 // Returns the hold to wait for on each lock, or fails with the first that's Refused.
 pub fn decide_all(ranking: Ranking, held: [Hold], locks: [Text], mode: Mode) -> List<Hold> {
+  claim succeeds == every lock in locks {
+    is_unbroken(held) and is_allowed(ranking.locks, held, lock, mode)
+  }
+
+  claim if succeeds {
+    result.size == locks.size and every i in 0..locks.size {
+      result[i].lock == locks[i] and result[i].mode == mode and result[i].is_supported_by(held)
+    }
+  }
+
+  // It never waits for a file that its callers have locked.
+  claim if succeeds {
+    every wanted in result {
+      every hold in held { hold.lock != wanted.lock or hold.level < wanted.level }
+    }
+  }
+
   var holds = List<Hold>()
   for lock in locks {
     holds.push(decide(ranking, held, lock, mode) catch reason { fail Refused { lock, reason } })
