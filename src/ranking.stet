@@ -68,7 +68,6 @@ pub proof fn written_order_is_ignored(ranking: Ranking, names: [Text], shuffled:
 
   spec unranked = names.filter(name => not ranking.locks.has(name))
   spec others = shuffled.filter(name => not ranking.locks.has(name))
-  prove is_permutation(unranked, others)
   prove unranked.sorted() == others.sorted()
   filter_same(ranking.locks, lock => names.has(lock), lock => shuffled.has(lock))
 }
