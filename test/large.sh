@@ -34,3 +34,20 @@ echo > gate
 wait
 test "$(grep -c 'waits (exclusive)' listed)" = 200
 test "$(grep -c 'still waiting' reports)" = 200
+
+# A long list, in no order, waits for its last lock.
+seq -f l%g 200 > locks/ranks
+nestlock l200 hold last &
+await last.in
+nestlock "$(shuf locks/ranks | paste -sd,)" sh -c 'nestlock --status > running; exits 123 nestlock z true' &
+for _ in $(seq 600); do
+  nestlock --status l200 | grep -q waits && break
+  sleep 0.1
+done
+nestlock --status > listed
+touch last.out
+wait $!
+wait
+test "$(grep -c 'waiting for l200$' listed)" = 199
+test "$(grep -c 'running sh -c' running)" = 200
+sed -n 's/.* first acquired \(.*\) (exclusive)$/\1/p' errors | diff locks/ranks -
