@@ -3,8 +3,8 @@
 Passes held locks down through nested build scripts, so a child can reenter its parent's lock while
 siblings still exclude each other. It's for Linux, and needs /proc.
 
-    nestlock [--dir DIR] [--shared] [--timeout 30s] [--report-after 30s] LOCK COMMAND...
-    nestlock [--dir DIR] --status [LOCK]
+    nestlock [--dir DIR] [--shared] [--timeout 30s] [--report-after 30s] LOCK[,LOCK...] COMMAND...
+    nestlock [--dir DIR] --status [LOCK[,LOCK...]]
 
 To build it, run `stet release -o out/nestlock`, which needs a C compiler. Keep the whole of out/
 together, and put it on your PATH.
@@ -53,10 +53,25 @@ chain of scripts, outermost first:
 | 126, 127 | The command can't be run, or wasn't found. A script with no #! line is run by /bin/sh |
 | any other | The command's own code, or 128 plus the signal that killed it |
 
+## Several locks in one call
+
+Name them with commas, in any order. With the ranking above, this takes rootfs and then image:
+
+```sh
+nestlock --timeout 5m image,rootfs sh pack.sh
+```
+
+The locks are taken one at a time in order of rank, and the call keeps those that it has while it waits for
+the next. The command runs with all of them, and its scripts can reenter any. If one can't be had, the call
+ends with that lock's message and exit code, and keeps none.
+
+A list may mix new locks with ones that its callers hold. `--shared` applies to all, and `--timeout` and
+`--report-after` count the whole call's waiting. An empty or repeated name exits 2.
+
 ## Who has a lock
 
-`nestlock --status` lists every ranked lock, or just the one that you name. It only needs to read the
-folder. It exits 0, or 123 for a lock that isn't ranked.
+`nestlock --status` lists every ranked lock, or just those that you name, in order of rank. It only needs to
+read the folder. It exits 0, or 123 for a lock that isn't ranked.
 
 ```text
 toolchain: free
@@ -71,7 +86,13 @@ image: held
 ```
 
 Each line begins with the script that asked, and a reentry is beneath the hold that it reenters. Holds come
-before waiters, and each oldest first. What can't be found out is `unknown`.
+before waiters, and each oldest first. What can't be found out is `unknown`. While a list waits for a later
+lock, each hold that it has says so:
+
+```text
+rootfs: held
+  release.sh (pid 4100) holds it (exclusive) for 3s, waiting for image
+```
 
 A request that times out adds `in its way:` to its report, with the first ten such lines for the holds that
 keep it out and the requests that it gives way to. One that has waited for 30 s, or for `--report-after`,
@@ -110,6 +131,8 @@ start the daemon outside the hold, or close its descriptors from 100 up and unse
   isn't, nor is flock(1), nor an earlier version, and nobody is shown to give way to those.
 - **A hold that has no record has no time.** That goes for the same three. Its names come from its processes,
   so the script behind `flock 9` is `unknown`, and two such holds that one process took on a file show as one.
+  If its call is waiting for a later lock, it says `running unknown`, or names a job that the script started
+  before its `exec`.
 
 ## How it works
 
@@ -164,7 +187,7 @@ Anyone who can reach it can read it.
 
 - **Without root, `DIR/waiting` can't always be given to just the folder's writers.** nestlock then leaves
   some out. They can still take the locks and wait for them, but exit 125 if they have to wait while they
-  hold one. That happens when the first user to wait there:
+  hold one, even from the same list. That happens when the first user to wait there:
   - isn't in the folder's group, and the folder isn't setgid, and has an ACL or treats its group unlike
     everyone else. Only that user can then write it. So too if the folder's owner can't write the folder.
   - is another user than the folder's owner, and that owner isn't in the group that can write it. The
@@ -184,8 +207,12 @@ The proofs take Stet's standard library, and the kernel's flock, at their word.
 
 - The rules turn down exactly the requests that are unranked, out of rank, exclusive beneath a shared
   hold, or beneath a reentry whose outer hold is missing.
-- A request doesn't wait unless the rules allowed it, and an inherited hold backs each hold that its
-  chain names in that folder. The command doesn't start until taking the lock has succeeded.
+- A call doesn't wait unless the rules allowed all its locks, and an inherited hold backs each hold that its
+  chain names in that folder. The command doesn't start until taking every named lock has succeeded.
+- A list's locks are taken one at a time in order of rank, each once, and no others. Writing the names in another
+  order gives the same sequence. Splitting the list at its commas is only tested.
+- A call that has taken a lock, and then times out, is refused or fails, closes its copies of the holds. The
+  closing itself is in C, and is only tested.
 - A request that's refused or times out prints a report that was given its chain. What the chain's lines
   and the report say is only tested.
 - The holds that the rules are given are exactly those that were found on the process's own
@@ -214,24 +241,26 @@ The proofs take Stet's standard library, and the kernel's flock, at their word.
   found to hold the file. An exclusive request asks for a place in line before it waits. Making, renewing,
   finding and judging the places, and noticing a circle that closes later, are only tested.
 - No single wait for a lock is longer than `--timeout`. A request only times out after it has tried the
-  lock or given way, and has either found no time left or given up on the notices' lock. Counting the time
-  that's left is only tested.
+  lock or given way, and has either found no time left or given up on the notices' lock. All of a list's
+  turns are given the same timeout and the same start. Counting the time that's left is only tested.
 - `--status` changes no file and tries no lock. Its two calls in C, which only read, are taken on trust.
 - Only the listing and the reports read what a record says. Writing or removing a record, or looking up who's
-  in the way, never fails a request, short of a panic. The wrapper keeps its hold until the command has ended.
+  in the way, never fails a request, short of a panic. The wrapper keeps its holds until the command has ended.
 - Arranging the listing loses no hold or waiter that was found, and adds none. No line has an ASCII control
   character. Finding them, their order and their wording are only tested.
 - Of the holds that were found, those that are picked as in a request's way are exactly the ones that conflict
   with it and weren't found to be its callers'. That part of a report never has more than twelve lines.
-- A request's reporter only says that it's still waiting once the time has come, and then never again, and not
-  if the timeout is no longer. That it's asked in time is only tested.
+- A call has one reporter, which only says that it's still waiting once the time has come, and then never again,
+  and not if the timeout is no longer. That it's asked in time is only tested.
 
 **Only tested,** mostly by the scripts in test/, with real processes and the real kernel:
 
 - The parts named above, which include telling a locked descriptor from one that's merely open.
 - Deadlocks from end to end, in one folder and across several, and that only one request is refused
   when two close a circle at once. The refusals in one folder are also compared with a model.
-- Giving way from end to end, which is compared with a model over random steps in three folders.
+- Giving way from end to end, which is compared with a model over random steps in three folders. That model's
+  calls each name one lock.
+- Lists from end to end, with their lines in the chain and the listing, and their deadlocks.
 - The listing from end to end, which is compared with that model after each step. Also with killed wrappers,
   daemons, flock(1), processes that can't be read and a busy /proc/locks. Containers, btrfs and NFS aren't
   tested.
@@ -246,12 +275,13 @@ The proofs take Stet's standard library, and the kernel's flock, at their word.
   names of the first three are checked on every call.
 - The messages, signals, and the lock's lifetime when a wrapper is killed or a command closes or
   unlocks its descriptor.
-- Crowds: random trees of a few hundred scripts, in one folder and in three, 200 siblings, and a chain
-  200 deep.
+- Crowds: random trees of a few hundred scripts, in one folder and in three, and with lists. Also 200 siblings,
+  a chain 200 deep, and a list of 200.
 
 Measured by hand: a request that has to wait 200 deep first spends about a second reading its
 ancestors' descriptors. A chain ends at about 800, where its variable outgrows what Linux allows. Each
 waiting sibling reads all the others' notices, so 1,000 at once take about 50 s on four cores, counting
 the reports that they make after 30 s. While they give way, 200 siblings keep half a core busy watching for a
 circle, and 1,000 two cores. `--status` takes 0.1 s among 200 waiters, 1 s for a chain 200 deep, and 12 s for
-one 700 deep. A record adds about 5% to an uncontended call.
+one 700 deep. A record adds about 5% to an uncontended call. A list of 200 free locks takes about a second, and
+one of 600 under 8 s. Each is a link in the chain, so a list of 800 is too long, and exits 126.
