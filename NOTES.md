@@ -25,7 +25,7 @@ None.
     the other waits for, giving way would close a circle, or the other is stopped.
 11. Giving way never makes a script wait for its own caller, and never gets a request refused, but for the
     limit that README.md gives: the exclusive request gets in, and then asks for a lock that's held above
-    the one that gave way.
+    the one that gave way, or by its list.
 12. The listing has every hold that lasts throughout the call, and none that ended before it, whoever was
     killed. That doesn't cover the holds that README.md says Linux hides.
 13. `--status` never waits for a lock, and never makes a request wait, time out or be refused, even if it's

@@ -174,8 +174,8 @@ one that only closes later.
   `nestlock -s a produce | nestlock -s a consume`, an exclusive request that comes between the two can hang
   all three. Put both inside one hold: `nestlock -s a sh -c 'produce | consume'`.
 - **Nor can it know what a command will ask for.** If the exclusive request gets in, and then asks for a
-  lock that's held above the one that gave way, that's a deadlock like any other, and it's refused. Scripts
-  in one folder avoid this by taking locks in the order of their ranks, even to reenter them.
+  lock that's held above the one that gave way, or by its list, that's a deadlock like any other, and it's
+  refused. Scripts in one folder avoid this by taking locks in the order of their ranks, even to reenter them.
 - **A circle through several folders is only seen** by requests that can read them, as above.
 
 ## Several users
@@ -250,8 +250,8 @@ The proofs take Stet's standard library, and the kernel's flock, at their word.
   character. Finding them, their order and their wording are only tested.
 - Of the holds that were found, those that are picked as in a request's way are exactly the ones that conflict
   with it and weren't found to be its callers'. That part of a report never has more than twelve lines.
-- A call has one reporter, which only says that it's still waiting once the time has come, and then never again,
-  and not if the timeout is no longer. That it's asked in time is only tested.
+- A call makes one reporter, which only says that it's still waiting once the time has come, and then never again,
+  and not if the timeout is no longer. That each turn is given it, and asks it in time, is only tested.
 
 **Only tested,** mostly by the scripts in test/, with real processes and the real kernel:
 
