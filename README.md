@@ -201,61 +201,72 @@ Anyone who can reach it can read it.
 
 ## What's proved, and what's tested
 
-The proofs take Stet's standard library, and the kernel's flock, at their word.
+The proofs take Stet's standard library, the kernel's flock and nestlock's few calls in C at their word. They
+start from what nestlock has read: the command line, the ranking, the folder and /proc. Reading those is only
+tested, and so is counting the time that's left. So below, "found" means what was read, which may miss something.
 
 **Proved,** for any ranking and any inherited holds:
 
-- The rules turn down exactly the requests that are unranked, out of rank, exclusive beneath a shared
-  hold, or beneath a reentry whose outer hold is missing.
-- A call doesn't wait unless the rules allowed all its locks, and an inherited hold backs each hold that its
-  chain names in that folder. The command doesn't start until taking every named lock has succeeded.
-- A list's locks are taken one at a time in order of rank, each once, and no others. Writing the names in another
-  order gives the same sequence. Splitting the list at its commas is only tested.
-- A call that has taken a lock, and then times out, is refused or fails, closes its copies of the holds. The
-  closing itself is in C, and is only tested.
-- A request that's refused or times out prints a report that was given its chain. What the chain's lines
-  and the report say is only tested.
-- The holds that the rules are given are exactly those that were found on the process's own
-  descriptors, each on its own file and in its own mode. What the variable says, or an ancestor was
-  found to have, only joins the chain, so it can't get a request in. Reading the descriptors and the
-  ancestors from /proc, telling a wrapper's command from its script's earlier jobs, and matching the
-  folder's files to their names, are only tested.
-- A request never asks for a file that one of its inherited holds has locked.
-- Taking a hold locks that hold's own file, in that hold's mode, and holds of different locks or levels
-  never have the same file name. A file isn't locked if the folder was found to know it by another name.
-  Success is only reported once that file's descriptor has been copied for the command. The copying
-  itself is one call in C, and is only tested.
-- If two scripts have the same lock, and either has it exclusively, their chains conflict on one of
-  its files. So flock only lets both in if one inherited the other's hold, and siblings take turns.
-- Among the waiting requests that a request has read about, a circle that it reports is a real one,
-  and if it's in a circle, one is found. If it's let through, and none of them were stuck, none are
-  stuck with it either. The search always ends.
-- A request that was found to hold something doesn't wait until it has posted its notice, read the
-  others', and found no circle. It never waits over a minute for the lock without looking again at what
-  it holds, and only waits on if that hasn't changed. That the notices list the right holds, that its own
-  stays up, and that it reads all that matter while others come and go, is only tested.
-- A request only tries its lock once those whom it found in line are gone or stopped, it has found that
-  giving way would close a circle, or it can't post a notice. If it holds something, it doesn't give way
-  until it has looked for such a circle. Among the requests that it has read about, that search finds one
-  exactly if there is one, counting every shared request as giving way, and always if its own caller was
-  found to hold the file. An exclusive request asks for a place in line before it waits. Making, renewing,
-  finding and judging the places, and noticing a circle that closes later, are only tested.
-- No single wait for a lock is longer than `--timeout`. A request only times out after it has tried the
-  lock or given way, and has either found no time left or given up on the notices' lock. All of a list's
-  turns are given the same timeout and the same start. Counting the time that's left is only tested.
-- `--status` changes no file and tries no lock. Its two calls in C, which only read, are taken on trust.
-- Only the listing and the reports read what a record says. Writing or removing a record, or looking up who's
-  in the way, never fails a request, short of a panic. The wrapper keeps its holds until the command has ended.
-- Arranging the listing loses no hold or waiter that was found, and adds none. No line has an ASCII control
-  character. Finding them, their order and their wording are only tested.
-- Of the holds that were found, those that are picked as in a request's way are exactly the ones that conflict
-  with it and weren't found to be its callers'. That part of a report never has more than twelve lines.
-- A call makes one reporter, which only says that it's still waiting once the time has come, and then never again,
-  and not if the timeout is no longer. That each turn is given it, and asks it in time, is only tested.
+*Who gets a lock*
+
+- The rules refuse a request exactly when it's unranked, out of rank, exclusive beneath a shared hold, or
+  beneath a reentry whose outer hold is missing.
+- The rules only count the holds found on the request's own descriptors. A hold that's only named in the
+  variable, or only found in a caller, can't get it in.
+- A call only starts to wait once the rules have allowed all its locks, and a descriptor backs every hold that
+  its chain names in that folder.
+- A request never asks for a file that one of its inherited holds has locked. Noticing a caller's hold whose
+  descriptor didn't arrive is only tested.
+- If two scripts have the same lock, and either has it exclusively, their chains conflict on one of its
+  files. So flock only lets both in if one inherited the other's hold, and siblings take turns.
+- Taking a hold locks its own file, in its own mode. Different locks and levels never have the same file
+  name, and a file that's found under another name isn't locked.
+
+*Lists, and the command*
+
+- A list's locks are taken one at a time in order of rank, however they were written. Each is taken once, and
+  no others are.
+- The command only starts once every named lock has been taken, and its descriptor copied for the command.
+  **That the locks then stay held until the command ends is only tested.**
+- A call that has taken a lock, and then times out, is refused or fails, closes those copies.
+
+*Waiting*
+
+- A request that's found to hold a lock only waits once it has posted a notice, read those of the other
+  waiting requests, and found no circle of them. It never waits over a minute for the lock without checking
+  that it still holds the same.
+- Among the requests that it has read about, the search finds a circle exactly when it's in one, and always
+  ends. If none of them were stuck, letting it wait leaves none stuck.
+- A shared request only tries its lock once the exclusive ones found ahead of it are gone or stopped,
+  unless giving way would close a circle, or it can't post a notice.
+- If it's found to hold a lock, it looks for that circle before it gives way. That search is exact too,
+  counting every shared request as giving way. So it doesn't give way for a file that its own caller is found
+  to hold.
+- An exclusive request asks for a place in line before it waits.
+- No single wait for a lock is longer than `--timeout`, and all of a list's waits are given the same timeout
+  and start. A request only times out after it has tried the lock or given way, and has then run out of time,
+  for that lock or for the one on the notices.
+
+*The listing and the reports*
+
+- `--status` changes no file and tries no lock.
+- Only the listing and the reports read a record. Writing or removing one, or looking up who's in the way,
+  never fails a request, short of a panic.
+- Arranging the listing loses no hold or waiter that was found, and adds none. Their lines have no ASCII
+  control characters. That doesn't cover a chain's lines.
+- A request that's refused or times out prints a report, which is given its chain.
+- The holds picked as `in its way:` are exactly those found that conflict with the request, less those found
+  to be its callers'. That part of a report has at most twelve lines.
+- A call makes one reporter, which says `still waiting` once at most. When it does, and that a list's waits
+  all use that one, are only tested.
 
 **Only tested,** mostly by the scripts in test/, with real processes and the real kernel:
 
-- The parts named above, which include telling a locked descriptor from one that's merely open.
+- The parts named above. Reading includes splitting a list at its commas, telling a locked descriptor from one
+  that's merely open, and telling a wrapper's command from its script's earlier jobs.
+- That a notice lists the right holds and stays up, and that a request reads all those that matter.
+- Making, renewing and judging the places in line, and noticing a circle that closes while a request gives way.
+- The wording and order of the lines in a chain, a report and the listing.
 - Deadlocks from end to end, in one folder and across several, and that only one request is refused
   when two close a circle at once. The refusals in one folder are also compared with a model.
 - Giving way from end to end, which is compared with a model over random steps in three folders. That model's
