@@ -93,3 +93,102 @@ On a scratch copy, `stet prove` passed with these three slips in place. README.m
   got in.
 - `wait_for` returning at the first signal, while the command still runs.
 - `run_locked` giving its reporter other times than the request's.
+
+## 2027-01-07, a second review of the same code
+
+This looked where the first didn't. Tried on the built program: Ctrl-C and Ctrl-Z at a terminal; signals to the
+whole process group, and 17 others to the wrapper; a busy /proc/locks; a folder, ranking or `waiting` that's
+changed while in use; circles through oddly named folders and scripts; callers with flocks on pipes, sockets and
+deleted files; fakeroot; 10,000 locks; and 2,600 SIGKILLs at random among nested siblings, which gave no overlap or
+hang. Containers, btrfs, NFS and a real second user are still untried. The ranking is a, b, c again.
+
+### Bugs, worst first
+
+**4. Ctrl-C doesn't stop a bash script. It ends the locked step, and the script goes on to the next.**
+
+Run `bash release.sh` at a terminal, and press Ctrl-C during the sleep.
+
+```sh
+nestlock a sleep 5
+echo published
+```
+
+- **Right:** the script stops, as it does with a bare `sleep 5` or under flock(1). The wrapper should die of SIGINT
+  as its command did, which the comment in `command.run` says that it does. Otherwise a build that was canceled
+  publishes a half-made image.
+- **Seen:** the wrapper exits with code 130, and the script prints `published` and exits 0, in 20 tries of 20. A
+  release build does the same. The script does stop under dash, or with `set -e`.
+- **Also seen:** a Ctrl-C just as the wrapper starts can be lost altogether. Of 500, sent at random in the first
+  20 ms of `nestlock a sleep 1`, 6 let it run to its end and exit 0. Under flock(1), none did.
+
+**5. A signal to the whole process group reaches the command twice, which cuts its cleanup short.**
+
+That's how `kill %1`, or a CI runner, cancels a job. Run this as a script:
+
+```sh
+echo "trap 'sleep 0.1; rm img' EXIT; echo half > img; sleep 5" > pack.sh
+setsid nestlock a bash pack.sh &
+sleep 0.3; bash -c "kill -TERM -- -$!"; sleep 0.3; ls img
+```
+
+- **Right:** pack.sh gets one SIGTERM and removes img, as it did in 20 tries of 20 with no wrapper, and under
+  flock(1). NOTES.md says that signals are passed on, but test/signals.py says that they "reach the command once".
+- **Seen:** the half-written img was left in 39 tries of 40. A command that counts its signals gets two, and
+  usually three under two wrappers. The same goes for SIGHUP, and for SIGINT with no terminal, which also cut a
+  Python `finally` short in 20 tries of 20.
+
+**6. While /proc/locks is busy, an ordinary user's job is sometimes refused if its script became a wrapper.**
+
+Keep two copies of this running. They have nothing to do with the folder.
+
+```python
+import fcntl, tempfile, time
+files, end = [tempfile.TemporaryFile() for _ in range(300)], time.time() + 20
+while time.time() < end:
+    for how in fcntl.LOCK_EX, fcntl.LOCK_UN:
+        for file in files: fcntl.flock(file, how)
+```
+
+Meanwhile run this by `setpriv --bounding-set=-all sh job.sh`:
+
+```sh
+(sleep 0.2; for i in $(seq 2000); do nestlock b true; echo $?; done > codes; touch finished) &
+exec nestlock a sh -c 'until [ -e finished ]; do sleep 0.1; done'
+```
+
+- **Right:** 0 every time, as on a quiet machine. b is free, and NOTES.md says that such a job "is outside that
+  wrapper's hold". README.md only gives a moving /proc/locks as a limit on the listing and the reports.
+- **Seen:** 50 of the 2,000 exited 123, with `no inherited descriptor proves the hold on a`. With 100 files in
+  place of 300, 6 did. Among 90 steady shared holds, none of 900 did.
+
+**7. A request whose script has already exited is credited to process 1.** This only affects the names.
+
+Put `nestlock a sleep 5 &` as the last line of start.sh. Run `sh start.sh`, and then `nestlock --status a`.
+
+- **Right:** `start.sh` or `unknown`. README.md says that each line "begins with the script that asked", and that
+  what can't be found out is `unknown`.
+- **Seen:** the name of the machine's init, and `(pid 1) holds it`, in 20 tries of 20. A refusal beneath such a
+  hold says that init `first acquired` the lock.
+
+**8. Killed waiters' `.queued-` files pile up for as long as another exclusive request waits.** No harm was seen.
+
+Hold a, and leave two of `nestlock a true` waiting. Then run `timeout 0.1 nestlock a true` 200 times.
+
+- **Right:** three files at most. Rule 15 says that the folder doesn't grow with past calls, and NOTES.md that such
+  a file "stays until another request for the lock is shared or has to wait".
+- **Seen:** 18, 42, 59 and 81 files after each 50 calls, and still 81 after a shared request. One that came once
+  nobody was waiting removed them all.
+
+### Gaps for the owner to decide
+
+Each was seen, and neither README.md nor NOTES.md gives it.
+
+- **A list can end up half in one folder and half in another.** While `nestlock -d cur a,b` waits for b, point the
+  link `cur` at a second folder. The command runs with the first folder's a, but gets the second as `NESTLOCK_DIR`.
+  There a is `free`, and reentering it is refused as out of rank.
+- **A reentry that's already waiting isn't refused after `flock -u 100`,** though README.md says that requests
+  beneath that hold are. One got in over 6 s later, while a stranger had the lock.
+- **A nested request can't wait if it can't write a file.** Under `ulimit -f 0`, which stood in for a full disk, a
+  reentry works while the lock is free, and exits 125 as soon as a sibling has it.
+- **One byte that isn't UTF-8 in a comment of the ranking,** as in `a # caf\xe9`, makes calls fail, with no
+  line number.
