@@ -1,0 +1,76 @@
+"""Imported by the scripts that cancel a job. Puts nestlock on the PATH, with the locks a, b and c."""
+import contextlib
+import os
+import pty
+import signal
+import subprocess
+import time
+
+FORWARDED = [signal.SIGTERM, signal.SIGHUP, signal.SIGINT, signal.SIGQUIT, signal.SIGUSR1, signal.SIGUSR2]
+KEYS = {signal.SIGINT: b"\x03", signal.SIGQUIT: b"\x1c", signal.SIGTSTP: b"\x1a"}
+
+
+def write(path, text):
+    with open(path, "w") as file:
+        file.write(text)
+
+
+def read(path):
+    """Returns "" for a file that isn't there, or a process that has gone."""
+    with contextlib.suppress(FileNotFoundError, ProcessLookupError), open(path) as file:
+        return file.read()
+    return ""
+
+
+def wait_until(is_done):
+    deadline = time.monotonic() + 30
+    while not is_done():
+        assert time.monotonic() < deadline, "gave up waiting"
+        time.sleep(0.005)
+
+
+def is_held(lock):
+    return subprocess.run(["nestlock", "-t", "0s", lock, "true"], capture_output=True).returncode == 124
+
+
+class Job:
+    """A command line in a session of its own, with a terminal if it's asked for."""
+
+    def __init__(self, *words, has_terminal=False):
+        if has_terminal:
+            self.pid, self.terminal = pty.fork()
+            if self.pid == 0:
+                os.execvp(words[0], words)
+        else:
+            self.pid, self.terminal = os.posix_spawnp(words[0], words, os.environ, setsid=True), None
+
+    def await_command(self):
+        """Waits for the command to create `in`, and a moment more for what it starts next."""
+        wait_until(lambda: os.path.exists("in"))
+        os.remove("in")
+        time.sleep(0.2)
+        return self
+
+    def send(self, way, kind):
+        if way == "terminal":
+            os.write(self.terminal, KEYS[kind])
+        else:
+            os.kill({"group": -self.pid, "alone": self.pid}[way], kind)
+
+    def end(self):
+        """Returns its exit code, or minus the signal that it died of."""
+        status = os.waitpid(self.pid, 0)[1]
+        if self.terminal is not None:
+            os.close(self.terminal)
+        return os.waitstatus_to_exitcode(status)
+
+
+os.mkdir("bin")
+os.mkdir("locks")
+os.symlink(os.environ["PROGRAM"], "bin/nestlock")
+write("locks/ranks", "a\nb\nc\n")
+os.environ.update(PATH=f"{os.getcwd()}/bin:{os.environ['PATH']}", NESTLOCK_DIR="locks")
+os.environ.pop("NESTLOCK_CHAIN", None)
+for forwarded in FORWARDED:
+    signal.signal(forwarded, signal.SIG_DFL)
+signal.alarm(300)
