@@ -1,4 +1,5 @@
 """Imported by the scripts that cancel a job. Puts nestlock on the PATH, with the locks a, b and c."""
+import collections
 import contextlib
 import os
 import pty
@@ -8,6 +9,7 @@ import time
 
 FORWARDED = [signal.SIGTERM, signal.SIGHUP, signal.SIGINT, signal.SIGQUIT, signal.SIGUSR1, signal.SIGUSR2]
 KEYS = {signal.SIGINT: b"\x03", signal.SIGQUIT: b"\x1c", signal.SIGTSTP: b"\x1a"}
+Process = collections.namedtuple("Process", "pid state parent session")
 
 
 def write(path, text):
@@ -17,16 +19,22 @@ def write(path, text):
 
 def read(path):
     """Returns "" for a file that isn't there, or a process that has gone."""
-    with contextlib.suppress(FileNotFoundError, ProcessLookupError), open(path) as file:
+    with contextlib.suppress(FileNotFoundError, ProcessLookupError), open(path, errors="replace") as file:
         return file.read()
     return ""
 
 
-def wait_until(is_done):
+def wait_until(is_done, pause=0.005):
     deadline = time.monotonic() + 30
     while not is_done():
         assert time.monotonic() < deadline, "gave up waiting"
-        time.sleep(0.005)
+        time.sleep(pause)
+
+
+def processes():
+    for pid in filter(str.isdigit, os.listdir("/proc")):
+        if fields := read(f"/proc/{pid}/stat").rpartition(")")[2].split():
+            yield Process(int(pid), fields[0], int(fields[1]), int(fields[3]))
 
 
 def is_held(lock):
@@ -34,7 +42,7 @@ def is_held(lock):
 
 
 class Job:
-    """A command line in a session of its own, with a terminal if it's asked for."""
+    """A command line in a session of its own, with a terminal or else its standard error in `errors`."""
 
     def __init__(self, *words, has_terminal=False):
         if has_terminal:
@@ -42,7 +50,9 @@ class Job:
             if self.pid == 0:
                 os.execvp(words[0], words)
         else:
-            self.pid, self.terminal = os.posix_spawnp(words[0], words, os.environ, setsid=True), None
+            errors = (os.POSIX_SPAWN_OPEN, 2, "errors", os.O_WRONLY | os.O_CREAT | os.O_TRUNC, 0o644)
+            self.pid = os.posix_spawnp(words[0], words, os.environ, file_actions=[errors], setsid=True)
+            self.terminal = None
 
     def await_command(self):
         """Waits for the command to create `in`, and a moment more for what it starts next."""
