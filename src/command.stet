@@ -29,8 +29,10 @@ pub fn run(command_line: CommandLine, variables: [exec.EnvVar], on_start: fn(Int
     :killed(signal) => {
       // A shell only stops its script at Ctrl-C if the command died of it, so the wrapper does too.
       // Where it can't, as when it's process 1, the exit code has to do.
-      pid = Process.pid()
-      if signal == unix.SignalKind.int.number and pid > 1 { _ = ProcessControl.signal(pid, :int) }
+      if signal == unix.SignalKind.int.number and Process.pid() > 1 {
+        Signals.exit_with_signal(:int)
+      }
+
       u8(128 + signal)
     }
   }
