@@ -50,18 +50,32 @@ fn run_to_end(command_line: CommandLine, variables: [exec.EnvVar], on_start: fn(
   }
 
   sockets.receive_signals(forwarded_signals, signals => {
-    match start(program, command_line[1..], options) {
+    code = match start(program, command_line[1..], options) {
       :started(child) => {
+        // However these were sent, the command may not have been there to get them.
+        early = unread(signals)
+        for kind in early { pass_on(child, kind) }
+
         on_start(Exec.pid(child))
-        wait_for(child, signals)
+        return unless_interrupted(wait_for(child, signals), early)
       }
-      :not_runnable =>
-        :exited(io.report(cannot_run_code, "nestlock: {program}: this machine can't run it"))
-      :failed(:missing) =>
-        :exited(io.report(not_found_code, "nestlock: {program}: command not found"))
-      :failed(reason) => :exited(io.report(cannot_run_code, "nestlock: {program}: {reason}"))
+      :not_runnable => io.report(cannot_run_code, "nestlock: {program}: this machine can't run it")
+      :failed(:missing) => io.report(not_found_code, "nestlock: {program}: command not found")
+      :failed(reason) => io.report(cannot_run_code, "nestlock: {program}: {reason}")
     }
+
+    unless_interrupted(:exited(code), unread(signals))
   })
+}
+
+// A Ctrl-C that came as the command was starting would have killed it, had there been no wrapper.
+// So it stops the script, even if the command has managed to exit.
+fn unless_interrupted(ending: Ending, early: [unix.SignalKind]) -> Ending {
+  if early.has(:int) and not procfs.is_ignored(:int) {
+    :killed(unix.SignalKind.int.number)
+  } else {
+    ending
+  }
 }
 
 // If the wrapper is killed, a detached command carries on, and keeps the lock.
@@ -101,12 +115,20 @@ fn wait_for(child: exec.ChildId, signals: sockets.SignalQueue) -> Ending {
       :timed_out => {}
     }
 
-    if signal is some(kind) and not has_had(child, kind) {
-      // This fails if the command has just exited or has become another user's. Either way, the
-      // wrapper has to go on holding the lock until it has seen the end.
-      _ = Exec.signal(child, kind, false)
-    }
+    if signal is some(kind) and not has_had(child, kind) { pass_on(child, kind) }
   }
+}
+
+fn unread(signals: sockets.SignalQueue) -> List<unix.SignalKind> {
+  var kinds = List<unix.SignalKind>()
+  while signals.next(wait: 0s) is some(kind) { kinds.push(kind) }
+  kinds
+}
+
+fn pass_on(child: exec.ChildId, kind: unix.SignalKind) {
+  // This fails if the command has just exited or has become another user's. Either way, the
+  // wrapper has to go on holding the lock until it has seen the end.
+  _ = Exec.signal(child, kind, false)
 }
 
 // A terminal signals its whole foreground group, so a command that's in it with the wrapper has had

@@ -41,3 +41,8 @@ test "a process lives until it's a zombie" {
     == Living { pid: 41, parent: 40, started: 12_340_000_000, is_fork: true }
   expect parse_living("41 (sh) Z {rest}") is none
 }
+
+test "a mask of signals is read from the right" {
+  ignored = unix.SignalKind.all.filter(kind => has_signal("8000000000004002", kind))
+  expect ignored == [:term, :int, :rt30]
+}

@@ -48,4 +48,11 @@ for _ in range(600):
     if os.path.exists("started"):
         os.remove("started")
 
+# A script's background job ignores Ctrl-C, at any of those moments.
+signal.signal(signal.SIGINT, signal.SIG_IGN)
+for _ in range(200):
+    job = start(random.choice(CALLS), "true")
+    job.send("group", signal.SIGINT)
+    assert job.end() == 0
+
 assert not is_held("a,b")
