@@ -55,11 +55,27 @@ class Job:
             self.terminal = None
 
     def await_command(self):
-        """Waits for the command to create `in`, and a moment more for what it starts next."""
+        """Waits for the command to create `in`, and for what it starts next."""
         wait_until(lambda: os.path.exists("in"))
         os.remove("in")
-        time.sleep(0.2)
+        self.settle()
         return self
+
+    def members(self):
+        return [process for process in processes() if process.session == self.pid and process.state != "Z"]
+
+    def settle(self):
+        """Waits until none of its processes has run for a moment, however busy the machine is."""
+
+        def activity():
+            return [(each.state, read(f"/proc/{each.pid}/status").partition("voluntary")[2]) for each in self.members()]
+
+        def is_quiet():
+            before = activity()
+            time.sleep(0.03)
+            return activity() == before and all(state in "ST" for state, _ in before)
+
+        wait_until(is_quiet)
 
     def send(self, way, kind):
         if way == "terminal":
