@@ -62,7 +62,10 @@ class Job:
         return self
 
     def members(self):
-        return [process for process in processes() if process.session == self.pid and process.state != "Z"]
+        """Returns the processes in its session, and their children."""
+        living = [process for process in processes() if process.state != "Z"]
+        in_session = {process.pid for process in living if process.session == self.pid}
+        return [process for process in living if {process.pid, process.parent} & in_session]
 
     def settle(self):
         """Waits until none of its processes has run for a moment, however busy the machine is."""
