@@ -35,6 +35,8 @@ None.
 15. The folder doesn't grow with the number of past calls.
 16. The command never starts without every lock that was named. A call that can't have one keeps none.
 17. The order in which a list's names are written never changes which locks are taken, or in what order.
+18. Canceling a locked step ends it and its script as it would without nestlock, and the lock is held until
+    its cleanup is over. Each signal arrives once, within the limits that README.md gives.
 
 ## Other rules
 
@@ -83,9 +85,8 @@ None.
   folder's write permissions as they are then, and its group, ACL and owner where its maker may give those. The command keeps its
   caller's umask.
 - A request that's killed as it makes a file can leave a `.draft-` behind, which does no harm.
-- SIGTERM, SIGHUP, SIGINT, SIGQUIT, SIGUSR1 and SIGUSR2 are passed on to the command. While it and
-  the wrapper are both in a terminal's foreground, SIGINT and SIGQUIT aren't, since the terminal sends
-  those itself. So there, `kill -INT` of the wrapper alone does nothing.
+- A command that has left its wrapper's process group, as timeout(1) does, is passed that group's signals too.
+- A wrapper that's process 1 can't die of SIGINT, and exits 130.
 - The command starts with SIGPIPE and SIGXFSZ at their defaults, even if its caller ignores them.
 - An executable script with no #! line is run by /bin/sh. A file that Linux can't run exits 126 if it
   has a #! line or is a binary: it's ELF, or its first 256 bytes have a NUL and its first line isn't text.

@@ -51,7 +51,7 @@ chain of scripts, outermost first:
 | 124 | `--timeout` ran out, while waiting or giving way. Without that option it waits for as long as it takes |
 | 2, 125 | The command line is wrong, or something else failed, such as reading the ranking |
 | 126, 127 | The command can't be run, or wasn't found. A script with no #! line is run by /bin/sh |
-| any other | The command's own code, or 128 plus the signal that killed it |
+| any other | The command's own code, or 128 plus the signal that killed it. If that's SIGINT, nestlock dies of it too |
 
 ## Several locks in one call
 
@@ -67,6 +67,27 @@ ends with that lock's message and exit code, and keeps none.
 
 A list may mix new locks with ones that its callers hold. `--shared` applies to all, and `--timeout` and
 `--report-after` count the whole call's waiting. An empty or repeated name exits 2.
+
+## Canceling a step
+
+Ctrl-C, `kill %1` and a CI runner's signal end a locked step, and its script, as they would without nestlock. The
+lock is held until the command has cleaned up and exited. If the command catches Ctrl-C and exits by itself,
+its script goes on with that code.
+
+SIGTERM, SIGHUP, SIGINT, SIGQUIT, SIGUSR1 and SIGUSR2 each reach the command once, under any number of wrappers,
+whether they're sent to the process group or to one wrapper. Linux doesn't say which it was, so each wrapper
+has a second child, `signal-witness`. **A wrapper passes a signal on after 5 ms, unless its witness got the same
+one and the command is in their group.** That rule has limits:
+
+- **Signals of one kind that are less than about 10 ms apart may count as one,** or further apart on a very busy
+  machine. So timeout(1), which signals its child and then its group, counts once.
+- **A signal to a wrapper and its witness, but not the command, is lost.** `pkill nestlock` and `pkill -f` don't
+  match a witness, but a tool that goes by the program's file does, as in `killall /usr/bin/nestlock`.
+- **One that's sent separately to several processes can arrive once for each,** as when `pkill nestlock` finds two
+  nested wrappers. If it's sent to all of them at once, as by systemd, a command in their group gets just its own.
+- **One that comes just as the command starts is always passed on,** so it may arrive twice. A Ctrl-C then stops
+  the script, whatever the command does.
+- **With no witness,** because it was killed or there was no room for a process, a signal to the group arrives twice.
 
 ## Who has a lock
 
@@ -131,7 +152,7 @@ start the daemon outside the hold, or close its descriptors from 100 up and unse
   isn't, nor is flock(1), nor an earlier version, and nobody is shown to give way to those.
 - **A hold that has no record has no time.** That goes for the same three. Its names come from its processes,
   so the script behind `flock 9` is `unknown`, and two such holds that one process took on a file show as one.
-  If its call is waiting for a later lock, it says `running unknown`, or names a job that the script started
+  If its call is waiting for a later lock, it says `running unknown`, or names a program that the script started
   before its `exec`.
 
 ## How it works
@@ -284,8 +305,10 @@ tested, and so is counting the time that's left. So below, "found" means what wa
 - Passing through make, with and without `-j`, and keeping its jobserver working.
 - That only notices, places in line, records and a request's own drafts are removed from the folder. The
   names of the first three are checked on every call.
-- The messages, signals, and the lock's lifetime when a wrapper is killed or a command closes or
+- The messages, and the lock's lifetime when a wrapper is killed or a command closes or
   unlocks its descriptor.
+- Signals: random ones at random moments of a call's start, and random sequences of them, sent in each way.
+  Also Ctrl-C under bash, Ctrl-Z, and a chain 200 deep.
 - Crowds: random trees of a few hundred scripts, in one folder and in three, and with lists. Also 200 siblings,
   a chain 200 deep, and a list of 200.
 

@@ -6,10 +6,13 @@ limits src/main.stet
   // Verifying a descriptor means following its link in /proc, wherever that leads.
   may read anything
   may edit $--dir, $NESTLOCK_DIR
-  only src/command, src/lock_folder may use programs
+  only src/command, src/lock_folder, src/relay may use programs
 
 // It copies one of this process's descriptors, so it has to run in this process.
 foreign src/descriptors trusted
 
 // It asks about this process's children, so it has to as well.
 foreign src/own_children trusted
+
+// It forks this process, to have a child in the same process group.
+foreign src/witness trusted

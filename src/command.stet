@@ -9,10 +9,11 @@ import system
 import tasks
 import unix
 import ./procfs
+import ./relay
+import ./witness { Witness }
 
 const cannot_run_code: u8 = 126
 const not_found_code: u8 = 127
-const forwarded_signals: List<unix.SignalKind> = [:term, :hup, :int, :quit, :usr1, :usr2]
 
 // As much of a file as Linux itself reads to tell its format.
 const head_size = 256
@@ -24,7 +25,9 @@ type Ending = exited(u8) | killed(signal: Int)
 
 // Returns the exit code that a shell would report. `on_start` is given the command's process ID.
 pub fn run(command_line: CommandLine, variables: [exec.EnvVar], on_start: fn(Int)) -> u8 {
-  match run_to_end(command_line, variables, on_start) {
+  ending = run_to_end(command_line, variables, on_start)
+  Witness.stop()
+  match ending {
     :exited(code) => code
     :killed(signal) => {
       // A shell only stops its script at Ctrl-C if the command died of it, so the wrapper does too.
@@ -49,13 +52,10 @@ fn run_to_end(command_line: CommandLine, variables: [exec.EnvVar], on_start: fn(
     settings: withheld_variables() + variables,
   }
 
-  sockets.receive_signals(forwarded_signals, signals => {
+  sockets.receive_signals(relay.received, signals => {
     code = match start(program, command_line[1..], options) {
       :started(child) => {
-        // However these were sent, the command may not have been there to get them.
-        early = unread(signals)
-        for kind in early { pass_on(child, kind) }
-
+        early = relay.begin(child, signals)
         on_start(Exec.pid(child))
         return unless_interrupted(wait_for(child, signals), early)
       }
@@ -64,13 +64,13 @@ fn run_to_end(command_line: CommandLine, variables: [exec.EnvVar], on_start: fn(
       :failed(reason) => io.report(cannot_run_code, "nestlock: {program}: {reason}")
     }
 
-    unless_interrupted(:exited(code), unread(signals))
+    unless_interrupted(:exited(code), relay.unread(signals))
   })
 }
 
 // A Ctrl-C that came as the command was starting would have killed it, had there been no wrapper.
 // So it stops the script, even if the command has managed to exit.
-fn unless_interrupted(ending: Ending, early: [unix.SignalKind]) -> Ending {
+fn unless_interrupted(ending: Ending, early: Set<unix.SignalKind>) -> Ending {
   if early.has(:int) and not procfs.is_ignored(:int) {
     :killed(unix.SignalKind.int.number)
   } else {
@@ -106,35 +106,11 @@ fn withheld_variables() -> List<exec.EnvVar> {
 }
 
 fn wait_for(child: exec.ChildId, signals: sockets.SignalQueue) -> Ending {
-  loop {
-    (ending, signal) = tasks.race(() => exec.wait_for_end(child), () => signals.next())
-    match ending {
-      :exited(code) => return :exited(u8(code))
-      :killed(number) => return :killed(number)
-      :gone => panic("only this task waits for the command")
-      :timed_out => {}
-    }
-
-    if signal is some(kind) and not has_had(child, kind) { pass_on(child, kind) }
+  (ending, _) =
+    tasks.race(() => exec.wait_for_end(child), () => relay.keep_passing_on(child, signals))
+  match ending {
+    :exited(code) => :exited(u8(code))
+    :killed(number) => :killed(number)
+    :gone | :timed_out => panic("only this task waits for the command, and nothing cancels it")
   }
-}
-
-fn unread(signals: sockets.SignalQueue) -> List<unix.SignalKind> {
-  var kinds = List<unix.SignalKind>()
-  while signals.next(wait: 0s) is some(kind) { kinds.push(kind) }
-  kinds
-}
-
-fn pass_on(child: exec.ChildId, kind: unix.SignalKind) {
-  // This fails if the command has just exited or has become another user's. Either way, the
-  // wrapper has to go on holding the lock until it has seen the end.
-  _ = Exec.signal(child, kind, false)
-}
-
-// A terminal signals its whole foreground group, so a command that's in it with the wrapper has had
-// these already. A second Ctrl-C would make many programs abandon their cleanup.
-fn has_had(child: exec.ChildId, kind: unix.SignalKind) -> Bool {
-  kind is :int | :quit
-    and procfs.own_status().is_in_foreground
-    and (procfs.status(Exec.pid(child))?.is_in_foreground else true)
 }

@@ -90,13 +90,13 @@ fn Search.state(edit self, holding: Holding, owner: Living?, program: Text?) -> 
 
 fn left_to(heirs: [Living]) -> State { :left_to(heirs.filter_map(heir => named(heir.pid))) }
 
-// A wrapper starts nothing after its command.
+// A wrapper starts nothing after its command but its witness, which is a fork.
 fn Search.youngest_child(edit self, wrapper: Int) -> Living? {
   if @everyone is none {
     @everyone = procfs.all_pids().filter_map(pid => procfs.living(pid))
   }
 
-  children = (try @everyone).filter(process => process.parent == wrapper)
+  children = (try @everyone).filter(process => process.parent == wrapper and not process.is_fork)
   children.max_by(child => (child.started, child.pid))
 }
 

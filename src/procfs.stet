@@ -174,7 +174,7 @@ fn device_number(major: u32, minor: u32) -> Int {
 }
 
 // `parent` is 0 at the top of the tree, or of a container.
-pub data Status { pid: Int, parent: Int, is_in_foreground: Bool }
+pub data Status { pid: Int, parent: Int }
 
 // Process IDs come from /proc throughout, since it may belong to another PID namespace.
 pub fn own_status() -> Status {
@@ -187,13 +187,8 @@ pub fn status(pid: Int) -> Status? { parse_status(try read_if_visible(pid, "stat
 
 // The second field is the program's name in parentheses, and may contain anything.
 fn parse_status(stat: [u8]) -> Status? {
-  [_, parent, group, _, _, foreground_group, ..] =
-    (try stat.cut_last(')').1).words().list() else return none
-  Status {
-    pid: try stat.cut(' ').0.to_int(),
-    parent: try parent.to_int(),
-    is_in_foreground: group == foreground_group,
-  }
+  [_, parent, ..] = (try stat.cut_last(')').1).words().list() else return none
+  Status { pid: try stat.cut(' ').0.to_int(), parent: try parent.to_int() }
 }
 
 // Whether this process was started with the signal ignored, as SIGINT is after a script's `&`.
