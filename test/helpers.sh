@@ -81,3 +81,9 @@ script() {
   { printf '#!/bin/sh\nset -e\n'; cat; } > "$1"
   chmod +x "$1"
 }
+
+# Scripts run side by side. Those that keep /proc/locks moving take turns with those that count its lines.
+take_turn_with_table() {
+  exec 7< "$(dirname "$0")/churn.py"
+  flock 7
+}

@@ -9,6 +9,7 @@ if [ "$(id -u)" != 0 ] || ! setpriv --bounding-set=-all true; then
   exit 0
 fi
 . "$(dirname "$0")/helpers.sh"
+take_turn_with_table
 
 second="setpriv --bounding-set=-all"
 umask 077
