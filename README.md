@@ -147,7 +147,7 @@ start the daemon outside the hold, or close its descriptors from 100 up and unse
   from one short-lived process to the next during the call.
 - **/proc/locks moves while it's read,** once the machine has more than about 70 locks. `--status` then
   reads it three times over, so it only misses a hold that's there alone if locks end at the wrong place in
-  all three. A report reads it once.
+  all three. So does a request that looks there for its callers' holds. A report reads it once.
 - **A waiter is only listed if it could write its record in the folder.** So one whose user can't write there
   isn't, nor is flock(1), nor an earlier version, and nobody is shown to give way to those.
 - **A hold that has no record has no time.** That goes for the same three. Its names come from its processes,

@@ -73,6 +73,10 @@ static void descriptors_unmark_folder(void) {
   marked_folder = -1;
 }
 
+static bool descriptors_mark_file(Bytes path, int64_t mark) {
+  return put_mark(open_to_read(path), mark);
+}
+
 static bool descriptors_is_marked(Bytes path, int64_t mark) {
   int descriptor = open_to_read(path);
   if (descriptor < 0) return false;

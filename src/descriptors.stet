@@ -25,6 +25,9 @@ pub port Descriptors {
   mark_folder(path: [u8], mark: Mark) -> Bool
   unmark_folder()
 
+  // The mark lasts until this process exits. Children don't inherit it.
+  mark_file(path: [u8], mark: Mark) -> Bool
+
   // It's false too if the path can't be read.
   is_marked(path: [u8], mark: Mark) readonly -> Bool
 }

@@ -2,9 +2,9 @@
 import exec
 import json
 import system
+import ./ancestry
 import ./chain { Callers, Chain, Link }
 import ./deadlock { PlacedHold, Waiter }
-import ./jobs
 import ./lock_folder { OwnedHold }
 import ./procfs { FileId, Flock }
 import ./records { Asker }
@@ -34,7 +34,7 @@ pub fn discover(folder: Path, told: [Link]) -> Inheritance {
   claim if succeeds { told.is_prefix_of(result.chain.links) }
 
   claim if succeeds {
-    any jobs.flocks_above returned above {
+    any ancestry.flocks_above returned above {
       any lock_folder.holds_among(locks, flocks) returned found {
         locks == folder and flocks == above and every owned in found {
           mentions(result.chain.links, result.chain.folder, owned.hold)
@@ -56,7 +56,7 @@ pub fn discover(folder: Path, told: [Link]) -> Inheritance {
 
   // An ancestor's hold joins the chain even if neither the variable nor its descriptor got here, as
   // under sudo. The request is then refused, where it might otherwise wait for that ancestor.
-  ancestral = lock_folder.holds_among(folder, jobs.flocks_above(own, ancestors, flocks))
+  ancestral = lock_folder.holds_among(folder, ancestry.flocks_above(own, ancestors, flocks))
   add_links(edit links, folder_id, inherited)
   add_links(edit links, folder_id, ancestral)
 
@@ -148,7 +148,7 @@ pub fn as_waiter(folder: Path, wanted: Hold, chain_lines: [Text]) -> Waiter {
 pub fn callers_flocks() -> List<Flock> {
   own = procfs.own_status()
   inherited = procfs.own_locked_descriptors().map(descriptor => descriptor.flock)
-  inherited + jobs.flocks_above(own, procfs.ancestors(own, []), inherited)
+  inherited + ancestry.flocks_above(own, procfs.ancestors(own, []), inherited)
 }
 
 fn placed_holds(folder: Path, id: FileId, flocks: [Flock]) -> List<PlacedHold> {

@@ -233,8 +233,7 @@ fn run_locked(folder: Path, request: Request) -> u8 {
 
   for hold in holds { records.sweep(folder, hold) }
 
-  // These have to outlast the holds, so every way out ends those first.
-  _marks = jobs.disown_all()
+  jobs.disown_all()
   var posted = List<records.Posted>()
   var reporter = Reporter.new(request.report_after, request.timeout)
   started = Clock.monotonic()

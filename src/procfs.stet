@@ -51,27 +51,15 @@ pub fn own_locked_descriptors() -> List<LockedDescriptor> {
   locked_descriptors(own_process)
 }
 
-// Returns the flocks that these processes have. One that has exited has none.
-pub fn flocks_of(pids: [Int]) -> List<Flock> {
-  var flocks = List<Flock>(), hidden = List<Int>()
-  for pid in pids {
-    descriptors = locked_descriptors("/proc/{pid}") catch e {
-      if e.reason is :denied { hidden.push(pid) } else if not has_exited(pid, e) { fail e }
-      continue
-    }
-
-    flocks.append(descriptors.map(descriptor => descriptor.flock))
+// Returns the flocks that a process has, or none if its descriptors can't be read. One that has
+// exited has no flocks.
+pub fn flocks_of(pid: Int) -> List<Flock>? {
+  descriptors = locked_descriptors("/proc/{pid}") catch e {
+    if e.reason is :denied { return none }
+    if has_exited(pid, e) { [] } else { fail e }
   }
 
-  if hidden.is_empty() { return flocks }
-
-  // Another user's descriptors can't be read, but anyone may see which process took each lock.
-  all = io.read_text("/proc/locks") catch io.Error { reason: :missing | :denied, .. } {
-    return flocks
-  }
-
-  flocks
-    + all.lines().filter_map(line => parse_flock(line)).filter(flock => hidden.has(flock.owner))
+  descriptors.map(descriptor => descriptor.flock)
 }
 
 // The kernel lists a lock in fdinfo only for the open file that took it, and for copies of that
@@ -215,6 +203,7 @@ pub data Living { pid: Int, parent: Int, started: Int, is_fork: Bool }
 pub fn living(pid: Int) -> Living? { parse_living(try read_if_visible(pid, "stat")) }
 
 const nanos_per_tick = 10_000_000
+const exiting = 0x4
 const forked_without_exec = 0x40
 
 fn parse_living(stat: [u8]) -> Living? {
@@ -225,9 +214,17 @@ fn parse_living(stat: [u8]) -> Living? {
     pid: found.pid,
     parent: found.parent,
     started: try (try (try fields.get(19)).to_int()).checked_mul(nanos_per_tick),
-    is_fork: ((try (try fields.get(6)).to_int()) & forked_without_exec) != 0,
+    is_fork: ((try parse_flags(stat)) & forked_without_exec) != 0,
   }
 }
+
+// Whether the process has exited, or has begun to. It says so before it closes its descriptors.
+pub fn is_exiting(pid: Int) -> Bool {
+  stat = read_if_visible(pid, "stat") else return not io.exists("/proc/{pid}")
+  parse_flags(stat) is some(flags) and (flags & exiting) != 0
+}
+
+fn parse_flags(stat: [u8]) -> Int? { (try (try stat.cut_last(')').1).words().get(6)).to_int() }
 
 // Returns the IDs of the processes above this one, nearest first, as far as the first of `stops`.
 pub fn ancestors(own: Status, stops: [Int]) -> List<Int> {
@@ -273,7 +270,7 @@ fn read_if_visible(pid: Int, name: Str) -> List<u8>? {
   }
 }
 
-pub fn is_hidden_or_gone(pid: Int, failure: io.Error) -> Bool {
+fn is_hidden_or_gone(pid: Int, failure: io.Error) -> Bool {
   failure.reason is :denied or has_exited(pid, failure)
 }
 
