@@ -2,7 +2,7 @@
 """An ordinary user's request gets the answer that root's does, beneath a random line of callers.
 
 Root reads its callers' descriptors. That user, played as in second_user.sh, has to do without, while
-other programs keep /proc/locks moving.
+other programs keep /proc/locks moving. A caller may have the ID of a wrapper that left c to a daemon.
 """
 import fcntl
 import os
@@ -28,8 +28,12 @@ def answers(steps):
     os.mkdir(f"{folder}/locks")
     with open(f"{folder}/locks/ranks", "w") as ranks:
         ranks.write("a\nb\nc\n")
-    line = [sys.executable, "-IS", f"{HERE}/caller.py", *steps]
-    return set(subprocess.run(line, cwd=folder, capture_output=True, text=True, timeout=60).stdout.split())
+
+    leaves_daemon = "exec setpriv --bounding-set=-all nestlock -s c sh -c 'exec 3<&0; cat <&3 &'"
+    with subprocess.Popen(leaves_daemon, shell=True, cwd=folder, stdin=subprocess.PIPE) as earlier:
+        assert earlier.wait() == 0
+        line = [sys.executable, "-IS", f"{HERE}/caller.py", *(step.format(earlier.pid) for step in steps)]
+        return set(subprocess.run(line, cwd=folder, capture_output=True, text=True, timeout=60).stdout.split())
 
 
 def draw():
@@ -40,6 +44,8 @@ def draw():
             random.choice([f"wrapper {mode} {lock}", f"job {mode} {lock}", f"flock -o {mode} locks/{lock}.0.lock"])
         )
         steps += random.sample(["script", "close", "unset"], random.choice([0, 0, 1, 3]))
+    if random.randrange(3):
+        steps.insert(random.randrange(len(steps)), "reuse {}")
     return steps + [f"ask {random.choice(['', '-s'])} {random.choice('abc')}"]
 
 
@@ -49,10 +55,13 @@ fcntl.flock(turn, fcntl.LOCK_EX)
 open("churning", "w").close()
 churners = [subprocess.Popen([sys.executable, f"{HERE}/churn.py"]) for _ in range(2)]
 try:
-    for _ in range(30):
+    for _ in range(40):
         steps = draw()
         expected = answers(steps)
-        steps.insert(random.randrange(len(steps)), "user")
+
+        # Only root can choose an ID.
+        earliest = steps.index("reuse {}") + 1 if "reuse {}" in steps else 0
+        steps.insert(random.randrange(earliest, len(steps)), "user")
         assert (got := answers(steps)) == expected, (steps, got, expected)
 finally:
     os.remove("churning")

@@ -1,5 +1,7 @@
 """caller.py STEP...: takes the first step, and then has a child or itself take the rest."""
+import ctypes
 import os
+import signal
 import subprocess
 import sys
 
@@ -30,6 +32,13 @@ elif name == "job":
     os.dup2(awaits_job, 0)
     os.dup2(says_held, 1)
     become("nestlock", *words, "sh", "-c", "echo; cat")
+elif name == "reuse":
+    # clone3 can give a child this ID, without waiting for it to come round. Where it can't, any will do.
+    pid = ctypes.c_int(int(words[0]))
+    options = (ctypes.c_uint64 * 10)(0, 0, 0, 0, signal.SIGCHLD, 0, 0, 0, ctypes.addressof(pid), 1)
+    if ctypes.PyDLL(None).syscall(435, options, ctypes.sizeof(options)) <= 0:
+        become(*onward)
+    os.wait()
 elif name == "close":
     os.closerange(100, 200)
     become(*onward)
