@@ -37,6 +37,7 @@ None.
 17. The order in which a list's names are written never changes which locks are taken, or in what order.
 18. Canceling a locked step ends it and its script as it would without nestlock, and the lock is held until
     its cleanup is over. Each signal arrives once, within the limits that README.md gives.
+19. An unrelated hold never gets a request refused, except for a deadlock.
 
 ## Other rules
 

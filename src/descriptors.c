@@ -11,7 +11,7 @@
 #include <string.h>
 #include <unistd.h>
 
-static int *copies, copy_count, marked_folder = -1;
+static int *copies, copy_count, marked_folder = -1, marked_process = -1;
 
 static StetOutcome descriptors_copy_for_children(int32_t number, int32_t lowest, StetOutcome ok(void)) {
   int *grown = realloc(copies, (copy_count + 1) * sizeof *copies);
@@ -75,6 +75,11 @@ static void descriptors_unmark_folder(void) {
 
 static bool descriptors_mark_file(Bytes path, int64_t mark) {
   return put_mark(open_to_read(path), mark);
+}
+
+static bool descriptors_mark_process(int64_t mark) {
+  if (marked_process < 0) marked_process = open("/proc/self/stat", O_RDONLY | O_CLOEXEC);
+  return put_mark(marked_process, mark);
 }
 
 static bool descriptors_is_marked(Bytes path, int64_t mark) {

@@ -12,7 +12,8 @@ import ./rules { Hold, Mode }
 import ./script { Script }
 
 // `callers` are the scripts between the chain's last link and this wrapper, whose ID is `wrapper`.
-pub data Inheritance { chain: Chain, callers: Callers, wrapper: Int }
+// `flocks` are the ones that it inherited.
+pub data Inheritance { chain: Chain, callers: Callers, wrapper: Int, flocks: List<Flock> }
 
 // `told` is what the variable says.
 pub fn discover(folder: Path, told: [Link]) -> Inheritance {
@@ -56,7 +57,7 @@ pub fn discover(folder: Path, told: [Link]) -> Inheritance {
 
   // An ancestor's hold joins the chain even if neither the variable nor its descriptor got here, as
   // under sudo. The request is then refused, where it might otherwise wait for that ancestor.
-  ancestral = lock_folder.holds_among(folder, ancestry.flocks_above(own, ancestors, flocks))
+  ancestral = lock_folder.holds_among(folder, ancestry.flocks_above(folder, own, ancestors, flocks))
   add_links(edit links, folder_id, inherited)
   add_links(edit links, folder_id, ancestral)
 
@@ -64,6 +65,7 @@ pub fn discover(folder: Path, told: [Link]) -> Inheritance {
     callers: callers(own, ancestors, links),
     chain: Chain { folder: folder_id, links, held: inherited.map(owned => owned.hold) },
     wrapper: own.pid,
+    flocks,
   }
 }
 
@@ -126,7 +128,7 @@ pub fn as_waiter(folder: Path, wanted: Hold, chain_lines: [Text]) -> Waiter {
     result.wanted.hold == wanted and lock_folder.identity(folder) returned result.wanted.folder
   }
 
-  flocks = callers_flocks()
+  flocks = callers_flocks(folder)
   own_id = lock_folder.identity(folder)
   var held = placed_holds(folder, own_id, flocks), other_folders = List<Text>()
   for name in lock_folder.folders_among(flocks) {
@@ -145,10 +147,10 @@ pub fn as_waiter(folder: Path, wanted: Hold, chain_lines: [Text]) -> Waiter {
 }
 
 // Returns the flocks that this process's callers have now, whether or not they passed them down.
-pub fn callers_flocks() -> List<Flock> {
+pub fn callers_flocks(folder: Path) -> List<Flock> {
   own = procfs.own_status()
   inherited = procfs.own_locked_descriptors().map(descriptor => descriptor.flock)
-  inherited + ancestry.flocks_above(own, procfs.ancestors(own, []), inherited)
+  inherited + ancestry.flocks_above(folder, own, procfs.ancestors(own, []), inherited)
 }
 
 fn placed_holds(folder: Path, id: FileId, flocks: [Flock]) -> List<PlacedHold> {

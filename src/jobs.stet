@@ -4,7 +4,7 @@
 // which is outside its hold. It shows that by a mark on the job's /proc/PID/stat, at its own ID,
 // which any user can ask the kernel about.
 import error
-import ./descriptors { Descriptors, Mark }
+import ./descriptors { Descriptors, Offset }
 import ./own_children { OwnChildren }
 import ./procfs
 
@@ -14,7 +14,7 @@ pub fn disown_all() {
 
   own = procfs.own_status()
   for job in procfs.children(own) {
-    is_marked = Descriptors.mark_file("/proc/{job}/stat", Mark(own.pid))
+    is_marked = Descriptors.mark_file("/proc/{job}/stat", Offset(own.pid))
     if not is_marked and procfs.living(job) is not none {
       fail error.other("process {job} can't be marked as outside the hold")
     }
@@ -23,5 +23,5 @@ pub fn disown_all() {
 
 // Ask only after seeing the parent's hold. A wrapper has its marks from before that until it exits.
 pub fn is_disowned(child: Int, parent: Int) -> Bool {
-  Descriptors.is_marked("/proc/{child}/stat", Mark(parent)) or procfs.is_exiting(parent)
+  Descriptors.is_marked("/proc/{child}/stat", Offset(parent)) or procfs.is_exiting(parent)
 }

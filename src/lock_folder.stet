@@ -11,6 +11,7 @@ import ./procfs { FileId, Flock }
 import ./ranking { Ranking }
 import ./rules { Hold, Mode }
 import ./sharing
+import ./signatures
 
 // Scripts name descriptors up to 9 themselves, and shells pick from 10 up and from 63 down.
 const lowest_lock_descriptor = 100
@@ -35,6 +36,11 @@ pub fn file_name(hold: Hold) -> Text {
   claim is_file_of(result, hold)
 
   "{hold.lock}.{hold.level}.lock"
+}
+
+// Returns a path as C takes it.
+pub fn raw_path(folder: Path, name: Str) -> List<u8> {
+  system.raw_name_bytes("{folder.display()}/{name}")
 }
 
 // Stands for a hold's file in the names of others, since a lock's own name may leave no room for
@@ -272,4 +278,6 @@ fn pass_down(file: io.File) {
       "{file.name}: can't pass the lock down at descriptor {lowest_lock_descriptor} or above: {e.message}"
     )
   }
+
+  signatures.sign_hold(descriptor.flock)
 }

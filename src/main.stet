@@ -19,6 +19,7 @@ import ./records
 import ./reports { Reporter }
 import ./rules { Mode }
 import ./sharing
+import ./signatures
 import ./status
 import ./waiting
 import ./ranking
@@ -216,6 +217,7 @@ fn run_locked(folder: Path, request: Request) -> u8 {
     }
   }
 
+  signatures.announce_wrapper()
   ranking = lock_folder.read_ranking(folder)
   locks = ranking.in_order(request.locks)
   told = inheritance.links_in_variable()
@@ -232,6 +234,11 @@ fn run_locked(folder: Path, request: Request) -> u8 {
   }
 
   for hold in holds { records.sweep(folder, hold) }
+
+  // It may have taken some itself, before its exec, as `flock --no-fork` does.
+  for flock in inherited.flocks {
+    if flock.owner == inherited.wrapper { _ = signatures.vouch_for(flock) }
+  }
 
   jobs.disown_all()
   var posted = List<records.Posted>()

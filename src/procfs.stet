@@ -10,6 +10,9 @@ import ./rules { Mode }
 
 const own_process: Path = "/proc/self"
 
+// Linux's process IDs are all below this.
+pub const pid_limit = 1 << 22
+
 pub data FileId { device: Int, inode: Int }
 pub FileId is Json
 

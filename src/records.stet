@@ -6,12 +6,11 @@
 // killed.
 import io
 import json { Json }
-import system
 import unix
 import ./descriptors { Descriptors, Mark }
 import ./listing { Entry, Kin, State }
 import ./lock_folder
-import ./procfs
+import ./procfs { pid_limit }
 import ./rules { Hold, Mode }
 import ./script { Script }
 import ./sharing
@@ -85,7 +84,7 @@ fn Series.name(self, mark: Mark) -> Name {
 
 fn Series.marked_path(self, folder: Path) -> List<u8> {
   name: Text = if self is :holding(hold) { lock_folder.file_name(hold) } else { "." }
-  system.raw_name_bytes("{folder.display()}/{name}")
+  lock_folder.raw_path(folder, name)
 }
 
 pub fn remove(folder: Path, name: Name) {
@@ -165,9 +164,6 @@ pub fn sweep(folder: Path, hold: Hold) {
 
 // This process's own record. Its second line begins at `second_line`.
 pub type Posted { series: Series, mark: Mark, file: io.File?, second_line: Size = 0 }
-
-// Linux's process IDs are all below this.
-const pid_limit = 1 << 22
 
 // A mark ends in its wrapper's ID, so that a crowd of waiters can be told without reading their
 // records.

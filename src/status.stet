@@ -48,8 +48,11 @@ fn keeping_out(folder: Path, wanted: Hold) -> List<Entry> {
   // An exclusive hold is the only one. If its command is running, no other process matters.
   shelf = Shelf.of(folder)
   if shelf.current(:holding(wanted)) is [found] and found.command is some(command) {
-    likely =
-      holds(folder, of_strangers(Census.among(files, [command.pid]), wanted), is_thorough: false)
+    likely = holds(
+      folder,
+      of_strangers(folder, Census.among(files, [command.pid]), wanted),
+      is_thorough: false,
+    )
     if likely is [only] and only.hold.mode is :exclusive and only.state is :running(some(_)) {
       return likely
     }
@@ -57,16 +60,16 @@ fn keeping_out(folder: Path, wanted: Hold) -> List<Entry> {
 
   // A whole crowd may be reporting at once.
   seen = Census.of(files, shelf.waiting_wrappers(wanted), is_thorough: false)
-  holds(folder, of_strangers(seen, wanted), is_thorough: false)
+  holds(folder, of_strangers(folder, seen, wanted), is_thorough: false)
 }
 
-fn of_strangers(take seen: Census, wanted: Hold) -> Census {
+fn of_strangers(folder: Path, take seen: Census, wanted: Hold) -> Census {
   // The callers' own holds take a while to read, and are seldom on this file.
   own = procfs.own_status()
   above = Set.of(procfs.ancestors(own, []))
   may_be_callers =
     seen.holdings.any(holding => above.has(holding.flock.owner) or above.has_any(holding.holders))
-  seen.keeping_out(wanted, if may_be_callers { inheritance.callers_flocks() } else { [] })
+  seen.keeping_out(wanted, if may_be_callers { inheritance.callers_flocks(folder) } else { [] })
 }
 
 fn given_way_to(folder: Path, wanted: Hold, places_ahead: [Text]) -> List<Entry> {

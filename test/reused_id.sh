@@ -27,3 +27,9 @@ exits 124 $reuse nestlock a nestlock -t 50ms c true
 test "$(grep -c 'holds it (shared)' errors)" = 3
 touch daemon.out
 nestlock -t 20s c true
+
+# A hold that the wrapper's own process took, and has kept, still counts.
+mkdir other
+cp locks/ranks other
+exits 123 flock --no-fork locks/c.0.lock nestlock -d other a setpriv --bounding-set=-all python3 -c \
+  'import os; os.closerange(3, 1000); os.execvp("nestlock", "nestlock -d locks -t 20s c true".split())'
