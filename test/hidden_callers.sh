@@ -1,0 +1,49 @@
+#!/bin/sh
+# Under another user, a script doesn't wait for its caller's hold once the process that took it is gone.
+# As in second_user.sh, root without its capabilities plays that user.
+set -e
+if [ "$(id -u)" != 0 ] || ! setpriv --bounding-set=-all true; then
+  echo "it needs root, and setpriv" > "$SKIP_FILE"
+  exit 0
+fi
+. "$(dirname "$0")/helpers.sh"
+
+# As sudo -u does, it drops the variable and the descriptors, and can't read its callers.
+cat > job.sh <<'END'
+touch job.in
+await go
+setpriv --bounding-set=-all env -u NESTLOCK_CHAIN bash -c 'exec nestlock -t 3s a touch ran 9>&- 100>&-' 2> errors
+echo $? > code
+END
+
+is_refused() {
+  touch go
+  nestlock -t 20s a true
+  test "$(cat code)" = 123
+  said "no inherited descriptor proves the hold on a"
+  said "job.sh (pid"
+  test ! -e ran
+  rm job.in go code
+}
+
+nestlock a sh -c 'sh job.sh &'
+is_refused
+
+nestlock a sh job.sh &
+await job.in
+kill -KILL $!
+wait $! 2> /dev/null || true
+is_refused
+
+sh -c 'exec 9>> locks/a.0.lock; flock 9; . ./job.sh' &
+await job.in
+is_refused
+
+# Someone who has merely logged in still waits for another user's daemon.
+nestlock a sh -c 'hold daemon &'
+exits 124 setsid -w setpriv --bounding-set=-all nestlock -t 100ms a true
+setsid -w setpriv --bounding-set=-all nestlock -t 20s a touch ran &
+await_record $!
+touch daemon.out
+wait $!
+test -e ran
