@@ -6,7 +6,8 @@ None.
 
 ## Rules that must always hold
 
-1. A script never waits for a lock that one of its own callers holds.
+1. A script never waits for a lock that one of its own callers holds, within the limits that README.md
+   gives for callers that can't be read.
 2. Two scripts never have the same lock at once, unless both share it or one runs inside the other's
    hold. That goes for siblings, cousins and strangers alike.
 3. Only a descriptor that really carries a lock counts as holding it. A copied variable gets nobody
@@ -17,9 +18,10 @@ None.
 6. A lock is held for as long as anything that inherited it is running, and no longer, whoever is
    killed. This and rule 2 don't cover a script that unlocks a descriptor, or removes a held lock's file.
 7. Scripts never hang because each is waiting for a lock that another holds, in one folder or several.
-   That doesn't cover hard links between folders.
+   That doesn't cover hard links between folders, or a caller's hold that's missed within rule 1's limits.
 8. Whoever can read the ranking, and can list and write the folder, can take, reenter and wait for its
-   locks, whoever came first and whatever their umask. These rules hold between users as for one.
+   locks, whoever came first and whatever their umask. These rules hold between users as for one, but
+   for rule 1's limits.
 9. Nothing that nestlock makes is writable by someone who can't write the folder. This outranks rule 8.
 10. A later shared request doesn't get in ahead of a waiting exclusive one, unless it reenters a hold that
     the other waits for, giving way would close a circle, or the other is stopped.
@@ -37,7 +39,7 @@ None.
 17. The order in which a list's names are written never changes which locks are taken, or in what order.
 18. Canceling a locked step ends it and its script as it would without nestlock, and the lock is held until
     its cleanup is over. Each signal arrives once, within the limits that README.md gives.
-19. An unrelated hold never gets a request refused, except for a deadlock.
+19. An unrelated hold never gets a request refused, except for a deadlock, or within rule 1's limits.
 
 ## Other rules
 
@@ -76,6 +78,8 @@ None.
   in that folder is refused. If it only took the lock after it had started the chain, just the requests
   that would wait for it are. One that's waiting already notices after 5 s, or up to a minute in a long
   wait. On btrfs, another user's process can only be noticed through the variable.
+- A hold that a caller is only presumed to have refuses just the requests that it would keep out. A list
+  that names such a lock takes none. A shared request doesn't give way for that file.
 - A job that a script started before it became a wrapper, by `exec`, is outside that wrapper's hold. It
   takes its turn like any sibling.
 - A request fails with 125 if its lock's file is a symbolic link. The folder itself may be one. If

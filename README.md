@@ -47,7 +47,7 @@ chain of scripts, outermost first:
 
 | Exit code | Meaning |
 |-|-|
-| 123 | Refused: the lock is out of rank or not ranked, is wanted exclusively beneath a shared hold, or would deadlock, or a caller's hold can't be verified |
+| 123 | Refused: the lock is out of rank or not ranked, is wanted exclusively beneath a shared hold, or would deadlock, or a caller's hold, known or presumed, can't be verified |
 | 124 | `--timeout` ran out, while waiting or giving way. Without that option it waits for as long as it takes |
 | 2, 125 | The command line is wrong, or something else failed, such as reading the ranking |
 | 126, 127 | The command can't be run, or wasn't found. A script with no #! line is run by /bin/sh |
@@ -220,6 +220,28 @@ Anyone who can reach it can read it.
   no build is running, and with nothing of your own in `waiting`, run `rm -rf DIR/*.lock DIR/waiting` as
   root.
 
+### Callers that can't be read
+
+A request that has lost its callers' descriptors and variable, as under `sudo -u`, is refused and doesn't wait
+for them. If it can't read those callers, it goes by who took each hold. But that process may be gone, as after
+`flock 9`, a killed wrapper or `nestlock a sh -c 'job &'`.
+
+**A hold whose taker is gone, and that no readable process has, is presumed to be a caller's if the request has
+an unreadable caller in its own session.** A request that would wait for it is refused with 123. Wrappers don't
+count as such callers. Nor does the process that began the session, such as login, unless it's sudo. So someone
+who has merely logged in waits for anyone's daemon. The rule can be wrong both ways:
+
+- **Beneath sudo or su, another user's daemon or `flock 9` gets a request refused,** even if it's unrelated. To
+  wait for it, ask from a new session: `setsid -w nestlock ...`. Such a hold on another lock also counts in the
+  search for a deadlock, so the request has to be able to write `DIR/waiting` in order to wait.
+- **A request still waits for its caller** if that's in another session, as with `su -c`, or began this one, or
+  is a wrapper that only inherited the hold. So too if a readable process also has the hold, or some process has
+  its taker's ID. It's refused within a minute once those have exited. It also waits if /proc/locks doesn't show
+  the hold, as in a container or on btrfs.
+- **Process IDs come round.** nestlock tells its own holds and wrappers from later processes with their IDs,
+  unless the request has another mount of /proc. But if another program left a hold to a daemon, an unreadable
+  caller that gets that program's ID is taken to have it, unless it's a wrapper.
+
 ## What's proved, and what's tested
 
 The proofs take Stet's standard library, the kernel's flock and nestlock's few calls in C at their word. They
@@ -237,7 +259,7 @@ tested, and so is counting the time that's left. So below, "found" means what wa
 - A call only starts to wait once the rules have allowed all its locks, and a descriptor backs every hold that
   its chain names in that folder.
 - A request never asks for a file that one of its inherited holds has locked. Noticing a caller's hold whose
-  descriptor didn't arrive is only tested.
+  descriptor didn't arrive is only tested, and so is the rule for callers that can't be read.
 - If two scripts have the same lock, and either has it exclusively, their chains conflict on one of its
   files. So flock only lets both in if one inherited the other's hold, and siblings take turns.
 - Taking a hold locks its own file, in its own mode. Different locks and levels never have the same file
@@ -300,6 +322,8 @@ tested, and so is counting the time that's left. So below, "found" means what wa
   nobody in, and that records don't pile up.
 - Permissions, for each first user and three umasks on nine modes of folder. No test changes user: root
   without its capabilities plays each, with the files' owners swapped to match.
+- An ordinary user's answers, which are compared with root's beneath random callers, with reused process IDs
+  and a busy /proc/locks. A shell named sudo stands in for the real one.
 - Scripts with no #! line, and telling them from binaries.
 - That a request which is allowed does run its command, and reading the command line and the ranking.
 - Passing through make, with and without `-j`, and keeping its jobserver working.

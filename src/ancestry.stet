@@ -2,19 +2,19 @@
 //
 // Another user's descriptors can't be read, nor any wrapper's. But anyone may see, in /proc/locks,
 // the ID of the process that took each lock.
+import ./census { Census }
 import ./jobs
 import ./lock_folder
 import ./procfs { Flock, Status }
+import ./rules { Hold }
 import ./signatures
 
-// Returns the flocks that these ancestors have, nearest first, apart from what a wrapper took after
-// it had disowned this process's branch. `inherited` are this process's own.
-pub fn flocks_above(
-  folder: Path,
-  own: Status,
-  ancestors: [Int],
-  inherited: [Flock],
-) -> List<Flock> {
+// `flocks` are those that the ancestors are known to have, nearest first. `others` are the rest of
+// /proc/locks, if an ancestor is hidden, less those that this process inherited.
+pub data Ancestry { flocks: List<Flock>, others: List<Flock> }
+
+// It leaves out what a wrapper took after it had disowned this process's branch.
+pub fn Ancestry.of(folder: Path, own: Status, ancestors: [Int], inherited: [Flock]) -> Ancestry {
   readings = ancestors.map(pid => procfs.flocks_of(pid))
   listed: List<Flock> = if readings.has(none) { procfs.all_flocks(is_thorough: true) } else { [] }
   by_owner = listed.group_by(flock => flock.owner)
@@ -30,7 +30,8 @@ pub fn flocks_above(
     child = pid
   }
 
-  flocks
+  known = Set.of((inherited + flocks).map(flock => (flock.file, flock.owner)))
+  Ancestry { flocks, others: listed.filter(flock => not known.has((flock.file, flock.owner))) }
 }
 
 // A flock keeps its taker's ID after that has exited, so some of those that are `listed` under this
@@ -44,4 +45,46 @@ fn taken_by(pid: Int, listed: [Flock], folder: Path) -> List<Flock> {
     hold = files.get(flock.file) else return true
     not signatures.is_signed(flock, lock_folder.raw_path(folder, lock_folder.file_name(hold)))
   })
+}
+
+// Nothing says who has a hold once its taker is gone, if no process that can be read has it.
+// Returns those among the holds that matter, if this process has a caller who is presumed to.
+pub fn Ancestry.presumed(self, folder: Path, matters: fn(Hold) -> Bool) -> List<Flock> {
+  if @others.is_empty() { return [] }
+
+  files = lock_folder.holds_by_file(folder)
+  var strays = @others.filter(flock => {
+    files.get(flock.file) is some(hold) and matters(Hold { ..hold, mode: flock.mode })
+  })
+
+  if strays.is_empty() or not has_hidden_caller() { return [] }
+  strays.retain(flock => procfs.living(flock.owner) is none)
+  if strays.is_empty() { return [] }
+
+  seen = Census.among(files, procfs.all_pids()).holdings
+  strays.retain(flock => not seen.any(holding => holding.is_for(flock)))
+  if strays.is_empty() { return [] }
+
+  // A hold may just have ended along with its taker. And a caller that was becoming a wrapper has
+  // had time to say so.
+  remaining = Set.of(procfs.all_flocks(is_thorough: true).map(flock => (flock.file, flock.owner)))
+  strays.retain(flock => remaining.has((flock.file, flock.owner)))
+  if has_hidden_caller() { strays } else { [] }
+}
+
+fn has_hidden_caller() -> Bool {
+  own = procfs.own_status()
+  procfs.ancestors(own, []).any(pid => {
+    procfs.status(pid) is some(ancestor)
+      and is_caller(ancestor, own)
+      and procfs.is_hidden(pid)
+      and not signatures.is_wrapper(pid)
+      and not procfs.is_exiting(pid)
+  })
+}
+
+// What began the session only logged its user in. But at a terminal, sudo begins one for its
+// command.
+fn is_caller(ancestor: Status, own: Status) -> Bool {
+  ancestor.session == own.session and (ancestor.pid != own.session or ancestor.name == "sudo")
 }

@@ -2,7 +2,7 @@
 import exec
 import json
 import system
-import ./ancestry
+import ./ancestry { Ancestry }
 import ./chain { Callers, Chain, Link }
 import ./deadlock { PlacedHold, Waiter }
 import ./lock_folder { OwnedHold }
@@ -13,7 +13,13 @@ import ./script { Script }
 
 // `callers` are the scripts between the chain's last link and this wrapper, whose ID is `wrapper`.
 // `flocks` are the ones that it inherited.
-pub data Inheritance { chain: Chain, callers: Callers, wrapper: Int, flocks: List<Flock> }
+pub data Inheritance {
+  chain: Chain,
+  callers: Callers,
+  wrapper: Int,
+  flocks: List<Flock>,
+  ancestry: Ancestry,
+}
 
 // `told` is what the variable says.
 pub fn discover(folder: Path, told: [Link]) -> Inheritance {
@@ -35,9 +41,9 @@ pub fn discover(folder: Path, told: [Link]) -> Inheritance {
   claim if succeeds { told.is_prefix_of(result.chain.links) }
 
   claim if succeeds {
-    any ancestry.flocks_above returned above {
+    any Ancestry.of returned above {
       any lock_folder.holds_among(locks, flocks) returned found {
-        locks == folder and flocks == above and every owned in found {
+        locks == folder and flocks == above.flocks and every owned in found {
           mentions(result.chain.links, result.chain.folder, owned.hold)
         }
       }
@@ -57,7 +63,8 @@ pub fn discover(folder: Path, told: [Link]) -> Inheritance {
 
   // An ancestor's hold joins the chain even if neither the variable nor its descriptor got here, as
   // under sudo. The request is then refused, where it might otherwise wait for that ancestor.
-  ancestral = lock_folder.holds_among(folder, ancestry.flocks_above(folder, own, ancestors, flocks))
+  above = Ancestry.of(folder, own, ancestors, flocks)
+  ancestral = lock_folder.holds_among(folder, above.flocks)
   add_links(edit links, folder_id, inherited)
   add_links(edit links, folder_id, ancestral)
 
@@ -66,6 +73,7 @@ pub fn discover(folder: Path, told: [Link]) -> Inheritance {
     chain: Chain { folder: folder_id, links, held: inherited.map(owned => owned.hold) },
     wrapper: own.pid,
     flocks,
+    ancestry: above,
   }
 }
 
@@ -146,15 +154,26 @@ pub fn as_waiter(folder: Path, wanted: Hold, chain_lines: [Text]) -> Waiter {
   Waiter { held, other_folders, wanted: PlacedHold { folder: own_id, hold: wanted }, chain_lines }
 }
 
-// Returns the flocks that this process's callers have now, whether or not they passed them down.
+// Returns the flocks that this process's callers have now, whether or not they passed them down,
+// and those in this folder that they're presumed to have.
 pub fn callers_flocks(folder: Path) -> List<Flock> {
   own = procfs.own_status()
   inherited = procfs.own_locked_descriptors().map(descriptor => descriptor.flock)
-  inherited + ancestry.flocks_above(folder, own, procfs.ancestors(own, []), inherited)
+  above = Ancestry.of(folder, own, procfs.ancestors(own, []), inherited)
+  inherited + above.flocks + above.presumed(folder, _ => true)
 }
 
 fn placed_holds(folder: Path, id: FileId, flocks: [Flock]) -> List<PlacedHold> {
   lock_folder.holds_among(folder, flocks).map(owned => PlacedHold { folder: id, hold: owned.hold })
+}
+
+// Returns the first of these that would wait for a hold which a caller is presumed to have. That
+// hold joins the chain. As it's only a guess, one that's in nobody's way doesn't.
+pub fn Inheritance.first_presumed(edit self, folder: Path, wanted: [Hold]) -> Hold? {
+  flocks = @ancestry.presumed(folder, held => wanted.any(hold => hold.conflicts_with(held)))
+  presumed = lock_folder.holds_among(folder, flocks)
+  add_links(edit @chain.links, @chain.folder, presumed)
+  wanted.first_where(hold => presumed.any(owned => hold.conflicts_with(owned.hold)))
 }
 
 // Returns the chain's lines for a request for this lock.

@@ -172,6 +172,14 @@ fn run_locked(folder: Path, request: Request) -> u8 {
       and any rules.decide_all returned holds { holds.get(waiting.take_turn.calls.size) == wanted }
   }
 
+  // Nor until none of them has been found to be kept out by a hold that a caller is presumed to
+  // have.
+  claim before waiting.take_turn(_, _, _, _, _, _, _) {
+    any rules.decide_all returned holds {
+      inheritance.Inheritance.first_presumed(_, folder, holds) returned none
+    }
+  }
+
   // The waits all count from one moment, and have one reporter.
   claim Reporter.new.calls.size <= 1
   claim before waiting.take_turn(_, _, _, _, _, timeout, started) {
@@ -231,6 +239,10 @@ fn run_locked(folder: Path, request: Request) -> u8 {
   holds = rules.decide_all(ranking, inherited.chain.held, locks, request.mode) catch refused {
     reason = messages.refusal(refused.reason, refused.lock, ranking)
     return refuse(reason, inherited.lines(refused.lock, request.mode))
+  }
+
+  if inherited.first_presumed(folder, holds) is some(hold) {
+    return refuse(messages.presumed(hold.lock), inherited.lines(hold.lock, request.mode))
   }
 
   for hold in holds { records.sweep(folder, hold) }

@@ -22,6 +22,11 @@ pub fn unproven(lock: Str) -> Text {
     + "NESTLOCK_CHAIN was copied here and should be unset"
 }
 
+pub fn presumed(lock: Str) -> Text {
+  "no inherited descriptor proves the hold on {lock}. Whatever took it has exited, and a caller that "
+    + "this user can't read may have it. If none does, ask from a new session, as by setsid"
+}
+
 pub fn would_deadlock(lock: Str, folder: FileId, circle: [Waiter]) -> Text {
   advice = if circle.is_empty() {
     "{lock} is held by one of this script's own callers, which didn't pass it down"

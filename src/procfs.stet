@@ -98,6 +98,9 @@ pub fn flocks_ending_in(pid: Int, suffix: Str) -> List<Flock>? {
   numbers.filter_map(number => flock_on("/proc/{pid}", number) catch _ { none })
 }
 
+// Whether a process's descriptors can't be read.
+pub fn is_hidden(pid: Int) -> Bool { Descriptors.ending_in(pid, ".lock") is none }
+
 // Linux fills each read of /proc/locks afresh, with up to this much.
 const page_size = 4096
 
@@ -164,8 +167,8 @@ fn device_number(major: u32, minor: u32) -> Int {
   Int(minor) % 0x100 + Int(major) * 0x100 + Int(minor) / 0x100 * 0x10_0000
 }
 
-// `parent` is 0 at the top of the tree, or of a container.
-pub data Status { pid: Int, parent: Int }
+// `parent` is 0 at the top of the tree, or of a container. `session` is its leader's ID.
+pub data Status { pid: Int, name: Text, parent: Int, session: Int }
 
 // Process IDs come from /proc throughout, since it may belong to another PID namespace.
 pub fn own_status() -> Status {
@@ -178,8 +181,15 @@ pub fn status(pid: Int) -> Status? { parse_status(try read_if_visible(pid, "stat
 
 // The second field is the program's name in parentheses, and may contain anything.
 fn parse_status(stat: [u8]) -> Status? {
-  [_, parent, ..] = (try stat.cut_last(')').1).words().list() else return none
-  Status { pid: try stat.cut(' ').0.to_int(), parent: try parent.to_int() }
+  (head, some(fields)) = stat.cut_last(')') else return none
+  (pid, some(name)) = head.cut_bytes(" (") else return none
+  [_, parent, _, session, ..] = fields.words().list() else return none
+  Status {
+    pid: try pid.to_int(),
+    name: name.utf8_lossy(),
+    parent: try parent.to_int(),
+    session: try session.to_int(),
+  }
 }
 
 // Whether this process was started with the signal ignored, as SIGINT is after a script's `&`.

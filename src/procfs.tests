@@ -32,7 +32,7 @@ test "a request that's still waiting isn't a lock" {
 test "a process's name can't pass for its parent's ID" {
   name = each("sh", "a) R 1 (b", "two\nlines")
   expect parse_status("41 ({name}) S 40 41 7 34816 41 4194304 0\n")
-    == Status { pid: 41, parent: 40 }
+    == Status { pid: 41, name, parent: 40, session: 7 }
 }
 
 test "a process lives until it's a zombie" {

@@ -10,6 +10,10 @@ fi
 
 # As sudo -u does, it drops the variable and the descriptors, and can't read its callers.
 cat > job.sh <<'END'
+if [ "$1" = flock ]; then
+  exec 9>> locks/a.0.lock
+  flock 9
+fi
 touch job.in
 await go
 setpriv --bounding-set=-all env -u NESTLOCK_CHAIN bash -c 'exec nestlock -t 3s a touch ran 9>&- 100>&-' 2> errors
@@ -35,9 +39,32 @@ kill -KILL $!
 wait $! 2> /dev/null || true
 is_refused
 
-sh -c 'exec 9>> locks/a.0.lock; flock 9; . ./job.sh' &
+sh job.sh flock &
 await job.in
 is_refused
+
+# While its taker is there, the hold passes for a stranger's. The request notices once that has gone.
+sed 's/-t 3s/-t 60s/' job.sh > patient.sh
+touch go
+nestlock a sh -c '(sh patient.sh &); until nestlock --status a | grep -q waits; do sleep 0.02; done'
+nestlock -t 60s a true
+test "$(cat code)" = 123
+said "a is held by one of this script's own callers"
+rm job.in go code
+
+# Such a hold also counts in a circle. Here the caller has b, and the stranger with a is waiting for it.
+nestlock b sh -c 'sh job.sh &'
+nestlock a sh -c 'nestlock -t 20s b true & await_notice_of $!; touch go; wait $!'
+test "$(cat code)" = 123
+said "would deadlock"
+rm job.in go code
+
+# Holds that end along with their takers get nobody refused.
+for _ in 1 2 3; do
+  for _ in $(seq 100); do nestlock a true; done &
+  for _ in $(seq 100); do setpriv --bounding-set=-all nestlock a echo ran; done &
+done 2>&1 | sort | uniq -c | tr -s ' ' > counts
+echo ' 300 ran' | diff - counts
 
 # Someone who has merely logged in still waits for another user's daemon.
 nestlock a sh -c 'hold daemon &'

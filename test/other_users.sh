@@ -43,7 +43,7 @@ END
 
 # A user who can't write the folder can still use a lock whose file it can write.
 chmod 666 locks/b.0.lock
-exits 124 $second nestlock -t 50ms b true
+exits 124 setsid -w $second nestlock -t 50ms b true
 said "left to unknown"
 
 rm locks/.record-*
