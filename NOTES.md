@@ -2,7 +2,9 @@
 
 ## Open questions about the spec
 
-None.
+- At a terminal, `kill -INT` or `kill -QUIT` of a wrapper alone now reaches the command. REVIEWS.md has that as
+  a gap, and the gaps were to stay. But each signal is also to arrive once when it's sent to a wrapper alone,
+  and that was taken to come first.
 
 ## Rules that must always hold
 
@@ -34,7 +36,8 @@ None.
     stopped halfway. It changes nothing in the folder.
 14. Nothing that's kept for the listing and the reports gets a request in or keeps one out, even if it's
     missing, forged or can't be written.
-15. The folder doesn't grow with the number of past calls.
+15. The folder doesn't grow with the number of past calls, but for the files of killed waiters, which can pile
+    up for as long as another exclusive request waits.
 16. The command never starts without every lock that was named. A call that can't have one keeps none.
 17. The order in which a list's names are written never changes which locks are taken, or in what order.
 18. Canceling a locked step ends it and its script as it would without nestlock, and the lock is held until
@@ -44,7 +47,8 @@ None.
 ## Other rules
 
 - A lock's name has letters, digits, `-`, `_` and `.`, and doesn't start with `-` or `.`. In the
-  ranking, `#` starts a comment, and a repeated name is an error.
+  ranking, `#` starts a comment, and a repeated name is an error. So is a byte that isn't UTF-8, even in a
+  comment, and that's reported with no line number.
 - Options go before the lock's name. A `--` after it is optional.
 - LOCK is only a list if it has a comma. So an empty LOCK is refused as unranked, with 123.
 - Rule 4 covers a whole list: if the rules refuse any of its locks, the call takes none and waits for none.
@@ -63,7 +67,7 @@ None.
 - A shared request that holds a lock doesn't give way if its user can't write `DIR/waiting`. Nobody gives
   way to a user who can't write the folder, or to flock(1).
 - A waiting exclusive request keeps an empty file in DIR, named `.queued-` and more. If it's killed, that
-  stays until another request for the lock is shared or has to wait.
+  stays until another request for the lock is shared or has to wait, and may until no exclusive one is waiting.
 - Shared holds follow the ranking too. A shared child of an exclusive hold takes turns with its
   exclusive siblings.
 - A parent isn't paused while its child has reentered. Only requests take turns.
@@ -71,7 +75,8 @@ None.
   holds across folders too, so the request that would close a circle through several is refused.
 - A waiting request counts as having its ancestors' holds, even those whose descriptors didn't arrive.
   It passes over any other folder that it can't read.
-- The command gets `NESTLOCK_DIR` as an absolute path, so inner scripts need no `--dir`.
+- The command gets `NESTLOCK_DIR` as an absolute path, so inner scripts need no `--dir`. If DIR is a link that's
+  pointed elsewhere during a call, a list can end up with locks in both folders, and the command gets the second.
 - The descriptors are enough without the variable, as after `env -i`. A hold that flock(1) took on
   `NAME.0.lock` is reentered in the same way.
 - If an ancestor process holds a lock in the folder and its descriptor didn't arrive, every request
@@ -109,7 +114,9 @@ None.
   in an exclusive one's way.
 - A request that's refused for a deadlock before it has waited doesn't say that it's still waiting.
 - If what's in a request's way can't be looked up, its report goes without that part.
-- In a name, marks that turn the direction of text and bytes that aren't UTF-8 show as `?` too.
+- In a name in the listing, marks that turn the direction of text and bytes that aren't UTF-8 show as `?` too,
+  except that such a byte is U+FFFD in the name of the script that asked. A chain prints names as they are, so
+  one with a newline takes two lines.
 - A hold says `running unknown` while its wrapper has all its locks and has yet to start the command. With no
   record and no wrapper, the command is told from a daemon by its name.
 - Each of a list's holds is timed from when it was taken, and each wait from when it began. A hold says

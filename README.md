@@ -107,8 +107,9 @@ image: held
 ```
 
 Each line begins with the script that asked, and a reentry is beneath the hold that it reenters. Holds come
-before waiters, and each oldest first. What can't be found out is `unknown`. While a list waits for a later
-lock, each hold that it has says so:
+before waiters, and each oldest first. What can't be found out is `unknown`. But a request whose script had
+already exited is credited to the process that adopted it, such as init, here and in a chain. While a list waits
+for a later lock, each hold that it has says so:
 
 ```text
 rootfs: held
@@ -117,7 +118,8 @@ rootfs: held
 
 A request that times out adds `in its way:` to its report, with the first ten such lines for the holds that
 keep it out and the requests that it gives way to. One that has waited for 30 s, or for `--report-after`,
-prints `nestlock: still waiting for LOCK` and the same on standard error, once, and waits on.
+prints `nestlock: still waiting for LOCK` and the same on standard error, once, and waits on. If that's a full
+pipe, it's stuck until the pipe is read, even beyond `--timeout`, and keeps the locks that its list has taken.
 
 ### Ending a daemon that has a lock
 
@@ -145,7 +147,7 @@ start the daemon outside the hold, or close its descriptors from 100 up and unse
   other containers, and inside a container those whose wrapper is gone. On btrfs and some overlays, it
   doesn't say which file is meant. A hold that /proc/locks leaves out can also be missed if it's passed
   from one short-lived process to the next during the call.
-- **/proc/locks moves while it's read,** once the machine has more than about 70 locks. `--status` then
+- **/proc/locks moves while it's read,** once the machine has more than about 70 locks, of which a call for one lock makes five. `--status` then
   reads it three times over, so it only misses a hold that's there alone if locks end at the wrong place in
   all three. So does a request that looks there for its callers' holds. A report reads it once.
 - **A waiter is only listed if it could write its record in the folder.** So one whose user can't write there
@@ -172,13 +174,15 @@ shared fcntl lock on one byte of the lock's file, or of the folder while it wait
   Shells and make do. Python's `subprocess` needs `close_fds=False`.
 - **A command can unlock its hold on purpose, and nestlock can't stop it.** Linux lets any copy of a
   descriptor unlock it for all of them. After `flock -u 100`, a stranger gets the lock at once, while
-  the command and its wrapper are still running, and `flock -s 100` lets shared strangers in. Requests
-  beneath that hold are then refused. Closing one copy, or reusing its number, leaves the others
-  locked.
+  the command and its wrapper are still running, and `flock -s 100` lets shared strangers in. New requests
+  beneath that hold are then refused, but one that's already waiting can still get in. Closing one copy, or
+  reusing its number, leaves the others locked.
 - **No ranking covers two folders of locks.** If scripts cross their locks in several, the request that
   would close the circle is refused. For that, they all have to be able to read those folders, at the
   same paths, and the descriptors of whichever callers hold the locks.
-- **Don't remove a lock's file while it's held,** or a stranger can lock a new one.
+- **Don't remove a lock's file while it's held,** or a stranger can lock a new one. Nor point a link to the
+  folder elsewhere while calls are using it.
+- **A request that holds a lock has to write a file in order to wait.** On a full disk it exits 125 instead.
 - **Each lock needs files of its own.** A symbolic link is an error, and so is using one file under
   two names in a folder. Hard links between two folders, as `cp -al` makes, aren't noticed: the folders
   then share those locks, and scripts that cross them can hang.
