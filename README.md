@@ -149,7 +149,8 @@ start the daemon outside the hold, or close its descriptors from 100 up and unse
   from one short-lived process to the next during the call.
 - **/proc/locks moves while it's read,** once the machine has more than about 70 locks, of which a call for one lock makes five. `--status` then
   reads it three times over, so it only misses a hold that's there alone if locks end at the wrong place in
-  all three. So does a request that looks there for its callers' holds. A report reads it once.
+  all three. So does a request beneath an unreadable caller in its session, or an unreadable wrapper that
+  passed it nothing. Any other request reads it once, as a report does.
 - **A waiter is only listed if it could write its record in the folder.** So one whose user can't write there
   isn't, nor is flock(1), nor an earlier version, and nobody is shown to give way to those.
 - **A hold that has no record has no time.** That goes for the same three. Its names come from its processes,
@@ -345,5 +346,6 @@ ancestors' descriptors. A chain ends at about 800, where its variable outgrows w
 waiting sibling reads all the others' notices, so 1,000 at once take about 50 s on four cores, counting
 the reports that they make after 30 s. While they give way, 200 siblings keep half a core busy watching for a
 circle, and 1,000 two cores. `--status` takes 0.1 s among 200 waiters, 1 s for a chain 200 deep, and 12 s for
-one 700 deep. A record adds about 5% to an uncontended call. A list of 200 free locks takes about a second, and
+one 700 deep. A record adds about 5% to an uncontended call, and so does a witness. 200 siblings that each run
+`true` take about 1.2 s, or 2 s beneath a caller that they can't read. A list of 200 free locks takes about a second, and
 one of 600 under 8 s. Each is a link in the chain, so a list of 800 is too long, and exits 126.

@@ -15,14 +15,15 @@ pub data Ancestry { flocks: List<Flock>, others: List<Flock> }
 
 // It leaves out what a wrapper took after it had disowned this process's branch.
 pub fn Ancestry.of(folder: Path, own: Status, ancestors: [Int], inherited: [Flock]) -> Ancestry {
-  readings = ancestors.map(pid => procfs.flocks_of(pid))
-  listed: List<Flock> = if readings.has(none) { procfs.all_flocks(is_thorough: true) } else { [] }
+  readable = Map.of_pairs(ancestors.filter_map(pid => (pid, try procfs.flocks_of(pid))))
+  hidden = ancestors.filter(pid => not readable.has(pid))
+  listed = read_table(own, hidden, inherited)
   by_owner = listed.group_by(flock => flock.owner)
   inherited_files = Set.of(inherited.map(flock => flock.file))
 
   var flocks = List<Flock>(), child = own.pid
-  for at, pid in ancestors {
-    var found: List<Flock> = readings[at] else taken_by(pid, by_owner.get(pid) else [], folder)
+  for pid in ancestors {
+    var found: List<Flock> = readable.get(pid) else taken_by(pid, by_owner.get(pid) else [], folder)
     is_withholding = found.any(flock => flock.owner == pid and not inherited_files.has(flock.file))
     if is_withholding and jobs.is_disowned(child, pid) { found.retain(flock => flock.owner != pid) }
 
@@ -32,6 +33,19 @@ pub fn Ancestry.of(folder: Path, own: Status, ancestors: [Int], inherited: [Floc
 
   known = Set.of((inherited + flocks).map(flock => (flock.file, flock.owner)))
   Ancestry { flocks, others: listed.filter(flock => not known.has((flock.file, flock.owner))) }
+}
+
+// Being thorough doubles the time that a crowd takes. So it's kept for where a hold is likely to
+// have been withheld, which isn't by init, or by a wrapper that has passed its own down.
+fn read_table(own: Status, hidden: [Int], inherited: [Flock]) -> List<Flock> {
+  if hidden.is_empty() { return [] }
+
+  takers = Set.of(inherited.map(flock => flock.owner))
+  is_thorough = hidden.any(pid => {
+    not takers.has(pid) and (signatures.is_wrapper(pid) or is_caller(pid, own))
+  })
+
+  procfs.all_flocks(is_thorough)
 }
 
 // A flock keeps its taker's ID after that has exited, so some of those that are `listed` under this
@@ -50,14 +64,13 @@ fn taken_by(pid: Int, listed: [Flock], folder: Path) -> List<Flock> {
 // Nothing says who has a hold once its taker is gone, if no process that can be read has it.
 // Returns those among the holds that matter, if this process has a caller who is presumed to.
 pub fn Ancestry.presumed(self, folder: Path, matters: fn(Hold) -> Bool) -> List<Flock> {
-  if @others.is_empty() { return [] }
+  if @others.is_empty() or not has_hidden_caller() { return [] }
 
   files = lock_folder.holds_by_file(folder)
   var strays = @others.filter(flock => {
     files.get(flock.file) is some(hold) and matters(Hold { ..hold, mode: flock.mode })
   })
 
-  if strays.is_empty() or not has_hidden_caller() { return [] }
   strays.retain(flock => procfs.living(flock.owner) is none)
   if strays.is_empty() { return [] }
 
@@ -75,8 +88,7 @@ pub fn Ancestry.presumed(self, folder: Path, matters: fn(Hold) -> Bool) -> List<
 fn has_hidden_caller() -> Bool {
   own = procfs.own_status()
   procfs.ancestors(own, []).any(pid => {
-    procfs.status(pid) is some(ancestor)
-      and is_caller(ancestor, own)
+    is_caller(pid, own)
       and procfs.is_hidden(pid)
       and not signatures.is_wrapper(pid)
       and not procfs.is_exiting(pid)
@@ -85,6 +97,7 @@ fn has_hidden_caller() -> Bool {
 
 // What began the session only logged its user in. But at a terminal, sudo begins one for its
 // command.
-fn is_caller(ancestor: Status, own: Status) -> Bool {
+fn is_caller(pid: Int, own: Status) -> Bool {
+  ancestor = procfs.status(pid) else return false
   ancestor.session == own.session and (ancestor.pid != own.session or ancestor.name == "sudo")
 }
