@@ -12,6 +12,7 @@ write("logger.py", """
 import os, signal, sys
 kinds = [int(kind) for kind in sys.argv[2:]]
 signal.pthread_sigmask(signal.SIG_BLOCK, kinds + [signal.SIGALRM, signal.SIGTTOU])
+signal.alarm(120)
 exec(sys.argv[1])
 log = open("got", "w")
 print(os.getpid(), file=open("pid", "w"), flush=True)
