@@ -1,11 +1,5 @@
 # Notes
 
-## Open questions about the spec
-
-- At a terminal, `kill -INT` or `kill -QUIT` of a wrapper alone now reaches the command. REVIEWS.md has that as
-  a gap, and the gaps were to stay. But each signal is also to arrive once when it's sent to a wrapper alone,
-  and that was taken to come first.
-
 ## Rules that must always hold
 
 1. A script never waits for a lock that one of its own callers holds, within the limits that README.md
@@ -41,7 +35,8 @@
 16. The command never starts without every lock that was named. A call that can't have one keeps none.
 17. The order in which a list's names are written never changes which locks are taken, or in what order.
 18. Canceling a locked step ends it and its script as it would without nestlock, and the lock is held until
-    its cleanup is over. Each signal arrives once, within the limits that README.md gives.
+    its cleanup is over. Each signal arrives once, within the limits that README.md gives. At a terminal too,
+    that includes `kill -INT` or `kill -QUIT` of a wrapper alone.
 19. An unrelated hold never gets a request refused, except for a deadlock, or within rule 1's limits.
 
 ## Other rules
