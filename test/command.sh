@@ -27,3 +27,6 @@ exits 125 nestlock --dir missing a true
 printf 'a\nb\na\n' > locks/ranks
 exits 125 nestlock a true
 said "line 3: this lock is already ranked"
+printf '# outermost first\na\n\nb  # staging\na\n' > locks/ranks
+exits 125 nestlock b true
+said "line 5: this lock is already ranked"

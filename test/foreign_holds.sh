@@ -60,3 +60,16 @@ a: held
   foreign_holds.sh holds it (exclusive) for unknown, left to ./starter
 END
 release x
+
+# A script beneath flock(1) finds that hold listed, can reenter it, and is held to its rank.
+script step <<'END'
+lists b <<'LISTING'
+b: held
+  foreign_holds.sh holds it (exclusive) for unknown, running ./step
+LISTING
+nestlock -t 0s b true
+exits 123 nestlock a true
+END
+flock locks/b.0.lock ./step
+said "out of rank: a (rank 1) can't be taken while b (rank 2) is held"
+echo 'b: free' | lists b

@@ -66,6 +66,19 @@ for _ in 1 2 3; do
 done 2>&1 | sort | uniq -c | tr -s ' ' > counts
 echo ' 300 ran' | diff - counts
 
+# A daemon's hold is presumed to be a caller's too, but only refuses the requests that it would keep out.
+nestlock -s b sh -c 'hold reader &'
+script asks <<'END'
+exits 123 setpriv --bounding-set=-all nestlock -t 20s b true
+exits 123 setpriv --bounding-set=-all nestlock -t 20s b,a true
+setpriv --bounding-set=-all nestlock -t 20s -s b true
+setpriv --bounding-set=-all nestlock -t 20s a,c true
+exits 124 setsid -w setpriv --bounding-set=-all nestlock -t 100ms b true
+END
+setsid -w sh -c './asks; exit'
+touch reader.out
+nestlock -t 20s a,b,c true
+
 # Someone who has merely logged in still waits for another user's daemon.
 nestlock a sh -c 'hold daemon &'
 exits 124 setsid -w setpriv --bounding-set=-all nestlock -t 100ms a true

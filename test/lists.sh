@@ -88,11 +88,15 @@ done
 touch reader.out
 wait
 
-# Nor does one that fails, or whose command can't be run.
+# Nor does one that fails, or whose command can't be run or is killed.
 ln -sf ranks locks/c.0.lock
 exits 125 nestlock c,a,b touch ran
+test -z "$(ls -A locks | grep '^\.')"
 rm locks/c.0.lock
 exits 127 nestlock a,b no-such-command
+echo 'nestlock: no-such-command: command not found' | reported
+exits 126 nestlock b,a ./locks/ranks
+exits 137 nestlock c,a sh -c 'kill -KILL $$'
 test -z "$(ls -A locks | grep '^\.')"
 printf '%s: free\n' a b c | lists
 test ! -e ran

@@ -62,6 +62,13 @@ for _ in range(24):
         assert job.got(len(sent)) == [kind for _, kind in sent], (depth, place, sent, read("got").split())
     job.finish()
 
+# The terminal's own signals also arrive when they're sent to the outer wrapper alone.
+for kind in signal.SIGINT, signal.SIGQUIT:
+    job = Logged(2)
+    job.send("alone", kind)
+    assert job.got(1) == [kind]
+    job.finish()
+
 
 def with_names(job, path):
     return [each.pid for each in job.members() if "nestlock" in read(f"/proc/{each.pid}/{path}")]

@@ -10,6 +10,7 @@ nestlock a nestlock -t 0s --shared a nestlock -t 0s --shared a true
 nestlock --dir locks a sh -c 'cd / && exec 3< /dev/null 9< /dev/null && nestlock -t 0s a true'
 ln -s locks alias
 nestlock a nestlock --dir alias -t 0s a true
+nestlock a env -u NESTLOCK_CHAIN nestlock -t 0s a true
 nestlock a env -i "$PROGRAM" --dir locks -t 0s a /bin/true
 flock locks/a.0.lock nestlock -t 0s a true
 
