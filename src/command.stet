@@ -8,12 +8,10 @@ import sockets
 import system
 import tasks
 import unix
+import ./exit_codes
 import ./procfs
 import ./relay
 import ./witness { Witness }
-
-const cannot_run_code: u8 = 126
-const not_found_code: u8 = 127
 
 // As much of a file as Linux itself reads to tell its format.
 const head_size = 256
@@ -59,9 +57,10 @@ fn run_to_end(command_line: CommandLine, variables: [exec.EnvVar], on_start: fn(
         on_start(Exec.pid(child))
         return unless_interrupted(wait_for(child, signals), early)
       }
-      :not_runnable => io.report(cannot_run_code, "nestlock: {program}: this machine can't run it")
-      :failed(:missing) => io.report(not_found_code, "nestlock: {program}: command not found")
-      :failed(reason) => io.report(cannot_run_code, "nestlock: {program}: {reason}")
+      :not_runnable =>
+        io.report(exit_codes.cannot_run, "nestlock: {program}: this machine can't run it")
+      :failed(:missing) => io.report(exit_codes.not_found, "nestlock: {program}: command not found")
+      :failed(reason) => io.report(exit_codes.cannot_run, "nestlock: {program}: {reason}")
     }
 
     unless_interrupted(:exited(code), relay.unread(signals))

@@ -1,13 +1,13 @@
 import cli
 import exec
 import io
-import settings
-import system
 import tasks
+import ./arguments { Request }
 import ./chain
 import ./command
 import ./deadlock { Waiter }
 import ./descriptors
+import ./exit_codes
 import ./inheritance
 import ./jobs
 import ./lock_folder
@@ -17,19 +17,12 @@ import ./own_children
 import ./queue
 import ./records
 import ./reports { Reporter }
-import ./rules { Mode }
+import ./rules
 import ./sharing
 import ./signatures
 import ./status
 import ./waiting
 import ./ranking
-
-const refused_code: u8 = 123
-const timed_out_code: u8 = 124
-const failed_code: u8 = 125
-const closed_pipe_code: u8 = 141
-
-const default_report_after = 30s
 
 // There's no other way to take a hold or to run a command, so `run_locked`'s claims cover them all.
 claim never uses lock_folder.acquire except [waiting.take_turn]
@@ -65,86 +58,6 @@ claim never uses io.create_new
 claim never uses io.make_folders
 claim never uses io.Folder.create_new except [sharing.make_file, sharing.make_read_only]
 claim never uses io.Folder.make_folders except [sharing.make_folder]
-
-// Runs a command while holding a lock, which the scripts that it calls can reenter. LOCK may be a
-// list, such as image,rootfs.
-data Options {
-  dir: cli.File?,  // the folder of locks, with their ranking in DIR/ranks (default: $NESTLOCK_DIR)
-  shared: Bool,  // let other shared holders in
-  timeout: Timeout?,  // give up after this long, such as 30s, or 0s not to wait
-  report_after: Timeout?,  // say who is in the way after waiting this long (default: 30s)
-  status: Bool,  // run no command, but list who has LOCK and who waits. Leave LOCK out to list all
-  lock: Text,
-  command: cli.Rest,
-}
-
-type Timeout = Duration where it >= 0s, "can't be negative"
-
-Options is cli.Cli {
-  dir as "-d --dir DIR"
-  shared as "-s --shared"
-  timeout as "-t --timeout TIME"
-  report_after as "--report-after TIME"
-  lock as "LOCK"
-  command as "COMMAND"
-}
-
-// `--status` with no LOCK, which std/cli doesn't let Options leave out before its COMMAND.
-data Overview { dir: Text?, status: Bool }
-
-Overview is cli.Cli { dir as "-d --dir DIR" }
-
-data Request {
-  locks: List<Text>,
-  mode: Mode,
-  timeout: Duration,
-  report_after: Duration,
-  command_line: command.CommandLine,
-}
-
-type Task = run(Request) | show_status(locks: List<Text>)
-
-fn names_in(list: Str) -> List<Text> {
-  names: List<Text> = list.split(',').map(name => copy name)
-  if names.size > 1 and names.has("") {
-    fail cli.invalid("nestlock", "the list of locks has an empty name")
-  }
-
-  if Set.of(names).size < names.size {
-    fail cli.invalid("nestlock", "the list of locks has a name twice")
-  }
-
-  names
-}
-
-fn Options.task(self) -> Task {
-  var words = @command.texts()
-  if words.first() is some(first) and first.starts_with("-") {
-    if first != "--" {
-      fail cli.invalid("nestlock", "options go before the lock's name")
-    }
-
-    _ = words.remove(0)
-  }
-
-  if @status {
-    has_options = @shared or @timeout is not none or @report_after is not none
-    if words.is_empty() and not has_options { return :show_status(names_in(@lock)) }
-    fail cli.invalid("nestlock", "--status takes no command, and no option but --dir")
-  }
-
-  if words.is_empty() {
-    fail cli.invalid("nestlock", "a command is needed after the lock's name")
-  }
-
-  :run(Request {
-    locks: names_in(@lock),
-    mode: if @shared { :shared } else { :exclusive },
-    timeout: @timeout else forever,
-    report_after: @report_after else default_report_after,
-    command_line: words,
-  })
-}
 
 fn run_locked(folder: Path, request: Request) -> u8 {
   // The rules are given this folder's ranking, and the holds that the descriptors prove.
@@ -279,7 +192,7 @@ fn run_locked(folder: Path, request: Request) -> u8 {
           records.end_holds(folder, posted)
           headline = "timed out waiting for {hold.lock}"
           io.print_error(messages.report(headline, lines, in_its_way: reporter.in_its_way))
-          return timed_out_code
+          return exit_codes.timed_out
         }
       }
 
@@ -308,7 +221,7 @@ fn run_locked(folder: Path, request: Request) -> u8 {
 
 fn refuse(reason: Str, chain_lines: [Text], circle: [Waiter] = []) -> u8 {
   io.print_error(messages.report("refused: {reason}", chain_lines, circle))
-  refused_code
+  exit_codes.refused
 }
 
 fn show_status(folder: Path, only: List<Text>?) -> u8 {
@@ -326,35 +239,18 @@ fn show_status(folder: Path, only: List<Text>?) -> u8 {
   locks: List<Text> = if only is some(names) { ranking.in_order(names) } else { copy ranking.locks }
   if locks.first_where(lock => ranking.rank(lock) is none) is some(lock) {
     io.print_error("nestlock: {messages.refusal(:undeclared, lock, ranking)}")
-    return refused_code
+    return exit_codes.refused
   }
 
   text = status.lines(folder, locks).map(line => "{line}\n").join("")
-  io.write_stdout(text) catch io.Error { reason: :closed, .. } { return closed_pipe_code }
+  io.write_stdout(text) catch io.Error { reason: :closed, .. } { return exit_codes.closed_pipe }
   0
 }
 
-fn folder_in_variable() -> Path {
-  settings.path("NESTLOCK_DIR")
-    else fail cli.invalid("nestlock", "name the folder of locks with --dir or NESTLOCK_DIR")
-}
-
 fn run_command_line() -> u8 {
-  options = cli.read<Options>("nestlock") catch e {
-    words = Env.args()
-    if e.reason is not :too_few or not words.any(word => word == "--status") { fail e }
-    overview = cli.parse<Overview>("nestlock", words.map(word => word[..]))
-    return show_status(
-      overview.dir.map(dir => system.any_path(dir)) else folder_in_variable(),
-      none,
-    )
-  }
-
-  task = options.task()
-  folder = options.dir?.path() else folder_in_variable()
-  match task {
-    :run(request) => run_locked(folder, request)
-    :show_status(locks) => show_status(folder, locks)
+  match arguments.read() {
+    :run(request) => run_locked(request.folder, request)
+    :show_status(folder, locks) => show_status(folder, locks)
   }
 }
 
@@ -362,7 +258,7 @@ fn main() -> u8 {
   run_command_line() catch e {
     match e {
       cli.Error(mistake) => cli.report(mistake)
-      else => io.report(failed_code, "nestlock: {e}")
+      else => io.report(exit_codes.failed, "nestlock: {e}")
     }
   }
 }
