@@ -5,6 +5,7 @@ import system
 import ./ancestry { Ancestry }
 import ./chain { Callers, Chain, Link }
 import ./deadlock { PlacedHold, Waiter }
+import ./denial { Denial, Reason }
 import ./lock_folder { OwnedHold }
 import ./procfs { FileId, Flock }
 import ./records { Asker }
@@ -179,6 +180,10 @@ pub fn Inheritance.first_presumed(edit self, folder: Path, wanted: [Hold]) -> Ho
 // Returns the chain's lines for a request for this lock.
 pub fn Inheritance.lines(self, lock: Str, mode: Mode) -> List<Text> {
   @chain.lines(@callers, lock, mode)
+}
+
+pub fn Inheritance.denial(self, take reason: Reason, lock: Str, mode: Mode) -> Denial {
+  Denial { reason, chain_lines: @lines(lock, mode) }
 }
 
 pub fn Inheritance.asker(self, hold: Hold, command_line: [Text]) -> Asker {

@@ -2,10 +2,11 @@ import cli
 import exec
 import io
 import tasks
+import ./admission { Admitted }
 import ./arguments { Request }
 import ./chain
 import ./command
-import ./deadlock { Waiter }
+import ./denial { Denial }
 import ./descriptors
 import ./exit_codes
 import ./inheritance
@@ -59,12 +60,12 @@ claim never uses io.make_folders
 claim never uses io.Folder.create_new except [sharing.make_file, sharing.make_read_only]
 claim never uses io.Folder.make_folders except [sharing.make_folder]
 
-fn run_locked(folder: Path, request: Request) -> u8 {
+fn run_locked(request: Request) -> u8 {
   // The rules are given this folder's ranking, and the holds that the descriptors prove.
   claim before rules.decide_all(ranking, held, _, _) {
-    lock_folder.read_ranking(folder) returned ranking
+    lock_folder.read_ranking(request.folder) returned ranking
       and any inheritance.discover(locks, _) returned inherited {
-        locks == folder and held == inherited.chain.held
+        locks == request.folder and held == inherited.chain.held
       }
   }
 
@@ -76,7 +77,7 @@ fn run_locked(folder: Path, request: Request) -> u8 {
   // There's no waiting until the chain is verified and the rules have allowed every hold. Those are
   // then taken one at a time, in that order.
   claim before waiting.take_turn(locks, wanted, _, _, _, _, _) {
-    locks == folder
+    locks == request.folder
       and (every inheritance.discover(_, told) returned inherited {
         (any inheritance.links_in_variable returned some(links) { links == told })
           and chain.Chain.unproven_link(inherited.chain) returned none
@@ -89,7 +90,7 @@ fn run_locked(folder: Path, request: Request) -> u8 {
   // have.
   claim before waiting.take_turn(_, _, _, _, _, _, _) {
     any rules.decide_all returned holds {
-      inheritance.Inheritance.first_presumed(_, folder, holds) returned none
+      inheritance.Inheritance.first_presumed(_, request.folder, holds) returned none
     }
   }
 
@@ -132,32 +133,25 @@ fn run_locked(folder: Path, request: Request) -> u8 {
     messages.report returned text or messages.still_waiting returned text
   }
 
-  claim before messages.report(_, lines, _, _) {
+  claim before messages.report(denial) {
     any chain.Chain.lines(_, _, lock, mode) returned given {
-      given == lines and mode == request.mode and any name in request.locks { name == lock }
+      given == denial.chain_lines
+        and mode == request.mode
+        and any name in request.locks { name == lock }
     }
   }
 
   signatures.announce_wrapper()
-  ranking = lock_folder.read_ranking(folder)
-  locks = ranking.in_order(request.locks)
-  told = inheritance.links_in_variable()
-  var inherited = inheritance.discover(folder, told else [])
-  first_lines = inherited.lines(locks[0], request.mode)
-  if told is none { return refuse(messages.damaged_variable, first_lines) }
-  if inherited.chain.unproven_link() is some(link) {
-    return refuse(messages.unproven(link.hold.lock), first_lines)
+  run_admitted(request, admission.admit(request)) catch Denial(denial) {
+    io.print_error(messages.report(denial))
+    denial.exit_code()
   }
+}
 
-  holds = rules.decide_all(ranking, inherited.chain.held, locks, request.mode) catch refused {
-    reason = messages.refusal(refused.reason, refused.lock, ranking)
-    return refuse(reason, inherited.lines(refused.lock, request.mode))
-  }
-
-  if inherited.first_presumed(folder, holds) is some(hold) {
-    return refuse(messages.presumed(hold.lock), inherited.lines(hold.lock, request.mode))
-  }
-
+fn run_admitted(request: Request, take admitted: Admitted) -> u8 {
+  folder = request.folder
+  holds = take admitted.holds
+  var inherited = take admitted.inherited
   for hold in holds { records.sweep(folder, hold) }
 
   // It may have taken some itself, before its exec, as `flock --no-fork` does.
@@ -173,9 +167,7 @@ fn run_locked(folder: Path, request: Request) -> u8 {
     for at, hold in holds {
       invariant waiting.take_turn.calls.size == at
       invariant every i in 0..at {
-        any waiting.take_turn(_, taken) returned :acquired {
-          taken.lock == locks[i] and taken.mode == request.mode
-        }
+        any waiting.take_turn(_, taken) returned :acquired { taken == holds[i] }
       }
 
       records.note_awaited(posted, hold.lock)
@@ -183,16 +175,13 @@ fn run_locked(folder: Path, request: Request) -> u8 {
       lines = inherited.lines(hold.lock, hold.mode)
       match waiting.take_turn(folder, hold, asker, lines, edit reporter, request.timeout, started) {
         :acquired => {}
-        :would_deadlock(circle) => {
-          records.end_holds(folder, posted)
-          reason = messages.would_deadlock(hold.lock, inherited.chain.folder, circle)
-          return refuse(reason, lines, circle)
+        :would_deadlock(circle) => fail Denial {
+          reason: :would_deadlock(hold.lock, inherited.chain.folder, circle),
+          chain_lines: lines,
         }
-        :timed_out => {
-          records.end_holds(folder, posted)
-          headline = "timed out waiting for {hold.lock}"
-          io.print_error(messages.report(headline, lines, in_its_way: reporter.in_its_way))
-          return exit_codes.timed_out
+        :timed_out => fail Denial {
+          reason: :timed_out(hold.lock, reporter.in_its_way),
+          chain_lines: lines,
         }
       }
 
@@ -217,11 +206,6 @@ fn run_locked(folder: Path, request: Request) -> u8 {
   records.end_holds(folder, posted)
   for hold in holds { records.sweep(folder, hold) }
   tasks.quit(code)
-}
-
-fn refuse(reason: Str, chain_lines: [Text], circle: [Waiter] = []) -> u8 {
-  io.print_error(messages.report("refused: {reason}", chain_lines, circle))
-  exit_codes.refused
 }
 
 fn show_status(folder: Path, only: List<Text>?) -> u8 {
@@ -249,7 +233,7 @@ fn show_status(folder: Path, only: List<Text>?) -> u8 {
 
 fn run_command_line() -> u8 {
   match arguments.read() {
-    :run(request) => run_locked(request.folder, request)
+    :run(request) => run_locked(request)
     :show_status(folder, locks) => show_status(folder, locks)
   }
 }

@@ -1,8 +1,40 @@
 // The words in which a request is turned down.
 import ./deadlock { Waiter }
+import ./denial { Denial, Reason }
 import ./procfs { FileId }
 import ./ranking { Ranking }
 import ./rules { Refusal }
+
+pub fn report(denial: Denial) -> Text {
+  opening: List<Text> = [
+    "nestlock: {headline(denial.reason)}",
+    "chain of scripts, outermost first:{indented(denial.chain_lines)}",
+  ]
+
+  details: List<Text> = match denial.reason {
+    :would_deadlock(_, _, circle) => other_chains(circle)
+    :timed_out(_, in_its_way) => in_its_way
+    else => []
+  }
+
+  (opening + details).join("\n")
+}
+
+fn headline(reason: Reason) -> Text {
+  match reason {
+    :damaged_variable => "refused: NESTLOCK_CHAIN isn't a chain of scripts"
+    :unproven_hold(lock) =>
+      "refused: no inherited descriptor proves the hold on {lock}. Either a program in between "
+        + "closed it, or NESTLOCK_CHAIN was copied here and should be unset"
+    :against_rules(refused, ranking) => "refused: {refusal(refused.reason, refused.lock, ranking)}"
+    :presumed_hold(lock) =>
+      "refused: no inherited descriptor proves the hold on {lock}. Whatever took it has exited, "
+        + "and a caller that this user can't read may have it. If none does, ask from a new "
+        + "session, as by setsid"
+    :would_deadlock(lock, folder, circle) => "refused: {would_deadlock(lock, folder, circle)}"
+    :timed_out(lock, _) => "timed out waiting for {lock}"
+  }
+}
 
 pub fn refusal(reason: Refusal, lock: Str, ranking: Ranking) -> Text {
   match reason {
@@ -15,19 +47,7 @@ pub fn refusal(reason: Refusal, lock: Str, ranking: Ranking) -> Text {
   }
 }
 
-pub const damaged_variable = "NESTLOCK_CHAIN isn't a chain of scripts"
-
-pub fn unproven(lock: Str) -> Text {
-  "no inherited descriptor proves the hold on {lock}. Either a program in between closed it, or "
-    + "NESTLOCK_CHAIN was copied here and should be unset"
-}
-
-pub fn presumed(lock: Str) -> Text {
-  "no inherited descriptor proves the hold on {lock}. Whatever took it has exited, and a caller that "
-    + "this user can't read may have it. If none does, ask from a new session, as by setsid"
-}
-
-pub fn would_deadlock(lock: Str, folder: FileId, circle: [Waiter]) -> Text {
+fn would_deadlock(lock: Str, folder: FileId, circle: [Waiter]) -> Text {
   advice = if circle.is_empty() {
     "{lock} is held by one of this script's own callers, which didn't pass it down"
   } else if circle.any(other => other.wanted.folder != folder) {
@@ -39,20 +59,11 @@ pub fn would_deadlock(lock: Str, folder: FileId, circle: [Waiter]) -> Text {
   "waiting for {lock} would deadlock. {advice}"
 }
 
-// `circle` has the other requests in a deadlock.
-pub fn report(
-  headline: Str,
-  chain_lines: [Text],
-  circle: [Waiter] = [],
-  in_its_way: [Text] = [],
-) -> Text {
-  var text = "nestlock: {headline}\nchain of scripts, outermost first:{indented(chain_lines)}"
-  for waiter in circle {
-    text.add("\nwhich waits for this chain:{indented(waiter.chain_lines)}")
-  }
+fn other_chains(circle: [Waiter]) -> List<Text> {
+  if circle.is_empty() { return [] }
 
-  if not circle.is_empty() { text.add("\nwhich waits for the first chain") }
-  ([text] + in_its_way).join("\n")
+  circle.map(waiter => "which waits for this chain:{indented(waiter.chain_lines)}")
+    + ["which waits for the first chain"]
 }
 
 pub fn still_waiting(lock: Str, in_its_way: [Text]) -> Text {

@@ -1,0 +1,31 @@
+// Verifies a request's chain, and asks the rules about its locks, before there's any waiting.
+import ./arguments { Request }
+import ./inheritance { Inheritance }
+import ./lock_folder
+import ./rules { Hold }
+
+// `holds` are the ones to take, in order.
+pub data Admitted { inherited: Inheritance, holds: List<Hold> }
+
+// Fails with a Denial if the request is refused.
+pub fn admit(request: Request) -> Admitted {
+  Request { folder, mode, .. } = request
+  ranking = lock_folder.read_ranking(folder)
+  locks = ranking.in_order(request.locks)
+  told = inheritance.links_in_variable()
+  var inherited = inheritance.discover(folder, told else [])
+  if told is none { fail inherited.denial(:damaged_variable, locks[0], mode) }
+  if inherited.chain.unproven_link() is some(link) {
+    fail inherited.denial(:unproven_hold(link.hold.lock), locks[0], mode)
+  }
+
+  holds = rules.decide_all(ranking, inherited.chain.held, locks, mode) catch refused {
+    fail inherited.denial(:against_rules(refused, ranking), refused.lock, mode)
+  }
+
+  if inherited.first_presumed(folder, holds) is some(hold) {
+    fail inherited.denial(:presumed_hold(hold.lock), hold.lock, mode)
+  }
+
+  Admitted { inherited, holds }
+}
