@@ -229,14 +229,11 @@ pub fn note_command(posted: [Posted], pid: Int) {
   } catch _ {}
 }
 
-// Gives up this process's share of its holds. A record stays if anything else still has its hold.
-pub fn end_holds(folder: Path, posted: [Posted]) {
+// A hold's record stays for as long as anything has that hold.
+pub fn Posted.remove_if_ended(self, folder: Path) {
   claim succeeds
 
-  Descriptors.close_copies()
-  for own in posted {
-    if not is_current(folder, own.series, own.mark) { remove(folder, own.series.name(own.mark)) }
-  }
+  if not is_current(folder, @series, @mark) { remove(folder, @series.name(@mark)) }
 }
 
 pub fn Posted.end_wait(self, folder: Path) {

@@ -19,7 +19,14 @@ fn signature(pid: Int) -> Offset { Offset((1 << 62) + pid) }
 pub fn announce_wrapper() { _ = Descriptors.mark_process(wrapper_mark) }
 
 // Says that this process took the flock.
-pub fn vouch_for(flock: Flock) -> Bool { Descriptors.mark_process(file_mark(flock.file)) }
+fn vouch_for(flock: Flock) -> Bool { Descriptors.mark_process(file_mark(flock.file)) }
+
+// For those that this process took before its exec, as `flock --no-fork` does.
+pub fn vouch_for_own(inherited: [Flock], own_pid: Int) {
+  for flock in inherited {
+    if flock.owner == own_pid { _ = vouch_for(flock) }
+  }
+}
 
 // Call it once the hold has been passed down.
 pub fn sign_hold(flock: Flock) {
