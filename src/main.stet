@@ -1,5 +1,6 @@
 import cli
 import io
+import tasks
 import ./arguments
 import ./command
 import ./descriptors
@@ -81,11 +82,15 @@ fn run_command_line() -> u8 {
   }
 }
 
-fn main() -> u8 {
-  run_command_line() catch e {
+fn main() {
+  code = run_command_line() catch e {
     match e {
       cli.Error(mistake) => cli.report(mistake)
       else => io.report(exit_codes.failed, "nestlock: {e}")
     }
   }
+
+  // This is only for speed. If main returns, the runtime starts a thread as it shuts down, which
+  // adds about 3% to a call.
+  tasks.quit(code)
 }

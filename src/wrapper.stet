@@ -1,7 +1,6 @@
 // A call that runs a command, from end to end: it's admitted, takes its locks, and runs it.
 import exec
 import io
-import tasks
 import ./admission { Admitted }
 import ./arguments { Request }
 import ./chain
@@ -119,7 +118,7 @@ fn run_admitted(request: Request, take admitted: Admitted) -> u8 {
 
   code = own_holds.while_holding(request, holds, inherited, own => run_command(request, own))
   for hold in holds { records.sweep(request.folder, hold) }
-  tasks.quit(code)
+  code
 }
 
 fn run_command(request: Request, own: OwnHolds) -> u8 {
