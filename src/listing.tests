@@ -24,7 +24,7 @@ fn shape(entries: [Entry]) -> List<(Size, Int)> {
 
 const running: State = :running(none)
 
-test "a lock is listed as the ticket shows it, whatever order its entries are found in" {
+test "a lock is listed as README.md shows it, whatever order its entries are found in" {
   stage = process("stage.sh", 4102)
   var entries: List<Entry> = [
     Entry {

@@ -6,7 +6,7 @@ import resource
 import signal
 import time
 
-from canceling import FORWARDED, KEYS, Job, is_held, processes, read, wait_until
+from helpers.jobs import FORWARDED, KEYS, Job, is_held, processes, read, wait_until
 
 resource.setrlimit(resource.RLIMIT_CORE, (0, 0))
 CALLS = [["nestlock", "a"], ["nestlock", "b,a"], ["nestlock", "a", "nestlock", "a"]]

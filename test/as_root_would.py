@@ -1,7 +1,7 @@
 #!/usr/bin/env python3
 """An ordinary user's request gets the answer that root's does, beneath a random line of callers.
 
-Root reads its callers' descriptors. That user, played as in second_user.sh, has to do without, while
+Root reads its callers' descriptors. That user, played as in shared_folder.sh, has to do without, while
 other programs keep /proc/locks moving. A caller may have the ID of a wrapper that left c to a daemon.
 """
 import fcntl
@@ -32,7 +32,7 @@ def answers(steps):
     leaves_daemon = "exec setpriv --bounding-set=-all nestlock -s c sh -c 'exec 3<&0; cat <&3 &'"
     with subprocess.Popen(leaves_daemon, shell=True, cwd=folder, stdin=subprocess.PIPE) as earlier:
         assert earlier.wait() == 0
-        line = [sys.executable, "-IS", f"{HERE}/caller.py", *(step.format(earlier.pid) for step in steps)]
+        line = [sys.executable, "-IS", f"{HERE}/helpers/caller.py", *(step.format(earlier.pid) for step in steps)]
         return set(subprocess.run(line, cwd=folder, capture_output=True, text=True, timeout=60).stdout.split())
 
 
@@ -49,11 +49,11 @@ def draw():
     return steps + [f"ask {random.choice(['', '-s'])} {random.choice('abc')}"]
 
 
-# See take_turn_with_table, in helpers.sh.
-turn = open(f"{HERE}/churn.py")
+# See take_turn_with_table, in helpers/common.sh.
+turn = open(f"{HERE}/helpers/churn.py")
 fcntl.flock(turn, fcntl.LOCK_EX)
 open("churning", "w").close()
-churners = [subprocess.Popen([sys.executable, f"{HERE}/churn.py"]) for _ in range(2)]
+churners = [subprocess.Popen([sys.executable, f"{HERE}/helpers/churn.py"]) for _ in range(2)]
 try:
     for _ in range(40):
         steps = draw()

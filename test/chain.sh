@@ -1,7 +1,7 @@
 #!/bin/sh
 # A refusal shows the chain of scripts, and where each lock was first acquired.
 set -e
-. "$(dirname "$0")/helpers.sh"
+. "$(dirname "$0")/helpers/common.sh"
 
 printed() { sed 's/pid [0-9]*/pid N/g; s/ for [0-9]*s,/ for Ns,/' errors > got; diff -u - got; }
 

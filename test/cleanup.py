@@ -3,7 +3,7 @@
 import os
 import signal
 
-from canceling import Job, is_held, wait_until, write
+from helpers.jobs import Job, is_held, wait_until, write
 
 # A second SIGTERM would end bash in the middle of its trap.
 write("pack.sh", """

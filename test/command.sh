@@ -1,7 +1,7 @@
 #!/bin/sh
 # The command runs as it would without the wrapper, and the wrapper's own failures stand apart.
 set -e
-. "$(dirname "$0")/helpers.sh"
+. "$(dirname "$0")/helpers/common.sh"
 
 exits 7 nestlock a -- sh -c 'exit 7'
 test "$(echo input | nestlock a cat)" = input

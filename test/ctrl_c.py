@@ -3,7 +3,7 @@
 import os
 import signal
 
-from canceling import Job, is_held, read, write
+from helpers.jobs import Job, is_held, read, write
 
 
 def interrupt(way, *step):

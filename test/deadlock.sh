@@ -1,7 +1,7 @@
 #!/bin/sh
 # Siblings that cross their locks don't hang, and aren't refused unless they would.
 set -e
-. "$(dirname "$0")/helpers.sh"
+. "$(dirname "$0")/helpers/common.sh"
 
 script await_notice <<'END'
 for _ in $(seq 1500); do

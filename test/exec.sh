@@ -2,7 +2,7 @@
 # A script that becomes a wrapper, by exec, leaves that wrapper as the parent of its earlier jobs.
 # They're still the request's siblings, and not inside its hold.
 set -e
-. "$(dirname "$0")/helpers.sh"
+. "$(dirname "$0")/helpers/common.sh"
 
 # dash does so by itself, for the last command in parentheses.
 script siblings <<'END'

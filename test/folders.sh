@@ -1,7 +1,7 @@
 #!/bin/sh
 # Scripts that cross their locks in several folders don't hang either.
 set -e
-. "$(dirname "$0")/helpers.sh"
+. "$(dirname "$0")/helpers/common.sh"
 
 odd=$(printf 'third \377')
 printf 'outer\na\nb\n' > locks/ranks

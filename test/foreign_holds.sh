@@ -1,7 +1,7 @@
 #!/bin/sh
 # The listing has the holds that left no record: those of flock(1), and of an earlier version.
 set -e
-. "$(dirname "$0")/helpers.sh"
+. "$(dirname "$0")/helpers/common.sh"
 
 # Lets a command go, and waits until its lock is free.
 release() { touch "$1.out"; nestlock -t 20s a true; wait; rm "$1.in" "$1.out"; }
@@ -12,7 +12,7 @@ forget() { rm -f locks/.record-*; }
 for options in "" --close --no-fork; do
   flock $options locks/a.0.lock hold x &
   await x.in
-  lists a <<'END'
+  status_shows a <<'END'
 a: held
   foreign_holds.sh holds it (exclusive) for unknown, running hold
 END
@@ -23,7 +23,7 @@ done
 echo 'exec 9> locks/a.0.lock; flock --shared 9; hold x' | script by_number
 ./by_number &
 await x.in
-lists a <<'END'
+status_shows a <<'END'
 a: held
   unknown holds it (shared) for unknown, left to ./by_number
 END
@@ -43,10 +43,10 @@ a: held
   foreign_holds.sh holds it (shared) for unknown, running ./reader
     ./reader holds it (shared) for unknown, running hold
 END
-lists a < expected
+status_shows a < expected
 kill -KILL $first
 wait $first 2> /dev/null || true
-lists a < expected
+status_shows a < expected
 touch y.out
 release x
 
@@ -55,7 +55,7 @@ echo '(hold x; true) &' | script starter
 nestlock a ./starter
 await x.in
 forget
-lists a <<'END'
+status_shows a <<'END'
 a: held
   foreign_holds.sh holds it (exclusive) for unknown, left to ./starter
 END
@@ -63,7 +63,7 @@ release x
 
 # A script beneath flock(1) finds that hold listed, can reenter it, and is held to its rank.
 script step <<'END'
-lists b <<'LISTING'
+status_shows b <<'LISTING'
 b: held
   foreign_holds.sh holds it (exclusive) for unknown, running ./step
 LISTING
@@ -72,4 +72,4 @@ exits 123 nestlock a true
 END
 flock locks/b.0.lock ./step
 said "out of rank: a (rank 1) can't be taken while b (rank 2) is held"
-echo 'b: free' | lists b
+echo 'b: free' | status_shows b

@@ -1,7 +1,7 @@
 #!/bin/sh
 # Only a descriptor that really carries the lock counts as holding it.
 set -e
-. "$(dirname "$0")/helpers.sh"
+. "$(dirname "$0")/helpers/common.sh"
 
 nestlock a sh -c 'printf %s "$NESTLOCK_CHAIN" > copied; hold owner' &
 await owner.in

@@ -1,7 +1,7 @@
 #!/bin/sh
 # Shared requests give way to an exclusive one that's waiting.
 set -e
-. "$(dirname "$0")/helpers.sh"
+. "$(dirname "$0")/helpers/common.sh"
 
 # Runs a script inside a hold on a, and compares what it prints with these lines.
 prints() {

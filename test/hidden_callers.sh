@@ -1,12 +1,12 @@
 #!/bin/sh
 # Under another user, a script doesn't wait for its caller's hold once the process that took it is gone.
-# As in second_user.sh, root without its capabilities plays that user.
+# As in shared_folder.sh, root without its capabilities plays that user.
 set -e
 if [ "$(id -u)" != 0 ] || ! setpriv --bounding-set=-all true; then
   echo "it needs root, and setpriv" > "$SKIP_FILE"
   exit 0
 fi
-. "$(dirname "$0")/helpers.sh"
+. "$(dirname "$0")/helpers/common.sh"
 
 # As sudo -u does, it drops the variable and the descriptors, and can't read its callers.
 cat > job.sh <<'END'

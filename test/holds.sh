@@ -1,7 +1,7 @@
 #!/bin/sh
 # The listing says who has each hold, for how long, and what's running or left, whoever was killed.
 set -e
-. "$(dirname "$0")/helpers.sh"
+. "$(dirname "$0")/helpers/common.sh"
 
 records() { ls -A locks | grep -c '^\.record-' || true; }
 
@@ -15,7 +15,7 @@ touch 2.go
 await 2.in
 touch 1.go
 await 1.in
-lists <<'END'
+status_shows <<'END'
 a: free
 b: held
   holds.sh holds it (shared), running ./one
@@ -60,14 +60,14 @@ nestlock --status a | sed 1d | sed -E 's/.*left to //; s/[^ ]* \(pid ([0-9]+)\)/
 sort -n heirs | xargs | sed 's/ /, /p' | diff - got
 touch first.out
 while nestlock --status a | grep -q 'hold (pid'; do sleep 0.02; done
-lists a <<'END'
+status_shows a <<'END'
 a: held
   holds.sh holds it (exclusive), left to ./daemons
     nestlock holds it (exclusive), left to ./daemons
 END
 touch second.out
 nestlock -t 20s a nestlock a true
-echo 'a: free' | lists a
+echo 'a: free' | status_shows a
 touch closed.out
 
 # A command that's a zombie isn't running.
@@ -76,7 +76,7 @@ await z.in
 kill -STOP $!
 touch z.out
 for _ in $(seq 500); do nestlock --status a | grep -q running || break; sleep 0.02; done
-lists a <<'END' || { kill -CONT $!; exit 1; }
+status_shows a <<'END' || { kill -CONT $!; exit 1; }
 a: held
   holds.sh holds it (exclusive), left to nestlock
 END

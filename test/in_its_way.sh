@@ -1,7 +1,7 @@
 #!/bin/sh
 # A timeout says who was in the way.
 set -e
-. "$(dirname "$0")/helpers.sh"
+. "$(dirname "$0")/helpers/common.sh"
 
 # Fails unless this request times out, and what follows its chain is the standard input.
 script in_its_way <<'END'
@@ -64,7 +64,7 @@ nestlock b ./build <<'END'
 in its way:
   ./build holds it (exclusive), left to hold
 END
-lists b <<'END'
+status_shows b <<'END'
 b: held
   in_its_way.sh holds it (exclusive), left to hold
     ./build holds it (exclusive), left to hold

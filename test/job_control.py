@@ -3,7 +3,7 @@
 import os
 import signal
 
-from canceling import Job, is_held, read, wait_until, write
+from helpers.jobs import Job, is_held, read, wait_until, write
 
 write("step.sh", "touch in; read line; echo $line > answer\n")
 write("shell.sh", """

@@ -1,7 +1,7 @@
 #!/bin/sh
 # A deep chain, and a wide crowd of siblings.
 set -e
-. "$(dirname "$0")/helpers.sh"
+. "$(dirname "$0")/helpers/common.sh"
 
 script recurse <<'END'
 if [ "$1" = 0 ]; then

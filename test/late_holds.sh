@@ -1,7 +1,7 @@
 #!/bin/sh
 # A request doesn't hang on a lock that its caller takes while it's already waiting.
 set -e
-. "$(dirname "$0")/helpers.sh"
+. "$(dirname "$0")/helpers/common.sh"
 
 nestlock --shared b hold stranger &
 await stranger.in

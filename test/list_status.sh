@@ -1,7 +1,7 @@
 #!/bin/sh
 # The listing has each of a list's holds under its own lock, and says which lock the call is waiting for.
 set -e
-. "$(dirname "$0")/helpers.sh"
+. "$(dirname "$0")/helpers/common.sh"
 
 await_line() {
   for _ in $(seq 600); do nestlock --status "$1" | grep -q "$2" && return; sleep 0.05; done
@@ -13,7 +13,7 @@ await first.in
 nestlock c,b,a hold all &
 list=$!
 await_line b waits
-lists <<'END'
+status_shows <<'END'
 a: held
   list_status.sh holds it (exclusive), waiting for b
 b: held
@@ -31,7 +31,7 @@ await second.in
 sleep 2
 touch first.out
 await_line c waits
-lists a,b <<'END'
+status_shows a,b <<'END'
 a: held
   list_status.sh holds it (exclusive), waiting for c
 b: held
@@ -44,10 +44,10 @@ test $1 -gt $2
 touch second.out
 await all.in
 printf '%s: held\n  list_status.sh holds it (exclusive), running hold\n' a b c > expected
-lists < expected
+status_shows < expected
 kill -KILL $list
 wait $list 2> /dev/null || true
-lists < expected
+status_shows < expected
 touch all.out
 nestlock -t 20s a,b,c true
 wait
@@ -59,7 +59,7 @@ test "$(grep -c '"lock"' records)" = 0
 
 nestlock a,c sh -c 'hold daemon &'
 await daemon.in
-printf '%s: held\n  list_status.sh holds it (exclusive), left to hold\n' a c | lists c,a
+printf '%s: held\n  list_status.sh holds it (exclusive), left to hold\n' a c | status_shows c,a
 touch daemon.out
 
 # A reentry is beneath its outer hold while the call gives way for the next lock.
@@ -73,7 +73,7 @@ wait
 END
 nestlock a,b ./stage &
 await_line b 'gives way'
-lists a,b <<'END'
+status_shows a,b <<'END'
 a: held
   list_status.sh holds it (exclusive), running ./stage
     ./stage holds it (shared), waiting for b
@@ -92,7 +92,7 @@ await third.in
 nestlock a,b touch ran &
 await_line b waits
 rm locks/.record-*-holds-*
-lists a,b <<'END'
+status_shows a,b <<'END'
 a: held
   list_status.sh holds it (exclusive) for unknown, running unknown
 b: held

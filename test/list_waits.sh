@@ -1,7 +1,7 @@
 #!/bin/sh
 # A list keeps the locks that it has while it waits for the next, and its waits count as one.
 set -e
-. "$(dirname "$0")/helpers.sh"
+. "$(dirname "$0")/helpers/common.sh"
 
 await_waiter() {
   for _ in $(seq 600); do nestlock --status "$1" | grep -q 'to run' && return; sleep 0.05; done
@@ -42,7 +42,7 @@ for report_after in 0s:a 5s:b; do
   test $took -lt 10000
   grep '^nestlock:' errors > got
   printf 'nestlock: %s\n' "still waiting for ${report_after#*:}" "timed out waiting for b" | diff -u - got
-  echo 'a: free' | lists a
+  echo 'a: free' | status_shows a
   touch second.out
   wait
 done

@@ -1,7 +1,7 @@
 #!/bin/sh
 # One call takes several locks, in order of rank, and runs its command with all of them or not at all.
 set -e
-. "$(dirname "$0")/helpers.sh"
+. "$(dirname "$0")/helpers/common.sh"
 
 # Fails unless the last `exits` printed the standard input.
 reported() { plain < errors > got; diff -u - got; }
@@ -13,7 +13,7 @@ exits 123 nestlock '' touch ran
 
 # The command's scripts can reenter any of them.
 script step <<'END'
-lists <<'LISTING'
+status_shows <<'LISTING'
 a: held
   lists.sh holds it (exclusive), running ./step
 b: free
@@ -25,7 +25,7 @@ env -u NESTLOCK_CHAIN nestlock -t 0s c,a true
 exits 123 nestlock b touch ran
 END
 nestlock c,a ./step
-printf '%s: free\n' a c | lists c,a
+printf '%s: free\n' a c | status_shows c,a
 
 # The chain has a line for each lock, and names the scripts in between just once.
 echo './middle; true' | script step
@@ -98,7 +98,7 @@ echo 'nestlock: no-such-command: command not found' | reported
 exits 126 nestlock b,a ./locks/ranks
 exits 137 nestlock c,a sh -c 'kill -KILL $$'
 test -z "$(ls -A locks | grep '^\.')"
-printf '%s: free\n' a b c | lists
+printf '%s: free\n' a b c | status_shows
 test ! -e ran
 
 # Lists that are written in opposite orders neither hang nor overlap.

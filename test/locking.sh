@@ -1,7 +1,7 @@
 #!/bin/sh
 # Unrelated scripts exclude each other.
 set -e
-. "$(dirname "$0")/helpers.sh"
+. "$(dirname "$0")/helpers/common.sh"
 
 # An exclusive hold keeps out both kinds of request, but only for its own lock.
 nestlock a hold writer &

@@ -1,7 +1,7 @@
 #!/bin/sh
 # A long wait says so, once, and goes on in its place.
 set -e
-. "$(dirname "$0")/helpers.sh"
+. "$(dirname "$0")/helpers/common.sh"
 
 await_report() { for _ in $(seq 3000); do [ -s "$1" ] && return; sleep 0.02; done; exit 99; }
 

@@ -1,7 +1,7 @@
 #!/bin/sh
 # A script that lost its callers' descriptors is refused, and isn't left waiting for them.
 set -e
-. "$(dirname "$0")/helpers.sh"
+. "$(dirname "$0")/helpers/common.sh"
 
 # Python closes a child's descriptors unless it's told not to.
 cat > closing.py <<'END'

@@ -1,7 +1,7 @@
 #!/bin/sh
 # make passes the locks down to its recipes, and the wrapper passes make's jobserver down.
 set -e
-. "$(dirname "$0")/helpers.sh"
+. "$(dirname "$0")/helpers/common.sh"
 
 command -v make > /dev/null || { echo "make isn't installed" > "$SKIP_FILE"; exit 0; }
 unset MAKEFLAGS MAKELEVEL

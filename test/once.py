@@ -6,7 +6,7 @@ import signal
 import sys
 import time
 
-from canceling import FORWARDED, KEYS, Job, processes, read, wait_until, write
+from helpers.jobs import FORWARDED, KEYS, Job, processes, read, wait_until, write
 
 write("logger.py", """
 import os, signal, sys

@@ -1,7 +1,7 @@
 #!/bin/sh
 # A request still succeeds if its ancestors exit while it's reading about them.
 set -e
-. "$(dirname "$0")/helpers.sh"
+. "$(dirname "$0")/helpers/common.sh"
 
 script orphan <<'END'
 nestlock --shared a echo ran &

@@ -1,7 +1,7 @@
 #!/usr/bin/env python3
 """Whoever can write a folder can use its locks, and nobody else can write what nestlock makes.
 
-It tries each first user and umask on each kind of folder. As in second_user.sh, root without its
+It tries each first user and umask on each kind of folder. As in shared_folder.sh, root without its
 capabilities plays each user in turn: their ID is swapped with root's on every file, and their group's.
 """
 import concurrent.futures

@@ -1,7 +1,7 @@
 #!/bin/sh
 # A script with no #! line is run by /bin/sh, and a binary for another machine isn't.
 set -e
-. "$(dirname "$0")/helpers.sh"
+. "$(dirname "$0")/helpers/common.sh"
 
 mkdir tools
 cat > tools/old <<'END'

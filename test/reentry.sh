@@ -1,7 +1,7 @@
 #!/bin/sh
 # Children reenter their callers' locks, and take turns with each other.
 set -e
-. "$(dirname "$0")/helpers.sh"
+. "$(dirname "$0")/helpers/common.sh"
 
 # None of these waits at all.
 nestlock a nestlock -t 0s a nestlock -t 0s a true

@@ -1,12 +1,12 @@
 #!/bin/sh
 # An ordinary user's wrapper isn't taken to have a hold that was left to a daemon under its process ID.
-# As in second_user.sh, root without its capabilities plays that user.
+# As in shared_folder.sh, root without its capabilities plays that user.
 set -e
 if [ "$(id -u)" != 0 ] || ! setpriv --bounding-set=-all true; then
   echo "it needs root, and setpriv" > "$SKIP_FILE"
   exit 0
 fi
-. "$(dirname "$0")/helpers.sh"
+. "$(dirname "$0")/helpers/common.sh"
 
 # Leaves c to a daemon, keeps no copy, and becomes the command, which then has the ID that took c.
 cat > reuse.py <<'END'

@@ -1,7 +1,7 @@
 #!/bin/sh
 # --status's command line, and which locks it calls held.
 set -e
-. "$(dirname "$0")/helpers.sh"
+. "$(dirname "$0")/helpers/common.sh"
 
 headings() { nestlock --status "$@" | grep -v '^ ' | xargs; }
 

@@ -1,7 +1,7 @@
 #!/bin/sh
 # An exclusive request holds shared ones back for as long as it waits, but not for long once it's stopped.
 set -e
-. "$(dirname "$0")/helpers.sh"
+. "$(dirname "$0")/helpers/common.sh"
 
 nestlock --shared a hold long &
 nestlock --shared b hold reader &
@@ -25,7 +25,7 @@ nestlock --shared --timeout 10s b true
 nestlock --shared --timeout 0s b true
 sleep 1
 exits 124 nestlock --shared --timeout 0s a true
-lists c <<'END'
+status_shows c <<'END'
 c: held
   stopped.sh holds it (exclusive), running hold
   stopped.sh waits (exclusive), to run sh -c

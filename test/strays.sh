@@ -1,7 +1,7 @@
 #!/bin/sh
 # Whatever else is in the folder of notices is left alone, and stops no request.
 set -e
-. "$(dirname "$0")/helpers.sh"
+. "$(dirname "$0")/helpers/common.sh"
 
 mkdir -p locks/waiting/jobs
 for name in todo.txt .gitkeep cafe jobs/one; do echo mine > "locks/waiting/$name"; done

@@ -2,7 +2,7 @@
 """README.md's rule for a hold whose taker is gone, tried on random requests by a user who can't read it.
 
 Wherever the rule says that the hold is a caller's, the request is refused and doesn't wait. Anywhere else
-it gets what a stranger would. As in second_user.sh, root without its capabilities plays the user.
+it gets what a stranger would. As in shared_folder.sh, root without its capabilities plays the user.
 """
 import os
 import random

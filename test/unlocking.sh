@@ -1,7 +1,7 @@
 #!/bin/sh
 # What a command can and can't do to its lock through the descriptor that it inherited.
 set -e
-. "$(dirname "$0")/helpers.sh"
+. "$(dirname "$0")/helpers/common.sh"
 
 # Runs some bash inside a hold on a, and expects this exit code of a stranger's request meanwhile.
 stranger_exits() {

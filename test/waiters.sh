@@ -1,7 +1,7 @@
 #!/bin/sh
 # The listing says who waits and who gives way, for just as long as they do.
 set -e
-. "$(dirname "$0")/helpers.sh"
+. "$(dirname "$0")/helpers/common.sh"
 
 script stage <<'END'
 nestlock --shared b hold reader &
@@ -17,7 +17,7 @@ nestlock b ./stage secret &
 await staged
 nestlock b true &
 await_record $!
-lists <<'END'
+status_shows <<'END'
 a: free
 b: held
   waiters.sh holds it (exclusive), running ./stage
@@ -29,7 +29,7 @@ c: free
 END
 touch reader.out
 wait
-echo 'b: free' | lists b
+echo 'b: free' | status_shows b
 
 # Only a shared request that came after the exclusive one gives way, and only until that's killed.
 nestlock b hold holder &
@@ -46,7 +46,7 @@ late=$!
 await_record $late
 exits 124 nestlock -t 50ms b true
 exits 123 nestlock c nestlock b true
-lists b <<'END'
+status_shows b <<'END'
 b: held
   waiters.sh holds it (exclusive), running hold
   waiters.sh waits (shared), to run echo
@@ -56,7 +56,7 @@ END
 kill -STOP $late
 kill -KILL $holder $early $writer
 wait $holder $early $writer 2> /dev/null || true
-lists b <<'END' || { kill -KILL $late; exit 1; }
+status_shows b <<'END' || { kill -KILL $late; exit 1; }
 b: held
   waiters.sh holds it (exclusive), running hold
   waiters.sh waits (shared), to run echo

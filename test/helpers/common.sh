@@ -59,7 +59,7 @@ sed -E 's/ \(pid [0-9]+\)//g; s/ for [0-9]+s,/,/; s# /[^ ]*/# #g'
 END
 
 # Fails unless `nestlock --status` with these arguments, made plain, prints its standard input.
-cat > bin/lists <<'END'
+cat > bin/status_shows <<'END'
 #!/bin/sh
 set -e
 nestlock --status "$@" > listed
@@ -67,7 +67,7 @@ plain < listed > listed.plain
 diff -u - listed.plain
 END
 
-chmod +x bin/await* bin/hold bin/exits bin/plain bin/lists
+chmod +x bin/await* bin/hold bin/exits bin/plain bin/status_shows
 export PATH="$PWD/bin:$PATH" NESTLOCK_DIR="$PWD/locks"
 unset NESTLOCK_CHAIN
 
@@ -84,6 +84,6 @@ script() {
 
 # Scripts run side by side. Those that keep /proc/locks moving take turns with those that count its lines.
 take_turn_with_table() {
-  exec 7< "$(dirname "$0")/churn.py"
+  exec 7< "$(dirname "$0")/helpers/churn.py"
   flock 7
 }

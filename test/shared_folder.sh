@@ -8,7 +8,7 @@ if [ "$(id -u)" != 0 ] || ! setpriv --bounding-set=-all true; then
   echo "it needs root, and setpriv" > "$SKIP_FILE"
   exit 0
 fi
-. "$(dirname "$0")/helpers.sh"
+. "$(dirname "$0")/helpers/common.sh"
 
 script second <<'END'
 # The first try fails if a record is removed under it.

@@ -1,14 +1,14 @@
 #!/bin/sh
 # The listing has the holds of processes whose descriptors can't be read.
 #
-# As in second_user.sh, root without its capabilities plays the other user. It can't read the descriptors
+# As in shared_folder.sh, root without its capabilities plays the other user. It can't read the descriptors
 # of a process that has them, nor those of any wrapper.
 set -e
 if [ "$(id -u)" != 0 ] || ! setpriv --bounding-set=-all true; then
   echo "it needs root, and setpriv" > "$SKIP_FILE"
   exit 0
 fi
-. "$(dirname "$0")/helpers.sh"
+. "$(dirname "$0")/helpers/common.sh"
 take_turn_with_table
 
 second="setpriv --bounding-set=-all"
@@ -28,17 +28,17 @@ nestlock b sh -c 'hold daemon &'
 flock locks/c.0.lock hold flock &
 await daemon.in
 await flock.in
-$second lists <<'END'
+$second status_shows <<'END'
 a: held
-  other_users.sh holds it (shared), running ./reader
+  hidden_holders.sh holds it (shared), running ./reader
     ./reader holds it (shared), running hold
-  other_users.sh holds it (shared), running ./reader
+  hidden_holders.sh holds it (shared), running ./reader
     ./reader holds it (shared), running hold
-  other_users.sh waits (exclusive), to run true
+  hidden_holders.sh waits (exclusive), to run true
 b: held
-  other_users.sh holds it (exclusive), left to unknown
+  hidden_holders.sh holds it (exclusive), left to unknown
 c: held
-  other_users.sh holds it (exclusive) for unknown, running hold
+  hidden_holders.sh holds it (exclusive) for unknown, running hold
 END
 
 # A user who can't write the folder can still use a lock whose file it can write.
@@ -47,33 +47,33 @@ exits 124 setsid -w $second nestlock -t 50ms b true
 said "left to unknown"
 
 rm locks/.record-*
-$second lists <<'END'
+$second status_shows <<'END'
 a: held
-  other_users.sh holds it (shared) for unknown, running ./reader
+  hidden_holders.sh holds it (shared) for unknown, running ./reader
     ./reader holds it (shared) for unknown, running hold
-  other_users.sh holds it (shared) for unknown, running ./reader
+  hidden_holders.sh holds it (shared) for unknown, running ./reader
     ./reader holds it (shared) for unknown, running hold
 b: held
   unknown holds it (exclusive) for unknown, left to unknown
 c: held
-  other_users.sh holds it (exclusive) for unknown, running hold
+  hidden_holders.sh holds it (exclusive) for unknown, running hold
 END
 touch x.out y.out daemon.out flock.out
 wait
 
 # That user leaves no record, but is still listed once it's in.
-$second nestlock -t 20s b lists b <<'END'
+$second nestlock -t 20s b status_shows b <<'END'
 b: held
-  other_users.sh holds it (exclusive) for unknown, running lists
+  hidden_holders.sh holds it (exclusive) for unknown, running status_shows
 END
 
 # A user's own wrappers are hidden too, and one of them may be what a hold was left to.
 chmod 777 locks
 $second nestlock a sh -c 'nestlock b nestlock c hold inner &'
 await inner.in
-$second lists a <<'END'
+$second status_shows a <<'END'
 a: held
-  other_users.sh holds it (exclusive), left to nestlock
+  hidden_holders.sh holds it (exclusive), left to nestlock
 END
 test "$(nestlock --status a | sed 's/.*left to//')" = "$(sed 's/.*left to//' listed)"
 touch inner.out
@@ -84,12 +84,12 @@ nestlock b hold between &
 await between.in
 $second nestlock b,a true &
 await_notice_of $!
-$second lists a,b <<'END'
+$second status_shows a,b <<'END'
 a: held
-  other_users.sh holds it (exclusive), waiting for b
+  hidden_holders.sh holds it (exclusive), waiting for b
 b: held
-  other_users.sh holds it (exclusive), running hold
-  other_users.sh waits (exclusive), to run true
+  hidden_holders.sh holds it (exclusive), running hold
+  hidden_holders.sh waits (exclusive), to run true
 END
 touch between.out
 wait
