@@ -53,7 +53,7 @@ def draw():
 turn = open(f"{HERE}/helpers/churn.py")
 fcntl.flock(turn, fcntl.LOCK_EX)
 open("churning", "w").close()
-churners = [subprocess.Popen([sys.executable, f"{HERE}/helpers/churn.py"]) for _ in range(2)]
+churners = [subprocess.Popen([sys.executable, f"{HERE}/helpers/churn.py", "300"]) for _ in range(2)]
 try:
     for _ in range(40):
         steps = draw()

@@ -3,17 +3,9 @@
 set -e
 . "$(dirname "$0")/helpers/common.sh"
 
-script await_notice <<'END'
-for _ in $(seq 1500); do
-  [ -s locks/waiting/* ] && exit 0
-  sleep 0.02
-done
-exit 99
-END
-
 # Inside a hold on a, one child reenters a and asks for b. The other takes b and reenters a.
 echo 'touch forward.in; await backward.in; nestlock -t 20s b true' | script forward
-echo 'touch backward.in; ./await_notice; nestlock -t 20s a touch ran' | script backward
+echo 'touch backward.in; await_notice_in locks; nestlock -t 20s a touch ran' | script backward
 script crossed <<'END'
 nestlock a ./forward &
 await forward.in
@@ -45,7 +37,7 @@ script forward <<'END'
 touch forward.in
 await backward.in
 nestlock b true &
-./await_notice
+await_notice_in locks
 kill -KILL $!
 wait
 ls locks/waiting > stale
@@ -74,7 +66,7 @@ rm forward.in backward.in
 flock locks/waiting hold stopped &
 await stopped.in
 echo 'touch forward.in; await backward.in; nestlock -t 20s b true' | script forward
-echo 'touch backward.in; ./await_notice; timeout 5 nestlock -t 200ms a true' | script backward
+echo 'touch backward.in; await_notice_in locks; timeout 5 nestlock -t 200ms a true' | script backward
 echo 'nestlock a ./forward & await forward.in; nestlock b ./backward || code=$?; wait; exit $code' | script crossed
 exits 124 ./top
 touch stopped.out

@@ -9,15 +9,6 @@ cp -r locks vendor
 cp -r locks "$odd"
 ln -s vendor alias
 
-# Waits until a request has posted its notice in this folder.
-script await_notice <<'END'
-for _ in $(seq 1500); do
-  [ -s "$1"/waiting/* ] && exit 0
-  sleep 0.02
-done
-exit 99
-END
-
 script closing <<'END'
 exec python3 -c 'import subprocess, sys; sys.exit(subprocess.run(sys.argv[1:]).returncode)' "$@"
 END
@@ -25,7 +16,7 @@ END
 # One script has a in locks/ and asks for a in vendor/. The other does the opposite, and comes last.
 # The arguments are programs that stand between each one's hold and its request.
 echo 'touch forward.in; await backward.in; "$@" nestlock -d vendor -t 20s a true' | script forward
-echo 'touch backward.in; ./await_notice vendor; "$@" nestlock -d locks -t 20s a touch ran' | script backward
+echo 'touch backward.in; await_notice_in vendor; "$@" nestlock -d locks -t 20s a touch ran' | script backward
 script crossed <<'END'
 nestlock -d locks a ./forward "$@" &
 await forward.in
@@ -66,8 +57,8 @@ two=$!
 await one.in
 nestlock -d vendor a sh -ec '
   touch three.in
-  ./await_notice "$1"
-  ./await_notice vendor
+  await_notice_in "$1"
+  await_notice_in vendor
   exits 123 nestlock -d locks -t 20s a touch ran' sh "$odd"
 wait $one
 wait $two
@@ -77,22 +68,22 @@ test "$(grep -c 'which waits for this chain' errors)" = 2
 nestlock -d "$odd" b hold other &
 nestlock -d locks a sh -c 'await other.in; nestlock -d "$1" -t 20s b true' sh "$odd" &
 waiter=$!
-./await_notice "$odd"
+await_notice_in "$odd"
 nestlock -d vendor b nestlock -d locks -t 20s a true &
-./await_notice locks
+await_notice_in locks
 sleep 0.2
 touch other.out
 wait $!
 wait $waiter
 
 # Out of this user's reach, another folder is passed over, and the request still waits its turn.
-if [ "$(id -u)" = 0 ] && setpriv --bounding-set=-all true; then
+if can_play_user; then
   for hidden in vendor vendor/waiting; do
     nestlock -d locks b hold stranger &
     await stranger.in
     exits 124 nestlock -d vendor a nestlock -d locks a sh -c '
       chmod 0 "$1"
-      setpriv --bounding-set=-all nestlock -t 100ms b true' sh $hidden
+      as_user nestlock -t 100ms b true' sh $hidden
     chmod 755 $hidden
     touch stranger.out
     wait $!
@@ -128,7 +119,7 @@ flock vendor/waiting hold looking &
 await looking.in
 nestlock -d vendor a ./backward &
 backward=$!
-./await_notice locks
+await_notice_in locks
 sleep 0.2
 touch give_up
 await gone

@@ -1,12 +1,8 @@
 #!/bin/sh
 # Under another user, a script doesn't wait for its caller's hold once the process that took it is gone.
-# As in shared_folder.sh, root without its capabilities plays that user.
 set -e
-if [ "$(id -u)" != 0 ] || ! setpriv --bounding-set=-all true; then
-  echo "it needs root, and setpriv" > "$SKIP_FILE"
-  exit 0
-fi
 . "$(dirname "$0")/helpers/common.sh"
+needs_root
 
 # As sudo -u does, it drops the variable and the descriptors, and can't read its callers.
 cat > job.sh <<'END'
@@ -16,7 +12,7 @@ if [ "$1" = flock ]; then
 fi
 touch job.in
 await go
-setpriv --bounding-set=-all env -u NESTLOCK_CHAIN bash -c 'exec nestlock -t 3s a touch ran 9>&- 100>&-' 2> errors
+as_user env -u NESTLOCK_CHAIN bash -c 'exec nestlock -t 3s a touch ran 9>&- 100>&-' 2> errors
 echo $? > code
 END
 
@@ -62,18 +58,18 @@ rm job.in go code
 # Holds that end along with their takers get nobody refused.
 for _ in 1 2 3; do
   for _ in $(seq 100); do nestlock a true; done &
-  for _ in $(seq 100); do setpriv --bounding-set=-all nestlock a echo ran; done &
+  for _ in $(seq 100); do as_user nestlock a echo ran; done &
 done 2>&1 | sort | uniq -c | tr -s ' ' > counts
 echo ' 300 ran' | diff - counts
 
 # A daemon's hold is presumed to be a caller's too, but only refuses the requests that it would keep out.
 nestlock -s b sh -c 'hold reader &'
 script asks <<'END'
-exits 123 setpriv --bounding-set=-all nestlock -t 20s b true
-exits 123 setpriv --bounding-set=-all nestlock -t 20s b,a true
-setpriv --bounding-set=-all nestlock -t 20s -s b true
-setpriv --bounding-set=-all nestlock -t 20s a,c true
-exits 124 setsid -w setpriv --bounding-set=-all nestlock -t 100ms b true
+exits 123 as_user nestlock -t 20s b true
+exits 123 as_user nestlock -t 20s b,a true
+as_user nestlock -t 20s -s b true
+as_user nestlock -t 20s a,c true
+exits 124 setsid -w as_user nestlock -t 100ms b true
 END
 setsid -w sh -c './asks; exit'
 touch reader.out
@@ -81,8 +77,8 @@ nestlock -t 20s a,b,c true
 
 # Someone who has merely logged in still waits for another user's daemon.
 nestlock a sh -c 'hold daemon &'
-exits 124 setsid -w setpriv --bounding-set=-all nestlock -t 100ms a true
-setsid -w setpriv --bounding-set=-all nestlock -t 20s a touch ran &
+exits 124 setsid -w as_user nestlock -t 100ms a true
+setsid -w as_user nestlock -t 20s a touch ran &
 await_record $!
 touch daemon.out
 wait $!

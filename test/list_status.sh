@@ -3,16 +3,11 @@
 set -e
 . "$(dirname "$0")/helpers/common.sh"
 
-await_line() {
-  for _ in $(seq 600); do nestlock --status "$1" | grep -q "$2" && return; sleep 0.05; done
-  exit 99
-}
-
 nestlock b hold first &
 await first.in
 nestlock c,b,a hold all &
 list=$!
-await_line b waits
+await_status b waits
 status_shows <<'END'
 a: held
   list_status.sh holds it (exclusive), waiting for b
@@ -30,7 +25,7 @@ nestlock c hold second &
 await second.in
 sleep 2
 touch first.out
-await_line c waits
+await_status c waits
 status_shows a,b <<'END'
 a: held
   list_status.sh holds it (exclusive), waiting for c
@@ -72,7 +67,7 @@ nestlock -s b,a cat /dev/null &
 wait
 END
 nestlock a,b ./stage &
-await_line b 'gives way'
+await_status b 'gives way'
 status_shows a,b <<'END'
 a: held
   list_status.sh holds it (exclusive), running ./stage
@@ -90,7 +85,7 @@ wait
 nestlock b hold third &
 await third.in
 nestlock a,b touch ran &
-await_line b waits
+await_status b waits
 rm locks/.record-*-holds-*
 status_shows a,b <<'END'
 a: held

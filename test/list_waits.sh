@@ -3,17 +3,12 @@
 set -e
 . "$(dirname "$0")/helpers/common.sh"
 
-await_waiter() {
-  for _ in $(seq 600); do nestlock --status "$1" | grep -q 'to run' && return; sleep 0.05; done
-  exit 99
-}
-
 # However it's written, it has a and hasn't touched c. If it's killed, it keeps nothing.
 nestlock b hold holder &
 await holder.in
 for list in a,b,c a,c,b b,a,c b,c,a c,a,b c,b,a; do
   nestlock $list touch ran &
-  await_waiter b
+  await_status b 'to run'
   exits 124 nestlock -t 0s a true
   nestlock -t 0s c true
   kill $!
@@ -22,7 +17,7 @@ for list in a,b,c a,c,b b,a,c b,c,a c,a,b c,b,a; do
 done
 test ! -e ran
 nestlock c,b,a touch ran &
-await_waiter b
+await_status b 'to run'
 touch holder.out
 wait
 rm ran
@@ -34,7 +29,7 @@ for report_after in 0s:a 5s:b; do
   nestlock b hold second &
   await first.in
   await second.in
-  (await_waiter a; sleep 3; touch first.out) &
+  (await_status a 'to run'; sleep 3; touch first.out) &
   began=$(date +%s%N)
   exits 124 nestlock --timeout 7s --report-after ${report_after%:*} b,a touch ran
   took=$((($(date +%s%N) - began) / 1000000))

@@ -48,7 +48,7 @@ said "b is held by one of this script's own callers"
 test ! -e ran
 
 # Without its capabilities, root can't read its ancestors' descriptors, as if it were another user.
-if [ "$(id -u)" = 0 ] && [ "$(stat -f -c %T .)" != btrfs ] && setpriv --bounding-set=-all true; then
-  lost nestlock b python3 closing.py env -u NESTLOCK_CHAIN setpriv --bounding-set=-all nestlock -t 20s b
-  nestlock b setpriv --bounding-set=-all nestlock -t 0s b true
+if can_play_user && [ "$(stat -f -c %T .)" != btrfs ]; then
+  lost nestlock b python3 closing.py env -u NESTLOCK_CHAIN as_user nestlock -t 20s b
+  nestlock b as_user nestlock -t 0s b true
 fi

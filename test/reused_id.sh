@@ -1,12 +1,8 @@
 #!/bin/sh
 # An ordinary user's wrapper isn't taken to have a hold that was left to a daemon under its process ID.
-# As in shared_folder.sh, root without its capabilities plays that user.
 set -e
-if [ "$(id -u)" != 0 ] || ! setpriv --bounding-set=-all true; then
-  echo "it needs root, and setpriv" > "$SKIP_FILE"
-  exit 0
-fi
 . "$(dirname "$0")/helpers/common.sh"
+needs_root
 
 # Leaves c to a daemon, keeps no copy, and becomes the command, which then has the ID that took c.
 cat > reuse.py <<'END'
@@ -17,7 +13,7 @@ subprocess.run(["sh", "-c", "hold daemon > /dev/null &"], pass_fds=[lock])
 os.close(lock)
 os.execvp(sys.argv[1], sys.argv[1:])
 END
-reuse="setpriv --bounding-set=-all python3 reuse.py"
+reuse="as_user python3 reuse.py"
 
 test "$($reuse nestlock a nestlock a echo ran)" = ran
 test "$($reuse nestlock a env -u NESTLOCK_CHAIN nestlock a echo ran)" = ran
@@ -31,5 +27,5 @@ nestlock -t 20s c true
 # A hold that the wrapper's own process took, and has kept, still counts.
 mkdir other
 cp locks/ranks other
-exits 123 flock --no-fork locks/c.0.lock nestlock -d other a setpriv --bounding-set=-all python3 -c \
+exits 123 flock --no-fork locks/c.0.lock nestlock -d other a as_user python3 -c \
   'import os; os.closerange(3, 1000); os.execvp("nestlock", "nestlock -d locks -t 20s c true".split())'

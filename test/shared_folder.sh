@@ -1,19 +1,14 @@
 #!/bin/sh
 # One user's run doesn't break the folder for the next.
-#
-# No test changes user. Root without its capabilities is bound by permissions as anyone is, so it
-# plays the second user, once all that's there has been given to another owner.
 set -e
-if [ "$(id -u)" != 0 ] || ! setpriv --bounding-set=-all true; then
-  echo "it needs root, and setpriv" > "$SKIP_FILE"
-  exit 0
-fi
 . "$(dirname "$0")/helpers/common.sh"
+needs_root
 
+# Plays the second user, once all that's there has been given to another owner.
 script second <<'END'
 # The first try fails if a record is removed under it.
 chown -R 1001:1001 locks 2> /dev/null || chown -R 1001:1001 locks
-exec setpriv --bounding-set=-all "$@"
+exec as_user "$@"
 END
 
 umask 022
@@ -55,7 +50,7 @@ nestlock a sh -c 'touch forward.in; await backward.in; nestlock -t 20s b true' &
 await forward.in
 exits 123 nestlock b sh -c '
   touch backward.in
-  for _ in $(seq 1500); do [ -s locks/waiting/* ] && break; sleep 0.02; done
+  await_notice_in locks
   ./second nestlock -t 20s a true'
 wait $!
 END

@@ -49,6 +49,17 @@ END
 printf '#!/bin/sh\nawait_open "$1" /.queued-\n' > bin/await_place
 printf '#!/bin/sh\nawait_open "$1" "/waiting/[0-9a-f]"\n' > bin/await_notice_of
 
+# Waits until a request has posted its notice in this folder of locks.
+cat > bin/await_notice_in <<'END'
+#!/bin/sh
+for _ in $(seq 1500); do
+  [ -s "$1"/waiting/* ] && exit 0
+  sleep 0.02
+done
+echo "gave up waiting for a notice in $1" >&2
+exit 99
+END
+
 # Waits until the request with this process ID has made its record, to wait or to hold.
 printf '#!/bin/sh\nawait_open "$1" /.record-\n' > bin/await_record
 
@@ -67,7 +78,11 @@ plain < listed > listed.plain
 diff -u - listed.plain
 END
 
-chmod +x bin/await* bin/hold bin/exits bin/plain bin/status_shows
+# Runs a command as an ordinary user would. No test changes user. But root without its capabilities is
+# bound by permissions, and can't read the descriptors of a process that has them, nor of any wrapper.
+printf '#!/bin/sh\nexec setpriv --bounding-set=-all "$@"\n' > bin/as_user
+
+chmod +x bin/as_user bin/await* bin/hold bin/exits bin/plain bin/status_shows
 export PATH="$PWD/bin:$PATH" NESTLOCK_DIR="$PWD/locks"
 unset NESTLOCK_CHAIN
 
@@ -82,8 +97,30 @@ script() {
   chmod +x "$1"
 }
 
+# Waits until this lock's listing has this text.
+await_status() {
+  for _ in $(seq 600); do nestlock --status "$1" | grep -q "$2" && return; sleep 0.05; done
+  exit 99
+}
+
+can_play_user() { [ "$(id -u)" = 0 ] && as_user true; }
+
+# Skips the test if `as_user` won't work.
+needs_root() {
+  can_play_user || { echo "it needs root, and setpriv" > "$SKIP_FILE"; exit 0; }
+}
+
 # Scripts run side by side. Those that keep /proc/locks moving take turns with those that count its lines.
 take_turn_with_table() {
   exec 7< "$(dirname "$0")/helpers/churn.py"
   flock 7
 }
+
+# Keeps /proc/locks moving, by two jobs that run churn.py with these arguments.
+start_churning() {
+  touch churning
+  trap stop_churning EXIT
+  for _ in 1 2; do python3 "$(dirname "$0")/helpers/churn.py" "$@" & done
+}
+
+stop_churning() { rm -f churning; }
