@@ -6,7 +6,10 @@ import resource
 import signal
 import time
 
-from helpers.jobs import FORWARDED, KEYS, Job, is_held, processes, read, wait_until
+from helpers.common import is_held, read, wait_until
+from helpers.jobs import FORWARDED, KEYS, Job, processes, set_up
+
+set_up()
 
 resource.setrlimit(resource.RLIMIT_CORE, (0, 0))
 CALLS = [["nestlock", "a"], ["nestlock", "b,a"], ["nestlock", "a", "nestlock", "a"]]

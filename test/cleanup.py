@@ -3,7 +3,10 @@
 import os
 import signal
 
-from helpers.jobs import Job, is_held, wait_until, write
+from helpers.common import is_held, wait_until, write
+from helpers.jobs import Job, set_up
+
+set_up()
 
 # A second SIGTERM would end bash in the middle of its trap.
 write("pack.sh", """

@@ -5,6 +5,8 @@ import random
 import subprocess
 import sys
 
+from helpers.common import make_folder
+
 NAMES = "abc"
 seed = int(sys.argv[1]) if len(sys.argv) > 1 else 1
 FOLDERS = sys.argv[2:] or ["locks"]
@@ -12,10 +14,7 @@ LONGEST_LIST = int(os.environ.get("LONGEST_LIST", 1))
 LOCKS = [(folder, name) for folder in FOLDERS for name in NAMES]
 rng = random.Random(seed)
 for folder in FOLDERS:
-    os.mkdir(folder)
-    with open(f"{folder}/ranks", "w") as ranks:
-        ranks.write("\n".join(NAMES))
-os.environ.pop("NESTLOCK_CHAIN", None)
+    make_folder(folder, NAMES)
 
 # A script's name begins with its callers' names, as in "3.0.2.".
 requests = {}

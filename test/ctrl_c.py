@@ -3,7 +3,10 @@
 import os
 import signal
 
-from helpers.jobs import Job, is_held, read, write
+from helpers.common import is_held, read, write
+from helpers.jobs import Job, set_up
+
+set_up()
 
 
 def interrupt(way, *step):

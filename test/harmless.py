@@ -13,12 +13,9 @@ import subprocess
 import threading
 import time
 
-os.environ.pop("NESTLOCK_CHAIN", None)
-os.environ["NESTLOCK_DIR"] = "locks"
-os.mkdir("locks")
-with open("locks/ranks", "w") as ranks:
-    ranks.write("a\nb\n")
-NESTLOCK = os.environ["PROGRAM"]
+from helpers.common import NESTLOCK, use_folder, write
+
+use_folder("ab")
 
 
 def run(*words, **options):
@@ -95,11 +92,6 @@ def keeps_nobody_out_while_stopped():
         for watcher in watchers:
             watcher.send_signal(signal.SIGCONT)
     assert {watcher.wait() for watcher in watchers} == {0}
-
-
-def write(path, text):
-    with open(path, "w") as file:
-        file.write(text)
 
 
 def make_huge(path, _):

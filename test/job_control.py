@@ -3,7 +3,10 @@
 import os
 import signal
 
-from helpers.jobs import Job, is_held, read, wait_until, write
+from helpers.common import is_held, read, wait_until, write
+from helpers.jobs import Job, set_up
+
+set_up()
 
 write("step.sh", "touch in; read line; echo $line > answer\n")
 write("shell.sh", """

@@ -6,12 +6,15 @@ import signal
 import sys
 import time
 
-from helpers.jobs import FORWARDED, KEYS, Job, processes, read, wait_until, write
+from helpers.common import read, wait_until, write
+from helpers.jobs import FORWARDED, KEYS, PLACES, Job, processes, set_up
+
+set_up()
 
 write("logger.py", """
 import os, signal, sys
 kinds = [int(kind) for kind in sys.argv[2:]]
-signal.pthread_sigmask(signal.SIG_BLOCK, kinds + [signal.SIGALRM, signal.SIGTTOU])
+signal.pthread_sigmask(signal.SIG_BLOCK, kinds + [signal.SIGALRM])
 signal.alarm(120)
 exec(sys.argv[1])
 log = open("got", "w")
@@ -20,9 +23,6 @@ open("in", "w").close()
 while (kind := signal.sigwait(kinds + [signal.SIGALRM])) != signal.SIGALRM:
     print(int(kind), file=log, flush=True)
 """)
-
-# The command may leave the wrappers' group, as timeout(1), a shell and setsid(1) do.
-PLACES = ["pass", "os.setpgid(0, 0)", "os.setpgid(0, 0); os.tcsetpgrp(0, os.getpid())", "os.setsid()"]
 
 
 class Logged(Job):

@@ -10,15 +10,10 @@ import itertools
 import os
 import struct
 import subprocess
-import sys
 
-PLAIN = ["setpriv", "--bounding-set=-all"]
-if os.getuid() != 0 or subprocess.run(PLAIN + ["true"]).returncode != 0:
-    with open(os.environ["SKIP_FILE"], "w") as reason:
-        reason.write("it needs root, and setpriv")
-    sys.exit(0)
-os.environ.pop("NESTLOCK_CHAIN", None)
-NESTLOCK = os.environ["PROGRAM"]
+from helpers.common import AS_USER, NESTLOCK, make_folder, needs_root
+
+needs_root()
 
 # Each is a user's ID and their group's. The folders are all in the group 2000.
 ROOT, OWNER, LONE_OWNER = (0, 0), (1001, 2000), (1001, 2001)
@@ -41,7 +36,7 @@ def swap_with_root(folder, user):
 @contextlib.contextmanager
 def acting_as(folder, user):
     swap_with_root(folder, user)
-    yield [] if user == ROOT else PLAIN
+    yield [] if user == ROOT else AS_USER.split()
     swap_with_root(folder, user)
 
 
@@ -83,9 +78,7 @@ def nested_wait(folder, prefix, umask=0o022):
 
 
 def new_folder(name, mode):
-    os.mkdir(name)
-    with open(f"{name}/ranks", "w") as ranks:
-        ranks.write("a\nb\n")
+    make_folder(name, "ab")
     os.chmod(f"{name}/ranks", 0o444)
     os.chown(name, *OWNER)
     os.chmod(name, mode)
@@ -140,5 +133,5 @@ with contextlib.suppress(OSError):
     os.setxattr(folder, "system.posix_acl_access", acl)
 if os.listxattr(folder):
     assert not nested_wait(folder, [])
-    assert code_after_waiting(folder, PLAIN, "50ms") == 124
+    assert code_after_waiting(folder, AS_USER.split(), "50ms") == 124
     assert os.getxattr(f"{folder}/waiting", "system.posix_acl_access") == acl

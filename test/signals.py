@@ -7,17 +7,11 @@ import subprocess
 import sys
 import time
 
-os.mkdir("locks")
-with open("locks/ranks", "w") as ranks:
-    ranks.write("a\n")
-os.environ["NESTLOCK_DIR"] = "locks"
-os.environ.pop("NESTLOCK_CHAIN", None)
-signal.alarm(100)
-NESTLOCK = os.environ["PROGRAM"]
+from helpers.common import NESTLOCK, is_held
+from helpers.jobs import FORWARDED, KEYS, PLACES, set_up
+
+set_up(time_limit=100)
 NESTED = [NESTLOCK, "a", NESTLOCK, "a"]
-FORWARDED = [signal.SIGTERM, signal.SIGHUP, signal.SIGINT, signal.SIGQUIT, signal.SIGUSR1, signal.SIGUSR2]
-for kind in FORWARDED:
-    signal.signal(kind, signal.SIG_DFL)
 
 # Waits for a signal, and then for a line of input. Its exit code counts the signals that it got.
 COUNTER = """
@@ -43,19 +37,9 @@ for kind in FORWARDED:
     assert wrapper.stdout.readline() == b"ready\n"
     wrapper.send_signal(kind)
     assert wrapper.stdout.readline() == b"cleaning\n", kind
-    assert subprocess.run([NESTLOCK, "-t", "0s", "a", "true"], capture_output=True).returncode == 124
+    assert is_held("a")
     wrapper.communicate(b"\n")
     assert wrapper.returncode == 41, (kind, wrapper.returncode)
-
-# At a terminal, each signal arrives once, wherever the command has put itself: in the wrappers'
-# group, in the background as timeout(1) does, in the foreground as a shell does, or in a new session.
-KEYS = {signal.SIGINT: b"\x03", signal.SIGQUIT: b"\x1c"}
-PLACES = [
-    "pass",
-    "os.setpgid(0, 0)",
-    "signal.signal(signal.SIGTTOU, signal.SIG_IGN); os.setpgid(0, 0); os.tcsetpgrp(0, os.getpid())",
-    "os.setsid()",
-]
 
 
 def read_until(terminal, awaited):
@@ -64,6 +48,7 @@ def read_until(terminal, awaited):
         output += os.read(terminal, 100)
 
 
+# At a terminal, each signal arrives once, wherever the command has put itself.
 for kind in FORWARDED:
     for place in PLACES:
         pid, terminal = pty.fork()

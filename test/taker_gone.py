@@ -2,29 +2,18 @@
 """README.md's rule for a hold whose taker is gone, tried on random requests by a user who can't read it.
 
 Wherever the rule says that the hold is a caller's, the request is refused and doesn't wait. Anywhere else
-it gets what a stranger would. As in shared_folder.sh, root without its capabilities plays the user.
+it gets what a stranger would.
 """
-import os
 import random
 import shutil
 import subprocess
-import sys
 
-if os.getuid() != 0 or subprocess.run("setpriv --bounding-set=-all true", shell=True).returncode != 0:
-    with open(os.environ["SKIP_FILE"], "w") as reason:
-        reason.write("it needs root, and setpriv")
-    sys.exit()
+from helpers.common import AS_USER, needs_root, use_folder
 
-os.mkdir("bin")
-os.mkdir("locks")
-os.symlink(os.environ["PROGRAM"], "bin/nestlock")
+needs_root()
+use_folder()
 shutil.copy("/bin/sh", "bin/sudo")
-with open("locks/ranks", "w") as ranks:
-    ranks.write("a\nb\nc\n")
-os.environ.update(PATH=f"{os.getcwd()}/bin:{os.environ['PATH']}", NESTLOCK_DIR="locks")
-os.environ.pop("NESTLOCK_CHAIN", None)
 
-USER = "setpriv --bounding-set=-all"
 HOLD = "exec 3<&0; echo; cat <&3"
 STAY = """-c '"$@"; exit' -"""
 
@@ -32,19 +21,19 @@ STAY = """-c '"$@"; exit' -"""
 HOLDERS = {
     f"nestlock MODE b sh -c '{HOLD} &'; echo": True,
     f"exec 9>> locks/b.0.lock; flock MODE 9; echo; {HOLD}": True,
-    f"{USER} nestlock MODE b sh -c '{HOLD} &'; echo": False,
+    f"{AS_USER} nestlock MODE b sh -c '{HOLD} &'; echo": False,
     f"nestlock MODE b sh -c 'echo; {HOLD}'": False,
 }
 
 # Each starts a session, and says whether that leaves the user beneath a caller who may have any such hold.
 CALLERS = {
-    f"setsid -w {USER}": False,
-    f"setsid -w {USER} sh {STAY} nestlock a sh {STAY}": False,
-    f"setsid -w sh {STAY} {USER}": False,
-    f"setsid -w sh {STAY} nestlock a {USER}": False,
-    f"setsid -w sh {STAY} sh {STAY} {USER}": True,
-    f"setsid -w sh {STAY} sh {STAY} {USER} sh {STAY} nestlock a": True,
-    f"setsid -w sudo {STAY} {USER}": True,
+    f"setsid -w {AS_USER}": False,
+    f"setsid -w {AS_USER} sh {STAY} nestlock a sh {STAY}": False,
+    f"setsid -w sh {STAY} {AS_USER}": False,
+    f"setsid -w sh {STAY} nestlock a {AS_USER}": False,
+    f"setsid -w sh {STAY} sh {STAY} {AS_USER}": True,
+    f"setsid -w sh {STAY} sh {STAY} {AS_USER} sh {STAY} nestlock a": True,
+    f"setsid -w sudo {STAY} {AS_USER}": True,
 }
 
 for _ in range(150):

@@ -15,8 +15,9 @@ import subprocess
 import sys
 import time
 
+from helpers.common import NESTLOCK, make_folder
+
 FOLDERS = ["x", "y", "z"]
-os.environ.pop("NESTLOCK_CHAIN", None)
 
 
 @dataclasses.dataclass(eq=False)
@@ -67,9 +68,7 @@ class World:
     def __init__(self, name):
         self.top, self.count, self.passes = name, 0, 0
         for folder in FOLDERS + ["outer"]:
-            os.makedirs(f"{name}/{folder}")
-            with open(f"{name}/{folder}/ranks", "w") as ranks:
-                ranks.write("a\n")
+            make_folder(f"{name}/{folder}", "a")
         self.inside, self.waiting, self.pipes = [Request(0, [], ("outer", 0), False)], [], {}
         line = self.line_for(self.inside[0])
         self.process = subprocess.Popen(["sh", "-c", line + "wait"], cwd=name, start_new_session=True)
@@ -165,7 +164,7 @@ class World:
         return in_order(lines)
 
     def listed_lines(self, folder):
-        status = [os.environ["PROGRAM"], "-d", f"{self.top}/{folder}", "--status"]
+        status = [NESTLOCK, "-d", f"{self.top}/{folder}", "--status"]
         lines = subprocess.run(status, capture_output=True, text=True, check=True).stdout.splitlines()
         return as_tree([re.sub(r"\S.*?\(pid \d+\) (.*) for \d+s", r"\1", line) for line in lines[1:]], "  ")
 

@@ -44,7 +44,7 @@ elif name == "close":
     become(*onward)
 elif name == "unset":
     become("env", "-u", "NESTLOCK_CHAIN", *onward)
-elif name == "user":
-    become("setpriv", "--bounding-set=-all", *onward)
+elif name == "through":
+    become(*words, *onward)
 elif name == "ask":
     become("sh", "-c", 'for _ in $(seq 20); do nestlock -t 5ms "$@" true; echo $?; done', "sh", *words)

@@ -1,44 +1,39 @@
-"""Imported by the scripts that cancel a job. Puts nestlock on the PATH, with the locks a, b and c."""
+"""For the scripts that signal a job."""
 import collections
-import contextlib
 import os
 import pty
 import signal
-import subprocess
 import time
+
+from helpers.common import read, use_folder, wait_until
 
 FORWARDED = [signal.SIGTERM, signal.SIGHUP, signal.SIGINT, signal.SIGQUIT, signal.SIGUSR1, signal.SIGUSR2]
 KEYS = {signal.SIGINT: b"\x03", signal.SIGQUIT: b"\x1c", signal.SIGTSTP: b"\x1a"}
+
+# Python that leaves a command in the wrappers' group, or puts it in the background as timeout(1) does, in
+# the foreground as a shell does, or in a new session.
+PLACES = [
+    "pass",
+    "os.setpgid(0, 0)",
+    "signal.signal(signal.SIGTTOU, signal.SIG_IGN); os.setpgid(0, 0); os.tcsetpgrp(0, os.getpid())",
+    "os.setsid()",
+]
+
 Process = collections.namedtuple("Process", "pid state parent session")
 
 
-def write(path, text):
-    with open(path, "w") as file:
-        file.write(text)
-
-
-def read(path):
-    """Returns "" for a file that isn't there, or a process that has gone."""
-    with contextlib.suppress(FileNotFoundError, ProcessLookupError), open(path, errors="replace") as file:
-        return file.read()
-    return ""
-
-
-def wait_until(is_done, pause=0.005):
-    deadline = time.monotonic() + 30
-    while not is_done():
-        assert time.monotonic() < deadline, "gave up waiting"
-        time.sleep(pause)
+def set_up(time_limit=300):
+    """Makes the folder of locks, and has jobs start with no signal ignored."""
+    use_folder()
+    for kind in FORWARDED:
+        signal.signal(kind, signal.SIG_DFL)
+    signal.alarm(time_limit)
 
 
 def processes():
     for pid in filter(str.isdigit, os.listdir("/proc")):
         if fields := read(f"/proc/{pid}/stat").rpartition(")")[2].split():
             yield Process(int(pid), fields[0], int(fields[1]), int(fields[3]))
-
-
-def is_held(lock):
-    return subprocess.run(["nestlock", "-t", "0s", lock, "true"], capture_output=True).returncode == 124
 
 
 class Job:
@@ -92,14 +87,3 @@ class Job:
         if self.terminal is not None:
             os.close(self.terminal)
         return os.waitstatus_to_exitcode(status)
-
-
-os.mkdir("bin")
-os.mkdir("locks")
-os.symlink(os.environ["PROGRAM"], "bin/nestlock")
-write("locks/ranks", "a\nb\nc\n")
-os.environ.update(PATH=f"{os.getcwd()}/bin:{os.environ['PATH']}", NESTLOCK_DIR="locks")
-os.environ.pop("NESTLOCK_CHAIN", None)
-for forwarded in FORWARDED:
-    signal.signal(forwarded, signal.SIG_DFL)
-signal.alarm(300)
