@@ -5,7 +5,8 @@
 import ./census { Census }
 import ./jobs
 import ./lock_folder
-import ./procfs { Flock, Status }
+import ./proc_locks { Flock }
+import ./processes { Status }
 import ./rules { Hold }
 import ./signatures
 
@@ -15,7 +16,7 @@ pub data Ancestry { flocks: List<Flock>, others: List<Flock> }
 
 // It leaves out what a wrapper took after it had disowned this process's branch.
 pub fn Ancestry.of(folder: Path, own: Status, ancestors: [Int], inherited: [Flock]) -> Ancestry {
-  readable = Map.of_pairs(ancestors.filter_map(pid => (pid, try procfs.flocks_of(pid))))
+  readable = Map.of_pairs(ancestors.filter_map(pid => (pid, try proc_locks.flocks_of(pid))))
   hidden = ancestors.filter(pid => not readable.has(pid))
   listed = read_table(own, hidden, inherited)
   by_owner = listed.group_by(flock => flock.owner)
@@ -45,7 +46,7 @@ fn read_table(own: Status, hidden: [Int], inherited: [Flock]) -> List<Flock> {
     not takers.has(pid) and (signatures.is_wrapper(pid) or is_caller(pid, own))
   })
 
-  procfs.all_flocks(is_thorough)
+  proc_locks.all_flocks(is_thorough)
 }
 
 // A flock keeps its taker's ID after that has exited, so some of those that are `listed` under this
@@ -71,33 +72,34 @@ pub fn Ancestry.presumed(self, folder: Path, matters: fn(Hold) -> Bool) -> List<
     files.get(flock.file) is some(hold) and matters(Hold { ..hold, mode: flock.mode })
   })
 
-  strays.retain(flock => procfs.living(flock.owner) is none)
+  strays.retain(flock => processes.living(flock.owner) is none)
   if strays.is_empty() { return [] }
 
-  seen = Census.among(files, procfs.all_pids()).holdings
+  seen = Census.among(files, processes.all_pids()).holdings
   strays.retain(flock => not seen.any(holding => holding.is_for(flock)))
   if strays.is_empty() { return [] }
 
   // A hold may just have ended along with its taker. And a caller that was becoming a wrapper has
   // had time to say so.
-  remaining = Set.of(procfs.all_flocks(is_thorough: true).map(flock => (flock.file, flock.owner)))
+  remaining =
+    Set.of(proc_locks.all_flocks(is_thorough: true).map(flock => (flock.file, flock.owner)))
   strays.retain(flock => remaining.has((flock.file, flock.owner)))
   if has_hidden_caller() { strays } else { [] }
 }
 
 fn has_hidden_caller() -> Bool {
-  own = procfs.own_status()
-  procfs.ancestors(own, []).any(pid => {
+  own = processes.own_status()
+  processes.ancestors(own, []).any(pid => {
     is_caller(pid, own)
-      and procfs.is_hidden(pid)
+      and proc_locks.is_hidden(pid)
       and not signatures.is_wrapper(pid)
-      and not procfs.is_exiting(pid)
+      and not processes.is_exiting(pid)
   })
 }
 
 // What began the session only logged its user in. But at a terminal, sudo begins one for its
 // command.
 fn is_caller(pid: Int, own: Status) -> Bool {
-  ancestor = procfs.status(pid) else return false
+  ancestor = processes.status(pid) else return false
   ancestor.session == own.session and (ancestor.pid != own.session or ancestor.name == "sudo")
 }

@@ -3,8 +3,10 @@
 // It asks the kernel alone, and tries no lock. /proc/locks has every user's holds, but in a
 // container it leaves out those whose wrappers are gone. The processes' descriptors show those.
 import tasks
+import ./file_id { FileId }
 import ./lock_folder
-import ./procfs { FileId, Flock }
+import ./proc_locks { Flock }
+import ./processes
 import ./rules { Hold }
 
 // `holders` leaves out the processes that are hidden.
@@ -16,13 +18,13 @@ pub data Census { holdings: List<Holding>, hidden: Set<Int> }
 // `unlikely` processes are only looked at if the table says that they took a hold.
 pub fn Census.of(files: Map<FileId, Hold>, unlikely: Set<Int>, is_thorough: Bool) -> Census {
   var tally = Tally.new(files)
-  for pid in procfs.all_pids() {
+  for pid in processes.all_pids() {
     if not unlikely.has(pid) { tally.look_at(pid) }
   }
 
   // Reading the table briefly pauses every flock on the machine, so it isn't done for nothing.
   if not tally.has_all() {
-    for flock in procfs.all_flocks(is_thorough) {
+    for flock in proc_locks.all_flocks(is_thorough) {
       // The hold may have begun since its owner was looked at.
       if files.has(flock.file) and not tally.has(flock) { tally.look_at(flock.owner) }
       tally.add(flock, none)
@@ -72,7 +74,7 @@ fn Tally.new(files: Map<FileId, Hold>) -> Tally {
 fn Tally.look_at(edit self, pid: Int) {
   // A waiting request has its place in line to renew meanwhile.
   _ = tasks.yield_now()
-  flocks = procfs.flocks_ending_in(pid, @suffix) else {
+  flocks = proc_locks.flocks_ending_in(pid, @suffix) else {
     @hidden.add(pid)
     return
   }

@@ -3,7 +3,7 @@
 // It's passed down in a variable, which anyone can copy or edit. So it supplies the names in a
 // message, and can get a request refused, but never counts as holding anything.
 import json { Json }
-import ./procfs { FileId }
+import ./file_id { FileId }
 import ./rules { Hold, Mode }
 import ./script { Script }
 

@@ -9,8 +9,8 @@ import system
 import tasks
 import unix
 import ./exit_codes
-import ./procfs
 import ./relay
+import ./signal_masks
 import ./witness { Witness }
 
 // As much of a file as Linux itself reads to tell its format.
@@ -70,7 +70,7 @@ fn run_to_end(command_line: CommandLine, variables: [exec.EnvVar], on_start: fn(
 // A Ctrl-C that came as the command was starting would have killed it, had there been no wrapper.
 // So it stops the script, even if the command has managed to exit.
 fn unless_interrupted(ending: Ending, early: Set<unix.SignalKind>) -> Ending {
-  if early.has(:int) and not procfs.is_ignored(:int) {
+  if early.has(:int) and not signal_masks.is_ignored(:int) {
     :killed(unix.SignalKind.int.number)
   } else {
     ending

@@ -6,7 +6,7 @@
 part proofs/deadlock
 
 import json { Json }
-import ./procfs { FileId }
+import ./file_id { FileId }
 import ./rules { Hold }
 
 // A hold, and the folder of locks that it's in.

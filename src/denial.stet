@@ -1,7 +1,7 @@
 // The ways in which a request is turned down.
 import ./deadlock { Waiter }
 import ./exit_codes
-import ./procfs { FileId }
+import ./file_id { FileId }
 import ./ranking { Ranking }
 import ./rules { Refused }
 

@@ -5,9 +5,10 @@
 import unix
 import ./census { Holding }
 import ./chain { Link }
+import ./file_id { FileId }
 import ./inheritance
 import ./listing { Entry, Kin, State }
-import ./procfs { FileId, Living }
+import ./processes { Living }
 import ./records { Found }
 import ./script { Script }
 
@@ -54,7 +55,7 @@ fn Search.recorded_entry(edit self, holding: Holding, owner: Living?, found: Fou
 
 fn Search.owner(self, holding: Holding) -> Living? {
   pid = holding.flock.owner
-  if holding.holders.has(pid) or @hidden.has(pid) { procfs.living(pid) } else { none }
+  if holding.holders.has(pid) or @hidden.has(pid) { processes.living(pid) } else { none }
 }
 
 // Returns what the hold's wrapper said of it in the variable. In a container, Linux gives 0 for a
@@ -93,7 +94,7 @@ fn left_to(heirs: [Living]) -> State { :left_to(heirs.filter_map(heir => named(h
 // A wrapper starts nothing after its command but its witness, which is a fork.
 fn Search.youngest_child(edit self, wrapper: Int) -> Living? {
   if @everyone is none {
-    @everyone = procfs.all_pids().filter_map(pid => procfs.living(pid))
+    @everyone = processes.all_pids().filter_map(pid => processes.living(pid))
   }
 
   children = (try @everyone).filter(process => process.parent == wrapper and not process.is_fork)
@@ -116,7 +117,7 @@ fn runs(process: Living, program: Text?) -> Bool {
 fn Search.heirs(self, holding: Holding) -> List<Living> {
   var heirs = List<Living>()
   for pid in holding.holders {
-    process = procfs.living(pid) else continue
+    process = processes.living(pid) else continue
     if holding.holders.has(process.parent) { continue }
     top = @past_wrappers(process, holding)
     if not holding.holders.has(top.parent) { heirs.push_unique(top) }
@@ -132,21 +133,23 @@ fn Search.past_wrappers(self, process: Living, holding: Holding) -> Living {
   var top = process
   for link in reverse links[first..] {
     if link.wrapper == top.parent and @hidden.has(link.wrapper) {
-      top = procfs.living(link.wrapper) else break
+      top = processes.living(link.wrapper) else break
     }
   }
 
   top
 }
 
-fn ancestors(pid: Int) -> List<Int> { procfs.ancestors(procfs.status(pid) else return [], []) }
+fn ancestors(pid: Int) -> List<Int> {
+  processes.ancestors(processes.status(pid) else return [], [])
+}
 
 fn as_command(pid: Int, program: Text?) -> Script? {
   program.map(name => Script { name, pid }) else named(pid)
 }
 
 fn named(pid: Int) -> Script? {
-  words = procfs.command_line(pid)
+  words = processes.command_line(pid)
   if words.is_empty() { none } else { Script { name: script.name_of(words), pid } }
 }
 

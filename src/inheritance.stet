@@ -6,8 +6,11 @@ import ./ancestry { Ancestry }
 import ./chain { Callers, Chain, Link }
 import ./deadlock { PlacedHold, Waiter }
 import ./denial { Denial, Reason }
+import ./file_id { FileId }
 import ./lock_folder { OwnedHold }
-import ./procfs { FileId, Flock }
+import ./proc_locks { Flock }
+import ./processes
+import ./reach { is_out_of_reach }
 import ./records { Asker }
 import ./rules { Hold, Mode }
 import ./script { Script }
@@ -27,7 +30,7 @@ pub fn discover(folder: Path, told: [Link]) -> Inheritance {
   // What's held is exactly what this process's own descriptors carry. Nothing that an ancestor has,
   // or that the variable says, is among it.
   claim if succeeds {
-    any procfs.own_locked_descriptors returned descriptors {
+    any proc_locks.own_locked_descriptors returned descriptors {
       any lock_folder.holds_among(locks, flocks) returned proven {
         locks == folder
           and flocks == descriptors.map(descriptor => descriptor.flock)
@@ -52,15 +55,15 @@ pub fn discover(folder: Path, told: [Link]) -> Inheritance {
   }
 
   folder_id = lock_folder.identity(folder)
-  own = procfs.own_status()
-  flocks = procfs.own_locked_descriptors().map(descriptor => descriptor.flock)
+  own = processes.own_status()
+  flocks = proc_locks.own_locked_descriptors().map(descriptor => descriptor.flock)
   inherited = lock_folder.holds_among(folder, flocks)
 
   var links: List<Link> = told
 
   // A wrapper in the chain has already looked at the processes above it.
   wrappers = links.filter(link => link.folder == folder_id).map(link => link.wrapper)
-  ancestors = procfs.ancestors(own, wrappers)
+  ancestors = processes.ancestors(own, wrappers)
 
   // An ancestor's hold joins the chain even if neither the variable nor its descriptor got here, as
   // under sudo. The request is then refused, where it might otherwise wait for that ancestor.
@@ -104,18 +107,18 @@ pub fn links_in_variable() -> List<Link>? {
 
 // Returns no links if another process's variable is damaged, or can't be read.
 pub fn links_given_to(pid: Int) -> List<Link> {
-  json.try_decode<List<Link>>(procfs.variable(pid, "NESTLOCK_CHAIN") else return []) else []
+  json.try_decode<List<Link>>(processes.variable(pid, "NESTLOCK_CHAIN") else return []) else []
 }
 
 // For a hold that the variable doesn't mention, as after `env -i` or beneath flock(1).
 fn rebuilt_link(folder: FileId, owned: OwnedHold) -> Link {
   claim if succeeds { result.folder == folder and result.hold == owned.hold }
 
-  caller = Script.of_process(procfs.status(owned.owner)?.parent else owned.owner)
+  caller = Script.of_process(processes.status(owned.owner)?.parent else owned.owner)
   Link { folder, hold: owned.hold, callers: [caller], wrapper: owned.owner, program: none }
 }
 
-fn callers(own: procfs.Status, ancestors: [Int], links: [Link]) -> Callers {
+fn callers(own: processes.Status, ancestors: [Int], links: [Link]) -> Callers {
   for depth, pid in ancestors {
     previous = links.last_where(link => link.wrapper == pid) else continue
     if depth > 0 {
@@ -148,7 +151,7 @@ pub fn as_waiter(folder: Path, wanted: Hold, chain_lines: [Text]) -> Waiter {
       held.append(placed_holds(other, id, flocks))
       other_folders.push(name)
     } catch e {
-      if not procfs.is_out_of_reach(e) { fail e }
+      if not is_out_of_reach(e) { fail e }
     }
   }
 
@@ -158,9 +161,9 @@ pub fn as_waiter(folder: Path, wanted: Hold, chain_lines: [Text]) -> Waiter {
 // Returns the flocks that this process's callers have now, whether or not they passed them down,
 // and those in this folder that they're presumed to have.
 pub fn callers_flocks(folder: Path) -> List<Flock> {
-  own = procfs.own_status()
-  inherited = procfs.own_locked_descriptors().map(descriptor => descriptor.flock)
-  above = Ancestry.of(folder, own, procfs.ancestors(own, []), inherited)
+  own = processes.own_status()
+  inherited = proc_locks.own_locked_descriptors().map(descriptor => descriptor.flock)
+  above = Ancestry.of(folder, own, processes.ancestors(own, []), inherited)
   inherited + above.flocks + above.presumed(folder, _ => true)
 }
 

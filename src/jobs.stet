@@ -6,16 +6,16 @@
 import error
 import ./descriptors { Descriptors, Offset }
 import ./own_children { OwnChildren }
-import ./procfs
+import ./processes
 
 // Marks the children that this process has so far, until it exits.
 pub fn disown_all() {
   if not OwnChildren.exist() { return }
 
-  own = procfs.own_status()
-  for job in procfs.children(own) {
+  own = processes.own_status()
+  for job in processes.children(own) {
     is_marked = Descriptors.mark_file("/proc/{job}/stat", Offset(own.pid))
-    if not is_marked and procfs.living(job) is not none {
+    if not is_marked and processes.living(job) is not none {
       fail error.other("process {job} can't be marked as outside the hold")
     }
   }
@@ -23,5 +23,5 @@ pub fn disown_all() {
 
 // Ask only after seeing the parent's hold. A wrapper has its marks from before that until it exits.
 pub fn is_disowned(child: Int, parent: Int) -> Bool {
-  Descriptors.is_marked("/proc/{child}/stat", Offset(parent)) or procfs.is_exiting(parent)
+  Descriptors.is_marked("/proc/{child}/stat", Offset(parent)) or processes.is_exiting(parent)
 }

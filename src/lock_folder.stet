@@ -7,7 +7,8 @@ import io
 import sha256
 import system
 import ./descriptors { Descriptors }
-import ./procfs { FileId, Flock }
+import ./file_id { FileId }
+import ./proc_locks { Flock }
 import ./ranking { Ranking }
 import ./rules { Hold, Mode }
 import ./sharing
@@ -255,7 +256,7 @@ pub fn time_left(timeout: Duration, started: MonotonicTime) -> Duration {
 fn pass_down(file: io.File) {
   claim if succeeds { Descriptors.copy_for_children returned _ }
   claim before Descriptors.copy_for_children(number, _) {
-    any procfs.own_locked_descriptors returned descriptors {
+    any proc_locks.own_locked_descriptors returned descriptors {
       any file_details.metadata_of<io.File>(asked) returned found {
         identical(asked, file) and any each in descriptors {
           each.number == number and each.flock.file == FileId.of(found)
@@ -268,7 +269,7 @@ fn pass_down(file: io.File) {
   if Exec.from_file(file.handle, 0) is :failed(reason) { fail file.error(reason) }
 
   id = FileId.of(file_details.metadata_of(file))
-  descriptor = procfs.own_locked_descriptors().first_where(each => each.flock.file == id)
+  descriptor = proc_locks.own_locked_descriptors().first_where(each => each.flock.file == id)
     else fail error.other(
       "{file.name}: the kernel doesn't show its lock, so children couldn't verify it"
     )

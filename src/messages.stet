@@ -1,7 +1,7 @@
 // The words in which a request is turned down.
 import ./deadlock { Waiter }
 import ./denial { Denial, Reason }
-import ./procfs { FileId }
+import ./file_id { FileId }
 import ./ranking { Ranking }
 import ./rules { Refusal }
 

@@ -10,8 +10,9 @@ import json
 import system
 import unix { FileInfo }
 import ./deadlock { Waiter }
+import ./file_id { FileId }
 import ./lock_folder
-import ./procfs { FileId }
+import ./reach { is_out_of_reach }
 import ./sharing
 
 // Anything on a board that has another kind of name is someone else's.
@@ -87,7 +88,7 @@ fn add_boards(edit boards: List<Board>, edit tried: Set<Text>, folders: [Text]) 
 
     // A folder has no board until something has waited in it.
     opened = io.Folder.open_to_read("{system.any_path(folder)}/waiting") catch e {
-      if procfs.is_out_of_reach(e) { continue }
+      if is_out_of_reach(e) { continue }
       fail e
     }
 
@@ -133,9 +134,7 @@ fn read_new(boards: [Board], edit waiters: Map<Name, Waiter>) -> Bool {
   waiters.size > known
 }
 
-fn Board.may_skip(self, failure: io.Error) -> Bool {
-  not @is_own and procfs.is_out_of_reach(failure)
-}
+fn Board.may_skip(self, failure: io.Error) -> Bool { not @is_own and is_out_of_reach(failure) }
 
 // Returns none if the notice's writer was killed, and then removes it from the request's own board.
 fn Board.read(self, name: Name) -> Waiter? {

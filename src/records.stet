@@ -10,7 +10,7 @@ import unix
 import ./descriptors { Descriptors, Mark }
 import ./listing { Entry, Kin, State }
 import ./lock_folder
-import ./procfs { pid_limit }
+import ./processes { pid_limit }
 import ./rules { Hold, Mode }
 import ./script { Script }
 import ./sharing
@@ -34,7 +34,7 @@ pub data Command { pid: Int, started: Int? }
 pub Command is Json
 
 pub fn Command.is_running(self) -> Bool {
-  procfs.living(@pid) is some(process) and process.started == @started
+  processes.living(@pid) is some(process) and process.started == @started
 }
 
 // `places` are in line: an exclusive waiter's own, or those that a shared one found ahead of it.
@@ -218,8 +218,8 @@ pub fn note_command(posted: [Posted], pid: Int) {
 
   {
     // The ID is no use if /proc belongs to another PID namespace.
-    if procfs.own_status().pid == Process.pid() {
-      line = json.encode(Command { pid, started: procfs.living(pid)?.started })
+    if processes.own_status().pid == Process.pid() {
+      line = json.encode(Command { pid, started: processes.living(pid)?.started })
       for own in posted {
         if own.file is some(file) {
           file.add(line) catch _ {}

@@ -1,12 +1,12 @@
 // How a process is named in a chain of scripts.
 import json { Json }
-import ./procfs
+import ./processes
 
 pub data Script { name: Text, pid: Int }
 pub Script is Json
 
 pub fn Script.of_process(pid: Int) -> Script {
-  Script { name: name_of(procfs.command_line(pid)), pid }
+  Script { name: name_of(processes.command_line(pid)), pid }
 }
 
 pub fn Script.label(self) -> Text { "{@name} (pid {@pid})" }

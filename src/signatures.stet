@@ -4,7 +4,9 @@
 // A wrapper marks its own /proc/PID/stat, to say that it is one and which files it has locked.
 // Those marks end with it. It also signs each hold with its ID, and that lasts as long as the hold.
 import ./descriptors { Descriptors, Offset }
-import ./procfs { FileId, Flock, pid_limit }
+import ./file_id { FileId }
+import ./proc_locks { Flock }
+import ./processes { pid_limit }
 
 // jobs.stet marks the same file, but at a process ID, which is above this and below any file's
 // mark.

@@ -1,11 +1,13 @@
 // Finds out who has each lock and who waits, for the listing and for a request's reports.
 import ./census { Census, Holding }
 import ./descriptors { Descriptors }
+import ./file_id { FileId }
 import ./holders { Search }
 import ./inheritance
 import ./listing { Entry }
 import ./lock_folder
-import ./procfs { FileId }
+import ./proc_locks
+import ./processes
 import ./queue
 import ./records { Found, Shelf }
 import ./rules { Hold }
@@ -65,8 +67,8 @@ fn keeping_out(folder: Path, wanted: Hold) -> List<Entry> {
 
 fn of_strangers(folder: Path, take seen: Census, wanted: Hold) -> Census {
   // The callers' own holds take a while to read, and are seldom on this file.
-  own = procfs.own_status()
-  above = Set.of(procfs.ancestors(own, []))
+  own = processes.own_status()
+  above = Set.of(processes.ancestors(own, []))
   may_be_callers =
     seen.holdings.any(holding => above.has(holding.flock.owner) or above.has_any(holding.holders))
   seen.keeping_out(wanted, if may_be_callers { inheritance.callers_flocks(folder) } else { [] })
@@ -127,7 +129,7 @@ fn holds(folder: Path, seen: Census, is_thorough: Bool) -> List<Entry> {
   if doubtful.is_empty() { return entries }
 
   // A hold that nobody was found to have has most likely just ended.
-  remaining = procfs.all_flocks(is_thorough)
+  remaining = proc_locks.all_flocks(is_thorough)
   doubtful.retain(((holding, _)) => remaining.any(flock => holding.is_for(flock)))
   entries + doubtful.map(((_, entry)) => entry)
 }
