@@ -6,7 +6,7 @@ import ./census { Census }
 import ./jobs
 import ./lock_folder
 import ./proc_locks { Flock }
-import ./processes { Status }
+import ./processes { Stat }
 import ./rules { Hold }
 import ./signatures
 
@@ -15,7 +15,7 @@ import ./signatures
 pub data Ancestry { flocks: List<Flock>, others: List<Flock> }
 
 // It leaves out what a wrapper took after it had disowned this process's branch.
-pub fn Ancestry.of(folder: Path, own: Status, ancestors: [Int], inherited: [Flock]) -> Ancestry {
+pub fn Ancestry.of(folder: Path, own: Stat, ancestors: [Int], inherited: [Flock]) -> Ancestry {
   readable = Map.of_pairs(ancestors.filter_map(pid => (pid, try proc_locks.flocks_of(pid))))
   hidden = ancestors.filter(pid => not readable.has(pid))
   listed = read_table(own, hidden, inherited)
@@ -38,7 +38,7 @@ pub fn Ancestry.of(folder: Path, own: Status, ancestors: [Int], inherited: [Floc
 
 // Being thorough doubles the time that a crowd takes. So it's kept for where a hold is likely to
 // have been withheld, which isn't by init, or by a wrapper that has passed its own down.
-fn read_table(own: Status, hidden: [Int], inherited: [Flock]) -> List<Flock> {
+fn read_table(own: Stat, hidden: [Int], inherited: [Flock]) -> List<Flock> {
   if hidden.is_empty() { return [] }
 
   takers = Set.of(inherited.map(flock => flock.owner))
@@ -88,7 +88,7 @@ pub fn Ancestry.presumed(self, folder: Path, matters: fn(Hold) -> Bool) -> List<
 }
 
 fn has_hidden_caller() -> Bool {
-  own = processes.own_status()
+  own = processes.own_stat()
   processes.ancestors(own, []).any(pid => {
     is_caller(pid, own)
       and proc_locks.is_hidden(pid)
@@ -99,7 +99,7 @@ fn has_hidden_caller() -> Bool {
 
 // What began the session only logged its user in. But at a terminal, sudo begins one for its
 // command.
-fn is_caller(pid: Int, own: Status) -> Bool {
-  ancestor = processes.status(pid) else return false
+fn is_caller(pid: Int, own: Stat) -> Bool {
+  ancestor = processes.stat(pid) else return false
   ancestor.session == own.session and (ancestor.pid != own.session or ancestor.name == "sudo")
 }

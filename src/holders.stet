@@ -8,12 +8,12 @@ import ./chain { Link }
 import ./file_id { FileId }
 import ./inheritance
 import ./listing { Entry, Kin, State }
-import ./processes { Living }
+import ./processes { Stat }
 import ./records { Found }
 import ./script { Script }
 
 // `everyone` has all the processes, once a wrapper's command has had to be looked for among them.
-pub data Search { folder: FileId, hidden: Set<Int>, everyone: List<Living>? = none }
+pub data Search { folder: FileId, hidden: Set<Int>, everyone: List<Stat>? = none }
 
 pub fn Search.entry(edit self, holding: Holding, found: Found?) -> Entry {
   owner = @owner(holding)
@@ -39,7 +39,7 @@ pub fn Search.entry(edit self, holding: Holding, found: Found?) -> Entry {
   }
 }
 
-fn Search.recorded_entry(edit self, holding: Holding, owner: Living?, found: Found) -> Entry {
+fn Search.recorded_entry(edit self, holding: Holding, owner: Stat?, found: Found) -> Entry {
   program = found.record.asker.program
   state: State = match found.command {
     some(command) if command.is_running() => :running(Script { name: program, pid: command.pid })
@@ -53,7 +53,7 @@ fn Search.recorded_entry(edit self, holding: Holding, owner: Living?, found: Fou
   found.record.entry(holding.hold, state, holding.holders)
 }
 
-fn Search.owner(self, holding: Holding) -> Living? {
+fn Search.owner(self, holding: Holding) -> Stat? {
   pid = holding.flock.owner
   if holding.holders.has(pid) or @hidden.has(pid) { processes.living(pid) } else { none }
 }
@@ -75,7 +75,7 @@ fn Search.is_of(self, link: Link, holding: Holding) -> Bool {
 }
 
 // Works out what no record says. `program` is what a wrapper is known to have been given to run.
-fn Search.state(edit self, holding: Holding, owner: Living?, program: Text?) -> State {
+fn Search.state(edit self, holding: Holding, owner: Stat?, program: Text?) -> State {
   if owner is some(process) {
     // Any other program took the lock for itself.
     is_wrapper = program is not none or is_named_as_wrapper(process.pid)
@@ -89,16 +89,16 @@ fn Search.state(edit self, holding: Holding, owner: Living?, program: Text?) -> 
   :running(as_command(heir.pid, program))
 }
 
-fn left_to(heirs: [Living]) -> State { :left_to(heirs.filter_map(heir => named(heir.pid))) }
+fn left_to(heirs: [Stat]) -> State { :left_to(heirs.filter_map(heir => named(heir.pid))) }
 
 // A wrapper starts nothing after its command but its witness, which is a fork.
-fn Search.youngest_child(edit self, wrapper: Int) -> Living? {
+fn Search.youngest_child(edit self, wrapper: Int) -> Stat? {
   if @everyone is none {
     @everyone = processes.all_pids().filter_map(pid => processes.living(pid))
   }
 
   children = (try @everyone).filter(process => process.parent == wrapper and not process.is_fork)
-  children.max_by(child => (child.started, child.pid))
+  children.max_by(child => (child.started else panic("a living process has a start"), child.pid))
 }
 
 fn is_named_as_wrapper(pid: Int) -> Bool {
@@ -106,7 +106,7 @@ fn is_named_as_wrapper(pid: Int) -> Bool {
   name is "nestlock" | "flock" or (Process.program_name() is :ok(own) and base_name(own) == name)
 }
 
-fn runs(process: Living, program: Text?) -> Bool {
+fn runs(process: Stat, program: Text?) -> Bool {
   not process.is_fork
     and program is some(name)
     and named(process.pid) is some(found)
@@ -114,8 +114,8 @@ fn runs(process: Living, program: Text?) -> Bool {
 }
 
 // Returns the processes that have the hold, and whose parents don't.
-fn Search.heirs(self, holding: Holding) -> List<Living> {
-  var heirs = List<Living>()
+fn Search.heirs(self, holding: Holding) -> List<Stat> {
+  var heirs = List<Stat>()
   for pid in holding.holders {
     process = processes.living(pid) else continue
     if holding.holders.has(process.parent) { continue }
@@ -127,7 +127,7 @@ fn Search.heirs(self, holding: Holding) -> List<Living> {
 }
 
 // A wrapper's descriptors are hidden, but it has the hold if it comes no earlier in the chain.
-fn Search.past_wrappers(self, process: Living, holding: Holding) -> Living {
+fn Search.past_wrappers(self, process: Stat, holding: Holding) -> Stat {
   links = inheritance.links_given_to(process.pid)
   first = links.find_last_where(link => @is_of(link, holding)) else return process
   var top = process
@@ -140,9 +140,7 @@ fn Search.past_wrappers(self, process: Living, holding: Holding) -> Living {
   top
 }
 
-fn ancestors(pid: Int) -> List<Int> {
-  processes.ancestors(processes.status(pid) else return [], [])
-}
+fn ancestors(pid: Int) -> List<Int> { processes.ancestors(processes.stat(pid) else return [], []) }
 
 fn as_command(pid: Int, program: Text?) -> Script? {
   program.map(name => Script { name, pid }) else named(pid)

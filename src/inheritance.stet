@@ -55,7 +55,7 @@ pub fn discover(folder: Path, told: [Link]) -> Inheritance {
   }
 
   folder_id = lock_folder.identity(folder)
-  own = processes.own_status()
+  own = processes.own_stat()
   flocks = proc_locks.own_locked_descriptors().map(descriptor => descriptor.flock)
   inherited = lock_folder.holds_among(folder, flocks)
 
@@ -114,11 +114,11 @@ pub fn links_given_to(pid: Int) -> List<Link> {
 fn rebuilt_link(folder: FileId, owned: OwnedHold) -> Link {
   claim if succeeds { result.folder == folder and result.hold == owned.hold }
 
-  caller = Script.of_process(processes.status(owned.owner)?.parent else owned.owner)
+  caller = Script.of_process(processes.stat(owned.owner)?.parent else owned.owner)
   Link { folder, hold: owned.hold, callers: [caller], wrapper: owned.owner, program: none }
 }
 
-fn callers(own: processes.Status, ancestors: [Int], links: [Link]) -> Callers {
+fn callers(own: processes.Stat, ancestors: [Int], links: [Link]) -> Callers {
   for depth, pid in ancestors {
     previous = links.last_where(link => link.wrapper == pid) else continue
     if depth > 0 {
@@ -161,7 +161,7 @@ pub fn as_waiter(folder: Path, wanted: Hold, chain_lines: [Text]) -> Waiter {
 // Returns the flocks that this process's callers have now, whether or not they passed them down,
 // and those in this folder that they're presumed to have.
 pub fn callers_flocks(folder: Path) -> List<Flock> {
-  own = processes.own_status()
+  own = processes.own_stat()
   inherited = proc_locks.own_locked_descriptors().map(descriptor => descriptor.flock)
   above = Ancestry.of(folder, own, processes.ancestors(own, []), inherited)
   inherited + above.flocks + above.presumed(folder, _ => true)

@@ -12,7 +12,7 @@ import ./processes
 pub fn disown_all() {
   if not OwnChildren.exist() { return }
 
-  own = processes.own_status()
+  own = processes.own_stat()
   for job in processes.children(own) {
     is_marked = Descriptors.mark_file("/proc/{job}/stat", Offset(own.pid))
     if not is_marked and processes.living(job) is not none {

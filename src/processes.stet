@@ -5,71 +5,73 @@ import io
 // Linux's process IDs are all below this.
 pub const pid_limit = 1 << 22
 
-// `parent` is 0 at the top of the tree, or of a container. `session` is its leader's ID.
-pub data Status { pid: Int, name: Text, parent: Int, session: Int }
+const nanos_per_tick = 10_000_000
 
-// Process IDs come from /proc throughout, since it may belong to another PID namespace.
-pub fn own_status() -> Status {
-  parse_status(io.read("/proc/self/stat"))
-    else fail error.other("/proc/self/stat isn't as Linux writes it")
+// Two of the flags in a stat line.
+const exiting = 0x4
+const forked_without_exec = 0x40
+
+// What a process's /proc/PID/stat says.
+pub data Stat {
+  pid: Int,
+  name: Text,
+  parent: Int,    // It's 0 at the top of the tree, or of a container.
+  session: Int,   // This is its leader's ID.
+  started: Int?,  // In nanoseconds since boot. Another time namespace can put it out of range.
+  is_fork: Bool,  // It hasn't run a program of its own, as a subshell hasn't.
+  is_exiting: Bool,
+  is_zombie: Bool,
 }
 
-// Returns none if the process has exited, or is hidden from this user.
-pub fn status(pid: Int) -> Status? { parse_status(try read_if_visible(pid, "stat")) }
-
 // The second field is the program's name in parentheses, and may contain anything.
-fn parse_status(stat: [u8]) -> Status? {
-  (head, some(fields)) = stat.cut_last(')') else return none
+fn parse_stat(line: [u8]) -> Stat? {
+  (head, some(rest)) = line.cut_last(')') else return none
   (pid, some(name)) = head.cut_bytes(" (") else return none
-  [_, parent, _, session, ..] = fields.words().list() else return none
-  Status {
+  fields = rest.words().list()
+  [state, parent, _, session, _, _, flag_digits, ..] = fields else return none
+  flags = try flag_digits.to_int()
+  start_tick = try (try fields.get(19)).to_int()
+  Stat {
     pid: try pid.to_int(),
     name: name.utf8_lossy(),
     parent: try parent.to_int(),
     session: try session.to_int(),
+    started: start_tick.checked_mul(nanos_per_tick),
+    is_fork: (flags & forked_without_exec) != 0,
+    is_exiting: (flags & exiting) != 0,
+    is_zombie: state == "Z" or state == "X",
   }
 }
 
-// `started` is in nanoseconds since boot. A fork is a process that hasn't run a program of its own,
-// as a subshell hasn't.
-pub data Living { pid: Int, parent: Int, started: Int, is_fork: Bool }
-
-// Returns none if the process has exited, even if it's still a zombie, or is hidden from this user.
-pub fn living(pid: Int) -> Living? { parse_living(try read_if_visible(pid, "stat")) }
-
-const nanos_per_tick = 10_000_000
-const exiting = 0x4
-const forked_without_exec = 0x40
-
-fn parse_living(stat: [u8]) -> Living? {
-  found = try parse_status(stat)
-  fields = (try stat.cut_last(')').1).words().list()
-  if fields[0] == "Z" or fields[0] == "X" { return none }
-  Living {
-    pid: found.pid,
-    parent: found.parent,
-    started: try (try (try fields.get(19)).to_int()).checked_mul(nanos_per_tick),
-    is_fork: ((try parse_flags(stat)) & forked_without_exec) != 0,
-  }
+// Process IDs come from /proc throughout, since it may belong to another PID namespace.
+pub fn own_stat() -> Stat {
+  parse_stat(io.read("/proc/self/stat"))
+    else fail error.other("/proc/self/stat isn't as Linux writes it")
 }
+
+// Returns none if the process is gone, or is hidden from this user.
+pub fn stat(pid: Int) -> Stat? { parse_stat(try read_if_visible(pid, "stat")) }
+
+// Returns none for a zombie too, and for a process whose start can't tell it from a later one.
+pub fn living(pid: Int) -> Stat? {
+  process = try stat(pid)
+  if process.is_living() { process } else { none }
+}
+
+fn Stat.is_living(self) -> Bool { not @is_zombie and @started is not none }
 
 // Whether the process has exited, or has begun to. It says so before it closes its descriptors.
-pub fn is_exiting(pid: Int) -> Bool {
-  stat = read_if_visible(pid, "stat") else return not io.exists("/proc/{pid}")
-  parse_flags(stat) is some(flags) and (flags & exiting) != 0
-}
-
-fn parse_flags(stat: [u8]) -> Int? { (try (try stat.cut_last(')').1).words().get(6)).to_int() }
+pub fn is_exiting(pid: Int) -> Bool { stat(pid)?.is_exiting else (not io.exists("/proc/{pid}")) }
 
 // Returns the IDs of the processes above this one, nearest first, as far as the first of `stops`.
-pub fn ancestors(own: Status, stops: [Int]) -> List<Int> {
+pub fn ancestors(own: Stat, stops: [Int]) -> List<Int> {
   var pids = List<Int>(), pid = own.parent
 
   // An ID that's reused during the walk could lead back to one that has been seen.
   while pid != 0 and not pids.has(pid) {
     pids.push(pid)
     if stops.has(pid) { break }
-    pid = status(pid)?.parent else break
+    pid = stat(pid)?.parent else break
   }
 
   pids
@@ -77,9 +79,7 @@ pub fn ancestors(own: Status, stops: [Int]) -> List<Int> {
 
 pub fn all_pids() -> List<Int> { io.list_names("/proc").filter_map(name => name.to_int()) }
 
-pub fn children(own: Status) -> List<Int> {
-  all_pids().filter(pid => status(pid)?.parent == own.pid)
-}
+pub fn children(own: Stat) -> List<Int> { all_pids().filter(pid => stat(pid)?.parent == own.pid) }
 
 // Returns no words if the process has exited, or is hidden from this user.
 pub fn command_line(pid: Int) -> List<Text> {

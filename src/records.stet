@@ -218,7 +218,7 @@ pub fn note_command(posted: [Posted], pid: Int) {
 
   {
     // The ID is no use if /proc belongs to another PID namespace.
-    if processes.own_status().pid == Process.pid() {
+    if processes.own_stat().pid == Process.pid() {
       line = json.encode(Command { pid, started: processes.living(pid)?.started })
       for own in posted {
         if own.file is some(file) {

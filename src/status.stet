@@ -67,7 +67,7 @@ fn keeping_out(folder: Path, wanted: Hold) -> List<Entry> {
 
 fn of_strangers(folder: Path, take seen: Census, wanted: Hold) -> Census {
   // The callers' own holds take a while to read, and are seldom on this file.
-  own = processes.own_status()
+  own = processes.own_stat()
   above = Set.of(processes.ancestors(own, []))
   may_be_callers =
     seen.holdings.any(holding => above.has(holding.flock.owner) or above.has_any(holding.holders))
