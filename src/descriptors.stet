@@ -2,13 +2,7 @@
 // 3, which scripts redirect freely, or close the inherited descriptors below it, such as those of
 // make's jobserver. Nor can std ask about a lock without trying to take it.
 import glue
-
-// A mark is a shared fcntl lock on the one byte at this offset. Like an flock, it lasts until the
-// last copy of its descriptor is closed. But it keeps no flock out, and no other mark.
-pub type Offset = Int where it >= 0
-
-// Where a record's mark may be.
-pub type Mark = Int where 0 <= it < 1 << 62
+import ./marks { Mark }
 
 pub port Descriptors {
   // Copies a descriptor to the first free number from `lowest` on. Children inherit the copy.
@@ -19,20 +13,20 @@ pub port Descriptors {
   ending_in(pid: Int, suffix: Str) readonly -> List<i32>?
 
   // Marks the latest copy.
-  mark_copy(mark: Offset) -> Bool
+  mark_copy(mark: Mark) -> Bool
 
   // The copies are this process's holds. The latest is closed first.
   close_copies()
 
   // The mark lasts until it's taken off, or this process exits. Children don't inherit it.
-  mark_folder(path: [u8], mark: Offset) -> Bool
+  mark_folder(path: [u8], mark: Mark) -> Bool
   unmark_folder()
 
   // These marks last until this process exits. Children don't inherit them. The second goes on
   // /proc/self/stat, and any number of those take one descriptor.
-  mark_file(path: [u8], mark: Offset) -> Bool
-  mark_process(mark: Offset) -> Bool
+  mark_file(path: [u8], mark: Mark) -> Bool
+  mark_process(mark: Mark) -> Bool
 
   // It's false too if the path can't be read.
-  is_marked(path: [u8], mark: Offset) readonly -> Bool
+  is_marked(path: [u8], mark: Mark) readonly -> Bool
 }

@@ -1,10 +1,10 @@
 // Tells a wrapper's command apart from the jobs that its script started before becoming it.
 //
 // After `job & exec nestlock ...`, the wrapper is the job's parent. But it never waits for the job,
-// which is outside its hold. It shows that by a mark on the job's /proc/PID/stat, at its own ID,
-// which any user can ask the kernel about.
+// which is outside its hold. It shows that by a mark on the job's /proc/PID/stat.
 import error
-import ./descriptors { Descriptors, Offset }
+import ./descriptors { Descriptors }
+import ./marks
 import ./own_children { OwnChildren }
 import ./processes
 
@@ -14,7 +14,7 @@ pub fn disown_all() {
 
   own = processes.own_stat()
   for job in processes.children(own) {
-    is_marked = Descriptors.mark_file("/proc/{job}/stat", Offset(own.pid))
+    is_marked = Descriptors.mark_file("/proc/{job}/stat", marks.disowned_by(own.pid))
     if not is_marked and processes.living(job) is not none {
       fail error.other("process {job} can't be marked as outside the hold")
     }
@@ -23,5 +23,6 @@ pub fn disown_all() {
 
 // Ask only after seeing the parent's hold. A wrapper has its marks from before that until it exits.
 pub fn is_disowned(child: Int, parent: Int) -> Bool {
-  Descriptors.is_marked("/proc/{child}/stat", Offset(parent)) or processes.is_exiting(parent)
+  Descriptors.is_marked("/proc/{child}/stat", marks.disowned_by(parent))
+    or processes.is_exiting(parent)
 }

@@ -2,8 +2,9 @@
 import file_details
 import io
 import system
-import ./descriptors { Descriptors, Mark }
+import ./descriptors { Descriptors }
 import ./file_id { FileId }
+import ./marks { RecordMark }
 import ./processes
 import ./reach { is_out_of_reach }
 import ./rules { Mode }
@@ -11,13 +12,14 @@ import ./rules { Mode }
 const own_process: Path = "/proc/self"
 
 // `owner` is the process that took the lock, which may have exited since. `descriptor` is the link
-// in /proc that leads to the file, unless it's another user's. Only a descriptor shows a `mark`.
+// in /proc that leads to the file, unless it's another user's. Only a descriptor shows the `mark`
+// of a hold's record.
 pub data Flock {
   file: FileId,
   mode: Mode,
   owner: Int,
   descriptor: Text? = none,
-  mark: Mark? = none,
+  mark: RecordMark? = none,
 }
 
 pub data LockedDescriptor { number: i32, flock: Flock }
@@ -112,7 +114,7 @@ fn read_lock_table(first_size: Size) -> Text {
 }
 
 fn flock_in_fdinfo(info: Str) -> Flock? {
-  var flock: Flock? = none, mark: Mark? = none
+  var flock: Flock? = none, mark: RecordMark? = none
   for line in info.lines() {
     lock = line.strip_prefix("lock:") else continue
     if flock is none { flock = parse_flock(lock) }
@@ -123,9 +125,9 @@ fn flock_in_fdinfo(info: Str) -> Flock? {
 }
 
 // Reads a line such as "2: OFDLCK ADVISORY  READ -1 fe:00:9977933 4096 4096".
-fn parse_mark(line: Str) -> Mark? {
+fn parse_mark(line: Str) -> RecordMark? {
   [_, "OFDLCK", _, "READ", _, _, first, last] = line.words().list() else return none
-  if first == last { Mark.of(try first.to_int()) } else { none }
+  if first == last { RecordMark.of(try first.to_int()) } else { none }
 }
 
 // Reads a line such as "1: FLOCK  ADVISORY  WRITE 2370 fe:00:9977933 0 EOF". Returns none for

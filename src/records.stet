@@ -7,10 +7,11 @@
 import io
 import json { Json }
 import unix
-import ./descriptors { Descriptors, Mark }
+import ./descriptors { Descriptors }
 import ./listing { Entry, Kin, State }
 import ./lock_folder
-import ./processes { pid_limit }
+import ./marks { RecordMark }
+import ./processes
 import ./rules { Hold, Mode }
 import ./script { Script }
 import ./sharing
@@ -64,7 +65,7 @@ Awaited is Json
 
 // A hold's second line has the later lock that its call is waiting for, or its command once that
 // has started.
-pub data Found { mark: Mark, record: Record, awaited: Text?, command: Command? }
+pub data Found { mark: RecordMark, record: Record, awaited: Text?, command: Command? }
 
 pub type Name = Text where it.starts_with(".record-")
 
@@ -78,7 +79,7 @@ fn Series.prefix(self) -> Text {
   }
 }
 
-fn Series.name(self, mark: Mark) -> Name {
+fn Series.name(self, mark: RecordMark) -> Name {
   Name.of("{@prefix()}{mark}") else panic("it has the prefix")
 }
 
@@ -100,27 +101,27 @@ pub fn Shelf.of(folder: Path) -> Shelf {
 }
 
 // Some of these may have ended.
-fn Shelf.marks(self, series: Series) -> List<Mark> {
+fn Shelf.marks(self, series: Series) -> List<RecordMark> {
   prefix = series.prefix()
-  @names.filter_map(name => Mark.of(try (try name.strip_prefix(prefix)).parse_digits(10)))
+  @names.filter_map(name => RecordMark.of(try (try name.strip_prefix(prefix)).parse_digits(10)))
 }
 
 // Returns the wrappers that wait for this hold's file, or did until lately.
 pub fn Shelf.waiting_wrappers(self, hold: Hold) -> Set<Int> {
-  marks = Mode.all.flat_map(mode => @marks(:waiting(Hold { ..hold, mode })))
-  Set.of(marks.map(mark => mark % pid_limit))
+  listed = Mode.all.flat_map(mode => @marks(:waiting(Hold { ..hold, mode })))
+  Set.of(listed.map(marks.wrapper_of))
 }
 
 pub fn Shelf.current(self, series: Series) -> List<Found> {
-  marks = @marks(series).filter(mark => is_current(@folder, series, mark))
-  marks.filter_map(mark => read_one(@folder, series, mark))
+  current = @marks(series).filter(mark => is_current(@folder, series, mark))
+  current.filter_map(mark => read_one(@folder, series, mark))
 }
 
-pub fn is_current(folder: Path, series: Series, mark: Mark) -> Bool {
+pub fn is_current(folder: Path, series: Series, mark: RecordMark) -> Bool {
   Descriptors.is_marked(series.marked_path(folder), mark)
 }
 
-pub fn read_one(folder: Path, series: Series, mark: Mark) -> Found? {
+pub fn read_one(folder: Path, series: Series, mark: RecordMark) -> Found? {
   text = io.Folder.open_to_read(folder).read_text(series.name(mark), max_record_bytes) catch _ {
     return none
   }
@@ -147,10 +148,10 @@ pub fn sweep(folder: Path, hold: Hold) {
   ]
 
   for series in all {
-    marks = shelf.marks(series)
-    start = Random.below(marks.size)
+    listed = shelf.marks(series)
+    start = Random.below(listed.size)
     var current = 0
-    for mark in marks[start..] + marks[..start] {
+    for mark in listed[start..] + listed[..start] {
       if is_current(folder, series, mark) {
         current += 1
       } else {
@@ -163,17 +164,13 @@ pub fn sweep(folder: Path, hold: Hold) {
 }
 
 // This process's own record. Its second line begins at `second_line`.
-pub type Posted { series: Series, mark: Mark, file: io.File?, second_line: Size = 0 }
-
-// A mark ends in its wrapper's ID, so that a crowd of waiters can be told without reading their
-// records.
-fn new_mark(asker: Asker) -> Mark { Random.below(1 << 40) * pid_limit + asker.wrapper }
+pub type Posted { series: Series, mark: RecordMark, file: io.File?, second_line: Size = 0 }
 
 // Call it once the hold has been passed down.
 pub fn post_hold(folder: Path, hold: Hold, asker: Asker) -> Posted {
   claim succeeds
 
-  var posted = Posted { series: :holding(hold), mark: new_mark(asker), file: none }
+  var posted = Posted { series: :holding(hold), mark: marks.new_record(asker.wrapper), file: none }
   if Descriptors.mark_copy(posted.mark) { posted.write(folder, Record { asker, since: now() }) }
   posted
 }
@@ -181,7 +178,12 @@ pub fn post_hold(folder: Path, hold: Hold, asker: Asker) -> Posted {
 pub fn post_wait(folder: Path, wanted: Hold, asker: Asker, places: [Text]) -> Posted {
   claim succeeds
 
-  var posted = Posted { series: :waiting(wanted), mark: new_mark(asker), file: none }
+  var posted = Posted {
+    series: :waiting(wanted),
+    mark: marks.new_record(asker.wrapper),
+    file: none,
+  }
+
   if Descriptors.mark_folder(posted.series.marked_path(folder), posted.mark) {
     posted.write(folder, Record { asker, since: now(), places })
   }

@@ -3,25 +3,15 @@
 //
 // A wrapper marks its own /proc/PID/stat, to say that it is one and which files it has locked.
 // Those marks end with it. It also signs each hold with its ID, and that lasts as long as the hold.
-import ./descriptors { Descriptors, Offset }
-import ./file_id { FileId }
+import ./descriptors { Descriptors }
+import ./marks
 import ./proc_locks { Flock }
-import ./processes { pid_limit }
-
-// jobs.stet marks the same file, but at a process ID, which is above this and below any file's
-// mark.
-const wrapper_mark = 0
-
-fn file_mark(file: FileId) -> Offset { (1 + file.inode.floor_mod(1 << 39)) * pid_limit }
-
-// It's above any record's mark.
-fn signature(pid: Int) -> Offset { Offset((1 << 62) + pid) }
 
 // A wrapper that can't do this is judged like any other process.
-pub fn announce_wrapper() { _ = Descriptors.mark_process(wrapper_mark) }
+pub fn announce_wrapper() { _ = Descriptors.mark_process(marks.wrapper) }
 
 // Says that this process took the flock.
-fn vouch_for(flock: Flock) -> Bool { Descriptors.mark_process(file_mark(flock.file)) }
+fn vouch_for(flock: Flock) -> Bool { Descriptors.mark_process(marks.locked_file(flock.file)) }
 
 // For those that this process took before its exec, as `flock --no-fork` does.
 pub fn vouch_for_own(inherited: [Flock], own_pid: Int) {
@@ -32,17 +22,17 @@ pub fn vouch_for_own(inherited: [Flock], own_pid: Int) {
 
 // Call it once the hold has been passed down.
 pub fn sign_hold(flock: Flock) {
-  if vouch_for(flock) { _ = Descriptors.mark_copy(signature(flock.owner)) }
+  if vouch_for(flock) { _ = Descriptors.mark_copy(marks.signed_by(flock.owner)) }
 }
 
-pub fn is_wrapper(pid: Int) -> Bool { Descriptors.is_marked("/proc/{pid}/stat", wrapper_mark) }
+pub fn is_wrapper(pid: Int) -> Bool { Descriptors.is_marked("/proc/{pid}/stat", marks.wrapper) }
 
 // Whether the wrapper that now has the flock's owner's ID is the process that took it.
 pub fn is_vouched_for(flock: Flock) -> Bool {
-  Descriptors.is_marked("/proc/{flock.owner}/stat", file_mark(flock.file))
+  Descriptors.is_marked("/proc/{flock.owner}/stat", marks.locked_file(flock.file))
 }
 
 // Whether a wrapper took the flock. `path` is its file's.
 pub fn is_signed(flock: Flock, path: [u8]) -> Bool {
-  Descriptors.is_marked(path, signature(flock.owner))
+  Descriptors.is_marked(path, marks.signed_by(flock.owner))
 }
