@@ -13,7 +13,7 @@
 
 static int *copies, copy_count, marked_folder = -1, marked_process = -1;
 
-static StetOutcome descriptors_copy_for_children(int32_t number, int32_t lowest, StetOutcome ok(void)) {
+static StetOutcome descriptors_copy_for_children(int32_t number, int32_t lowest, StetOutcome ok(int32_t)) {
   int *grown = realloc(copies, (copy_count + 1) * sizeof *copies);
   if (!grown) return stet_fail("%s", strerror(errno));
   copies = grown;
@@ -22,7 +22,7 @@ static StetOutcome descriptors_copy_for_children(int32_t number, int32_t lowest,
   int copy = fcntl(number, F_DUPFD, lowest);
   if (copy < 0) return stet_fail("%s", strerror(errno));
   copies[copy_count++] = copy;
-  return ok();
+  return ok(copy);
 }
 
 static I32ListOrNone descriptors_ending_in(int64_t pid, Text suffix) {
@@ -47,8 +47,8 @@ static bool put_mark(int descriptor, int64_t mark) {
   return fcntl(descriptor, F_OFD_SETLK, &range) == 0;
 }
 
-static bool descriptors_mark_copy(int64_t mark) {
-  return copy_count > 0 && put_mark(copies[copy_count - 1], mark);
+static bool descriptors_mark_copy(int32_t number, int64_t mark) {
+  return put_mark(number, mark);
 }
 
 static void descriptors_close_copies(void) {

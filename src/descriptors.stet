@@ -5,15 +5,16 @@ import glue
 import ./marks { Mark }
 
 pub port Descriptors {
-  // Copies a descriptor to the first free number from `lowest` on. Children inherit the copy.
-  copy_for_children(number: i32, lowest: i32) fails glue.LibraryError
+  // Copies a descriptor to the first free number from `lowest` on, and returns that number.
+  // Children inherit the copy.
+  copy_for_children(number: i32, lowest: i32) -> i32 fails glue.LibraryError
 
   // Returns a process's descriptors whose paths end in this, or none if they can't be read. It's
   // quick enough to ask of every process, where reading each one's fdinfo isn't.
   ending_in(pid: Int, suffix: Str) readonly -> List<i32>?
 
-  // Marks the latest copy.
-  mark_copy(mark: Mark) -> Bool
+  // The mark lasts as long as the hold that this copy carries.
+  mark_copy(number: i32, mark: Mark) -> Bool
 
   // The copies are this process's holds. The latest is closed first.
   close_copies()

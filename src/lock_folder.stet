@@ -163,10 +163,10 @@ pub fn folders_among(flocks: [Flock]) -> List<Text> {
   folders
 }
 
-// Waits for the hold, and returns false if the time runs out. It then lasts until this process, and
-// every process that inherits its descriptor, has exited. Nothing ever unlocks it, since that would
-// also take it from a descendant that's still running.
-pub fn acquire(folder: Path, hold: Hold, timeout: Duration) -> Bool {
+// Waits for the hold, and returns the descriptor that passes it down, or none if the time runs out.
+// It lasts until this process, and every process that inherits it, has closed that descriptor.
+// Nothing ever unlocks it, since that would also take it from a descendant that's still running.
+pub fn acquire(folder: Path, hold: Hold, timeout: Duration) -> i32? {
   // It only ever locks the hold's own file, in the hold's own mode.
   claim before io.Folder.open_to_write(locks, name, create, _, _) {
     not create and name == file_name(hold) and any io.Folder.open_to_edit(path) returned opened {
@@ -198,10 +198,11 @@ pub fn acquire(folder: Path, hold: Hold, timeout: Duration) -> Bool {
 
   // It only gives up if the file was still busy after all the time that was left.
   claim before io.File.lock(_, patience, _) { last time_left(timeout, _) returned patience }
-  claim if succeeds and not result { io.File.lock failed io.Error { reason: :busy, .. } }
+  claim if succeeds and result is none { io.File.lock failed io.Error { reason: :busy, .. } }
 
   // It reports success exactly when it has passed down a file that it had just locked.
-  claim if succeeds { result == (pass_down returned _) }
+  claim if succeeds { (result is not none) == (pass_down returned _) }
+  claim if succeeds and result is some(descriptor) { pass_down returned descriptor }
   claim before pass_down(file) {
     any io.File.lock(locked, _, _) returned _ { identical(locked, file) }
   }
@@ -220,14 +221,13 @@ pub fn acquire(folder: Path, hold: Hold, timeout: Duration) -> Bool {
 
     remaining = time_left(timeout, started)
     file.lock(remaining, shared: hold.mode is :shared) catch io.Error { reason: :busy, .. } {
-      return false
+      return none
     }
 
     // A file that was removed during the wait no longer keeps anyone out.
     if file_details.metadata("{folder}/{name}", false) is some(current)
         and current.is_same_file(opened) {
-      pass_down(file)
-      return true
+      return pass_down(file)
     }
   }
 }
@@ -253,8 +253,8 @@ pub fn time_left(timeout: Duration, started: MonotonicTime) -> Duration {
   max(min(timeout - (Clock.monotonic() - started), timeout), 0s)
 }
 
-fn pass_down(file: io.File) {
-  claim if succeeds { Descriptors.copy_for_children returned _ }
+fn pass_down(file: io.File) -> i32 {
+  claim if succeeds { Descriptors.copy_for_children returned result }
   claim before Descriptors.copy_for_children(number, _) {
     any proc_locks.own_locked_descriptors returned descriptors {
       any file_details.metadata_of<io.File>(asked) returned found {
@@ -274,11 +274,12 @@ fn pass_down(file: io.File) {
       "{file.name}: the kernel doesn't show its lock, so children couldn't verify it"
     )
 
-  Descriptors.copy_for_children(descriptor.number, lowest_lock_descriptor) catch e {
+  passed = Descriptors.copy_for_children(descriptor.number, lowest_lock_descriptor) catch e {
     fail error.other(
       "{file.name}: can't pass the lock down at descriptor {lowest_lock_descriptor} or above: {e.message}"
     )
   }
 
-  signatures.sign_hold(descriptor.flock)
+  signatures.sign_hold(descriptor.flock, passed)
+  passed
 }

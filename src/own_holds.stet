@@ -38,7 +38,7 @@ fn OwnHolds.take_all(edit self, request: Request, holds: [Hold]) {
   for at, hold in holds {
     invariant waiting.take_turn.calls.size == at
     invariant every i in 0..at {
-      any waiting.take_turn(_, taken) returned :acquired { taken == holds[i] }
+      any waiting.take_turn(_, taken) returned :acquired(_) { taken == holds[i] }
     }
 
     records.note_awaited(@posted, hold.lock)
@@ -53,7 +53,8 @@ fn OwnHolds.take_all(edit self, request: Request, holds: [Hold]) {
       request.timeout,
       started,
     ) {
-      :acquired => @posted.push(records.post_hold(request.folder, hold, asker))
+      :acquired(descriptor) =>
+        @posted.push(records.post_hold(request.folder, hold, descriptor, asker))
       :would_deadlock(circle) =>
         fail @denial(:would_deadlock(hold.lock, @inherited.chain.folder, circle), hold)
       :timed_out => fail @denial(:timed_out(hold.lock, reporter.in_its_way), hold)

@@ -166,12 +166,15 @@ pub fn sweep(folder: Path, hold: Hold) {
 // This process's own record. Its second line begins at `second_line`.
 pub type Posted { series: Series, mark: RecordMark, file: io.File?, second_line: Size = 0 }
 
-// Call it once the hold has been passed down.
-pub fn post_hold(folder: Path, hold: Hold, asker: Asker) -> Posted {
+// `descriptor` is the copy by which the hold is passed down.
+pub fn post_hold(folder: Path, hold: Hold, descriptor: i32, asker: Asker) -> Posted {
   claim succeeds
 
   var posted = Posted { series: :holding(hold), mark: marks.new_record(asker.wrapper), file: none }
-  if Descriptors.mark_copy(posted.mark) { posted.write(folder, Record { asker, since: now() }) }
+  if Descriptors.mark_copy(descriptor, posted.mark) {
+    posted.write(folder, Record { asker, since: now() })
+  }
+
   posted
 }
 

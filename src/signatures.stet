@@ -20,9 +20,11 @@ pub fn vouch_for_own(inherited: [Flock], own_pid: Int) {
   }
 }
 
-// Call it once the hold has been passed down.
-pub fn sign_hold(flock: Flock) {
-  if vouch_for(flock) { _ = Descriptors.mark_copy(marks.signed_by(flock.owner)) }
+// `descriptor` is the copy by which the hold is passed down.
+pub fn sign_hold(flock: Flock, descriptor: i32) {
+  if vouch_for(flock) {
+    _ = Descriptors.mark_copy(descriptor, marks.signed_by(flock.owner))
+  }
 }
 
 pub fn is_wrapper(pid: Int) -> Bool { Descriptors.is_marked("/proc/{pid}/stat", marks.wrapper) }

@@ -14,7 +14,7 @@ import ./records { Asker }
 import ./reports { Reporter }
 import ./rules { Hold }
 
-pub type Outcome = acquired | timed_out | would_deadlock(others: List<Waiter>)
+pub type Outcome = acquired(descriptor: i32) | timed_out | would_deadlock(others: List<Waiter>)
 
 // A caller may take a lock while this request waits, so it looks again: soon at first, and then
 // less often, since a deep chain takes a while to read.
@@ -35,11 +35,13 @@ pub fn take_turn(
   started: MonotonicTime,
 ) -> Outcome {
   claim before lock_folder.acquire(locks, hold, _) { locks == folder and hold == wanted }
-  claim if succeeds { (result is :acquired) == (lock_folder.acquire returned true) }
+  claim if succeeds {
+    (result is :acquired(_)) == (lock_folder.acquire returned some(_))
+  }
 
   // It only times out after it has tried or given way, and a wait has used up the time.
   claim if succeeds and result is :timed_out {
-    (lock_folder.acquire returned false or Turn.give_way returned false) and has_run_out(timeout)
+    (lock_folder.acquire returned none or Turn.give_way returned false) and has_run_out(timeout)
   }
 
   // It only tries the lock once those who were in line for it are gone, or it's done giving way.
@@ -80,7 +82,10 @@ pub fn take_turn(
   }
 
   var turn = Turn.new(folder, wanted)
-  if take_at_once(folder, wanted, chain_lines, edit turn) { return :acquired }
+  if take_at_once(folder, wanted, chain_lines, edit turn) is some(descriptor) {
+    return :acquired(descriptor)
+  }
+
   if time_left(timeout, started) == 0s {
     reporter.note_timeout(folder, wanted, turn.places_ahead())
     return :timed_out
@@ -104,13 +109,13 @@ pub fn take_turn(
   outcome
 }
 
-fn take_at_once(folder: Path, wanted: Hold, chain_lines: [Text], edit turn: Turn) -> Bool {
+fn take_at_once(folder: Path, wanted: Hold, chain_lines: [Text], edit turn: Turn) -> i32? {
   claim before lock_folder.acquire(_, _, patience) { patience == 0s }
   claim before Turn.give_way(_, _, _, patience) { patience == 0s }
 
   may_try =
     turn.is_first() or turn.give_way(folder, inheritance.as_waiter(folder, wanted, chain_lines), 0s)
-  may_try and lock_folder.acquire(folder, wanted, 0s)
+  if may_try { lock_folder.acquire(folder, wanted, 0s) } else { none }
 }
 
 fn keep_waiting(
@@ -142,7 +147,7 @@ fn wait_as(
   started: MonotonicTime,
 ) -> Outcome? {
   claim if succeeds {
-    (result is some(:acquired)) == (lock_folder.acquire returned true)
+    (result is some(:acquired(_))) == (lock_folder.acquire returned some(_))
   }
 
   claim if succeeds and result is some(:timed_out) { has_run_out(timeout) }
@@ -224,7 +229,9 @@ fn wait(
   loop {
     until_look = max(first_look, min(Clock.monotonic() - started, slowest_look))
     patience = min(min(until_look, reporter.time_until_due(started)), time_left(timeout, started))
-    if take_in_turn(folder, own, edit turn, patience) { return :acquired }
+    if take_in_turn(folder, own, edit turn, patience) is some(descriptor) {
+      return :acquired(descriptor)
+    }
 
     // The lock may come free during a report, so it's tried again even if that used up the time.
     has_reported = reporter.report_if_due(folder, own.wanted.hold, turn.places_ahead(), started)
@@ -235,10 +242,10 @@ fn wait(
   }
 }
 
-// Returns false if the time runs out, and may do so sooner.
-fn take_in_turn(folder: Path, own: Waiter, edit turn: Turn, timeout: Duration) -> Bool {
+// Returns the hold's descriptor, or none if the time runs out, and may do so sooner.
+fn take_in_turn(folder: Path, own: Waiter, edit turn: Turn, timeout: Duration) -> i32? {
   started = Clock.monotonic()
-  if not turn.give_way(folder, own, timeout) { return false }
+  if not turn.give_way(folder, own, timeout) { return none }
 
   is_first = turn.is_first()
   remaining = time_left(timeout, started)

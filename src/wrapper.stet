@@ -42,7 +42,7 @@ pub fn run(request: Request) -> u8 {
         (any inheritance.links_in_variable returned some(links) { links == told })
           and chain.Chain.unproven_link(inherited.chain) returned none
       })
-      and (every waiting.take_turn returned outcome { outcome is :acquired })
+      and (every waiting.take_turn returned outcome { outcome is :acquired(_) })
       and any rules.decide_all returned holds { holds.get(waiting.take_turn.calls.size) == wanted }
   }
 
@@ -64,7 +64,7 @@ pub fn run(request: Request) -> u8 {
   // The command doesn't start without every lock that was named.
   claim before command.run(words, _, _) {
     words == request.command_line and every lock in request.locks {
-      any waiting.take_turn(_, hold) returned :acquired {
+      any waiting.take_turn(_, hold) returned :acquired(_) {
         hold.lock == lock and hold.mode == request.mode
       }
     }
@@ -78,11 +78,13 @@ pub fn run(request: Request) -> u8 {
   claim before descriptors.Descriptors.close_copies() {
     command.run returned _
       or command.run failed _
-      or not (last waiting.take_turn returned :acquired and last io.real_path returned _)
+      or not (last waiting.take_turn returned :acquired(_) and last io.real_path returned _)
   }
 
   // If it returns or fails, it keeps none that it took.
-  claim after waiting.take_turn returned :acquired { descriptors.Descriptors.close_copies called }
+  claim after waiting.take_turn returned :acquired(_) {
+    descriptors.Descriptors.close_copies called
+  }
 
   // Unless it fails or runs the command, it prints a report that was given this request's chain.
   claim if succeeds {
