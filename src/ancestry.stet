@@ -1,7 +1,8 @@
-// Finds out which flocks the processes above this one have.
+// Finds out which flocks this process's ancestors have. README.md calls those its callers.
 //
-// Another user's descriptors can't be read, nor any wrapper's. But anyone may see, in /proc/locks,
-// the ID of the process that took each lock.
+// It goes by an ancestor's descriptors if it can. But another user's are hidden, and so are any
+// wrapper's. It then goes by /proc/locks, where anyone may see the ID of the process that took each
+// lock. If that process is gone, it can only presume.
 import ./census { Census }
 import ./jobs
 import ./lock_folder
@@ -36,6 +37,15 @@ pub fn Ancestry.of(folder: Path, own: Stat, ancestors: [Int], inherited: [Flock]
   Ancestry { flocks, others: listed.filter(flock => not known.has((flock.file, flock.owner))) }
 }
 
+// Returns the flocks that this process and all its ancestors have now, whether or not they were
+// passed down, and those in this folder that an ancestor is presumed to have.
+pub fn current_flocks(folder: Path) -> List<Flock> {
+  own = processes.own_stat()
+  inherited = proc_locks.own_locked_descriptors().map(descriptor => descriptor.flock)
+  above = Ancestry.of(folder, own, processes.ancestors(own, []), inherited)
+  inherited + above.flocks + above.presumed(folder, _ => true)
+}
+
 // Being thorough doubles the time that a crowd takes. So it's kept for where a hold is likely to
 // have been withheld, which isn't by init, or by a wrapper that has passed its own down.
 fn read_table(own: Stat, hidden: [Int], inherited: [Flock]) -> List<Flock> {
@@ -43,7 +53,7 @@ fn read_table(own: Stat, hidden: [Int], inherited: [Flock]) -> List<Flock> {
 
   takers = Set.of(inherited.map(flock => flock.owner))
   is_thorough = hidden.any(pid => {
-    not takers.has(pid) and (signatures.is_wrapper(pid) or is_caller(pid, own))
+    not takers.has(pid) and (signatures.is_wrapper(pid) or works_in_session(pid, own))
   })
 
   proc_locks.all_flocks(is_thorough)
@@ -63,9 +73,9 @@ fn taken_by(pid: Int, listed: [Flock], folder: Path) -> List<Flock> {
 }
 
 // Nothing says who has a hold once its taker is gone, if no process that can be read has it.
-// Returns those among the holds that matter, if this process has a caller who is presumed to.
+// Returns those among the holds that matter, if an ancestor is presumed to have them.
 pub fn Ancestry.presumed(self, folder: Path, matters: fn(Hold) -> Bool) -> List<Flock> {
-  if @others.is_empty() or not has_hidden_caller() { return [] }
+  if @others.is_empty() or not has_presumed_holder() { return [] }
 
   files = lock_folder.holds_by_file(folder)
   var strays = @others.filter(flock => {
@@ -79,27 +89,28 @@ pub fn Ancestry.presumed(self, folder: Path, matters: fn(Hold) -> Bool) -> List<
   strays.retain(flock => not seen.any(holding => holding.is_for(flock)))
   if strays.is_empty() { return [] }
 
-  // A hold may just have ended along with its taker. And a caller that was becoming a wrapper has
-  // had time to say so.
+  // A hold may just have ended along with its taker. And an ancestor that was becoming a wrapper
+  // has had time to say so.
   remaining =
     Set.of(proc_locks.all_flocks(is_thorough: true).map(flock => (flock.file, flock.owner)))
   strays.retain(flock => remaining.has((flock.file, flock.owner)))
-  if has_hidden_caller() { strays } else { [] }
+  if has_presumed_holder() { strays } else { [] }
 }
 
-fn has_hidden_caller() -> Bool {
+// Whether any ancestor is what README.md calls an unreadable caller in its own session.
+fn has_presumed_holder() -> Bool {
   own = processes.own_stat()
   processes.ancestors(own, []).any(pid => {
-    is_caller(pid, own)
+    works_in_session(pid, own)
       and proc_locks.is_hidden(pid)
       and not signatures.is_wrapper(pid)
       and not processes.is_exiting(pid)
   })
 }
 
-// What began the session only logged its user in. But at a terminal, sudo begins one for its
-// command.
-fn is_caller(pid: Int, own: Stat) -> Bool {
+// Whether an ancestor is in this process's session, and has done more than log its user in. That's
+// all that a session's leader does, except that at a terminal, sudo begins one for its command.
+fn works_in_session(pid: Int, own: Stat) -> Bool {
   ancestor = processes.stat(pid) else return false
   ancestor.session == own.session and (ancestor.pid != own.session or ancestor.name == "sudo")
 }

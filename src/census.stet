@@ -41,19 +41,19 @@ pub fn Census.among(files: Map<FileId, Hold>, pids: [Int]) -> Census {
   tally.census()
 }
 
-// Keeps the holds that would keep this one out, apart from those of its own callers.
-pub fn Census.keeping_out(take self, wanted: Hold, callers: [Flock]) -> Census {
+// Keeps the holds that would keep this one out, apart from those of its own ancestors.
+pub fn Census.keeping_out(take self, wanted: Hold, ancestral: [Flock]) -> Census {
   claim every holding in result.holdings { (old @holdings).has(holding) }
   claim every holding in old @holdings {
     result.holdings.has(holding)
       == (holding.hold.lock == wanted.lock
         and holding.hold.level == wanted.level
         and not (holding.hold.mode is :shared and wanted.mode is :shared)
-        and every flock in callers { not holding.is_for(flock) })
+        and every flock in ancestral { not holding.is_for(flock) })
   }
 
   @holdings.retain(holding => {
-    holding.hold.conflicts_with(wanted) and not callers.any(flock => holding.is_for(flock))
+    holding.hold.conflicts_with(wanted) and not ancestral.any(flock => holding.is_for(flock))
   })
 
   self

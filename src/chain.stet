@@ -7,12 +7,17 @@ import ./file_id { FileId }
 import ./rules { Hold, Mode }
 import ./script { Script }
 
-// The script that ran a wrapper, after any others between it and the previous wrapper.
-pub type Callers = List<Script> where it.size > 0
+// The scripts between one wrapper and the next, outermost first.
+pub type Lineage = List<Script> where it.size > 0
+
+// The one that ran the inner wrapper.
+pub fn asking_script(lineage: Lineage) -> read Script { lineage[lineage.size - 1] }
 
 // One hold that a wrapper took. `program` names what it ran, if that's known.
-pub data Link { folder: FileId, hold: Hold, callers: Callers, wrapper: Int, program: Text? }
-pub Link is Json
+pub data Link { folder: FileId, hold: Hold, lineage: Lineage, wrapper: Int, program: Text? }
+
+// Running calls read each other's chains, even an earlier version's, so these names are fixed.
+pub Link is Json { lineage as "callers" }
 
 // `links` come outermost first, and may be of other folders than the request's, which are only
 // passed along. `held` has what this process's descriptors prove in the request's folder.
@@ -28,10 +33,10 @@ pub fn Chain.unproven_link(self) -> Link? {
 fn Chain.vouches_for(self, link: Link) -> Bool { link.folder != @folder or @held.has(link.hold) }
 
 // Returns a line for each script, ending with the one that makes this request.
-pub fn Chain.lines(self, callers: Callers, lock: Str, mode: Mode) -> List<Text> {
+pub fn Chain.lines(self, lineage: Lineage, lock: Str, mode: Mode) -> List<Text> {
   var lines = List<Text>()
-  for link in @links { lines.append(caller_lines(link.callers, @action(link))) }
-  lines + caller_lines(callers, "asks for {lock} ({mode.name})")
+  for link in @links { lines.append(lineage_lines(link.lineage, @action(link))) }
+  lines + lineage_lines(lineage, "asks for {lock} ({mode.name})")
 }
 
 fn Chain.action(self, link: Link) -> Text {
@@ -45,11 +50,11 @@ fn Chain.action(self, link: Link) -> Text {
     outer.folder == link.folder and outer.hold.lock == link.hold.lock and outer.hold.level == 0
   }) else return "reentered {what}{place}"
 
-  "reentered {what}{place}, first acquired by {first.callers[first.callers.size - 1].label()}"
+  "reentered {what}{place}, first acquired by {asking_script(first.lineage).label()}"
 }
 
-fn caller_lines(callers: Callers, action: Str) -> List<Text> {
-  var lines = callers.map(caller => caller.label())
+fn lineage_lines(lineage: Lineage, action: Str) -> List<Text> {
+  var lines = lineage.map(each => each.label())
   lines[lines.size - 1].add(" {action}")
   lines
 }

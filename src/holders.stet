@@ -4,7 +4,7 @@
 // hidden from this user.
 import unix
 import ./census { Holding }
-import ./chain { Link }
+import ./chain { Link, asking_script }
 import ./file_id { FileId }
 import ./inheritance
 import ./listing { Entry, Kin, State }
@@ -26,7 +26,7 @@ pub fn Search.entry(edit self, holding: Holding, found: Found?) -> Entry {
   link = @link(holding)
   Entry {
     hold: holding.hold,
-    script: link.map(told => told.callers[told.callers.size - 1])
+    script: link.map(told => asking_script(told.lineage))
       else if owner is some(process) { named(process.parent) } else { none },
     state: @state(holding, owner, link?.program),
     age: none,

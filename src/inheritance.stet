@@ -3,7 +3,7 @@ import exec
 import json
 import system
 import ./ancestry { Ancestry }
-import ./chain { Callers, Chain, Link }
+import ./chain { Chain, Lineage, Link, asking_script }
 import ./deadlock { PlacedHold, Waiter }
 import ./denial { Denial, Reason }
 import ./file_id { FileId }
@@ -15,11 +15,11 @@ import ./records { Asker }
 import ./rules { Hold, Mode }
 import ./script { Script }
 
-// `callers` are the scripts between the chain's last link and this wrapper, whose ID is `wrapper`.
+// `lineage` has the scripts between the chain's last link and this wrapper, whose ID is `wrapper`.
 // `flocks` are the ones that it inherited.
 pub data Inheritance {
   chain: Chain,
-  callers: Callers,
+  lineage: Lineage,
   wrapper: Int,
   flocks: List<Flock>,
   ancestry: Ancestry,
@@ -73,7 +73,7 @@ pub fn discover(folder: Path, told: [Link]) -> Inheritance {
   add_links(edit links, folder_id, ancestral)
 
   Inheritance {
-    callers: callers(own, ancestors, links),
+    lineage: find_lineage(own, ancestors, links),
     chain: Chain { folder: folder_id, links, held: inherited.map(owned => owned.hold) },
     wrapper: own.pid,
     flocks,
@@ -114,15 +114,16 @@ pub fn links_given_to(pid: Int) -> List<Link> {
 fn rebuilt_link(folder: FileId, owned: OwnedHold) -> Link {
   claim if succeeds { result.folder == folder and result.hold == owned.hold }
 
-  caller = Script.of_process(processes.stat(owned.owner)?.parent else owned.owner)
-  Link { folder, hold: owned.hold, callers: [caller], wrapper: owned.owner, program: none }
+  asking = Script.of_process(processes.stat(owned.owner)?.parent else owned.owner)
+  Link { folder, hold: owned.hold, lineage: [asking], wrapper: owned.owner, program: none }
 }
 
-fn callers(own: processes.Stat, ancestors: [Int], links: [Link]) -> Callers {
+// Returns the scripts between the nearest wrapper in the chain and this one, or else its parent.
+fn find_lineage(own: processes.Stat, ancestors: [Int], links: [Link]) -> Lineage {
   for depth, pid in ancestors {
     previous = links.last_where(link => link.wrapper == pid) else continue
     if depth > 0 {
-      return ancestors[..depth].reversed().map(caller => Script.of_process(caller))
+      return ancestors[..depth].reversed().map(each => Script.of_process(each))
     }
 
     // The previous wrapper's command has become this process, as with `exec nestlock`.
@@ -140,7 +141,7 @@ pub fn as_waiter(folder: Path, wanted: Hold, chain_lines: [Text]) -> Waiter {
     result.wanted.hold == wanted and lock_folder.identity(folder) returned result.wanted.folder
   }
 
-  flocks = callers_flocks(folder)
+  flocks = ancestry.current_flocks(folder)
   own_id = lock_folder.identity(folder)
   var held = placed_holds(folder, own_id, flocks), other_folders = List<Text>()
   for name in lock_folder.folders_among(flocks) {
@@ -158,15 +159,6 @@ pub fn as_waiter(folder: Path, wanted: Hold, chain_lines: [Text]) -> Waiter {
   Waiter { held, other_folders, wanted: PlacedHold { folder: own_id, hold: wanted }, chain_lines }
 }
 
-// Returns the flocks that this process's callers have now, whether or not they passed them down,
-// and those in this folder that they're presumed to have.
-pub fn callers_flocks(folder: Path) -> List<Flock> {
-  own = processes.own_stat()
-  inherited = proc_locks.own_locked_descriptors().map(descriptor => descriptor.flock)
-  above = Ancestry.of(folder, own, processes.ancestors(own, []), inherited)
-  inherited + above.flocks + above.presumed(folder, _ => true)
-}
-
 fn placed_holds(folder: Path, id: FileId, flocks: [Flock]) -> List<PlacedHold> {
   lock_folder.holds_among(folder, flocks).map(owned => PlacedHold { folder: id, hold: owned.hold })
 }
@@ -182,7 +174,7 @@ pub fn Inheritance.first_presumed(edit self, folder: Path, wanted: [Hold]) -> Ho
 
 // Returns the chain's lines for a request for this lock.
 pub fn Inheritance.lines(self, lock: Str, mode: Mode) -> List<Text> {
-  @chain.lines(@callers, lock, mode)
+  @chain.lines(@lineage, lock, mode)
 }
 
 pub fn Inheritance.denial(self, take reason: Reason, lock: Str, mode: Mode) -> Denial {
@@ -195,7 +187,7 @@ pub fn Inheritance.asker(self, hold: Hold, command_line: [Text]) -> Asker {
   })
 
   Asker {
-    script: @callers[@callers.size - 1],
+    script: asking_script(@lineage),
     wrapper: @wrapper,
     outer: outer?.wrapper,
     program: script.name_of(command_line),
@@ -207,13 +199,13 @@ pub fn Inheritance.add(edit self, hold: Hold, command_line: [Text]) {
   @chain.links.push(Link {
     folder: @chain.folder,
     hold,
-    callers: @callers,
+    lineage: @lineage,
     wrapper: @wrapper,
     program: script.name_of(command_line),
   })
 
   @chain.held.push(hold)
-  @callers = [@callers[@callers.size - 1]]
+  @lineage = [asking_script(@lineage)]
 }
 
 // Returns the variable for a command that runs with these holds.

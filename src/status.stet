@@ -1,9 +1,9 @@
 // Finds out who has each lock and who waits, for the listing and for a request's reports.
+import ./ancestry
 import ./census { Census, Holding }
 import ./descriptors { Descriptors }
 import ./file_id { FileId }
 import ./holders { Search }
-import ./inheritance
 import ./listing { Entry }
 import ./lock_folder
 import ./proc_locks
@@ -66,12 +66,12 @@ fn keeping_out(folder: Path, wanted: Hold) -> List<Entry> {
 }
 
 fn of_strangers(folder: Path, take seen: Census, wanted: Hold) -> Census {
-  // The callers' own holds take a while to read, and are seldom on this file.
+  // The ancestors' own holds take a while to read, and are seldom on this file.
   own = processes.own_stat()
   above = Set.of(processes.ancestors(own, []))
-  may_be_callers =
+  may_be_ancestral =
     seen.holdings.any(holding => above.has(holding.flock.owner) or above.has_any(holding.holders))
-  seen.keeping_out(wanted, if may_be_callers { inheritance.callers_flocks(folder) } else { [] })
+  seen.keeping_out(wanted, if may_be_ancestral { ancestry.current_flocks(folder) } else { [] })
 }
 
 fn given_way_to(folder: Path, wanted: Hold, places_ahead: [Text]) -> List<Entry> {
