@@ -23,8 +23,10 @@ pub fn admit(request: Request) -> Admitted {
     fail inherited.denial(:against_rules(refused, ranking), refused.lock, mode)
   }
 
-  if inherited.first_presumed(folder, holds) is some(hold) {
-    fail inherited.denial(:presumed_hold(hold.lock), hold.lock, mode)
+  if inherited.presumption(folder, holds) is some(presumption) {
+    inherited.add_presumed(presumption)
+    lock = presumption.kept_out.lock
+    fail inherited.denial(:presumed_hold(lock), lock, mode)
   }
 
   Admitted { inherited, holds }

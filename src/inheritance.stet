@@ -25,6 +25,9 @@ pub data Inheritance {
   ancestry: Ancestry,
 }
 
+// `kept_out` is the first of a request's holds that would wait for one of these.
+pub data Presumption { holds: List<OwnedHold>, kept_out: Hold }
+
 // `told` is what the variable says.
 pub fn discover(folder: Path, told: [Link]) -> Inheritance {
   // What's held is exactly what this process's own descriptors carry. Nothing that an ancestor has,
@@ -163,13 +166,17 @@ fn placed_holds(folder: Path, id: FileId, flocks: [Flock]) -> List<PlacedHold> {
   lock_folder.holds_among(folder, flocks).map(owned => PlacedHold { folder: id, hold: owned.hold })
 }
 
-// Returns the first of these that would wait for a hold which a caller is presumed to have. That
-// hold joins the chain. As it's only a guess, one that's in nobody's way doesn't.
-pub fn Inheritance.first_presumed(edit self, folder: Path, wanted: [Hold]) -> Hold? {
+// Returns the holds that an ancestor is presumed to have, if they'd keep any of these out.
+pub fn Inheritance.presumption(self, folder: Path, wanted: [Hold]) -> Presumption? {
   flocks = @ancestry.presumed(folder, held => wanted.any(hold => hold.conflicts_with(held)))
-  presumed = lock_folder.holds_among(folder, flocks)
-  add_links(edit @chain.links, @chain.folder, presumed)
-  wanted.first_where(hold => presumed.any(owned => hold.conflicts_with(owned.hold)))
+  holds = lock_folder.holds_among(folder, flocks)
+  kept_out = try wanted.first_where(hold => holds.any(owned => hold.conflicts_with(owned.hold)))
+  Presumption { holds, kept_out }
+}
+
+// Puts those holds in the chain, so that the refusal shows them.
+pub fn Inheritance.add_presumed(edit self, presumption: Presumption) {
+  add_links(edit @chain.links, @chain.folder, presumption.holds)
 }
 
 // Returns the chain's lines for a request for this lock.
@@ -195,7 +202,7 @@ pub fn Inheritance.asker(self, hold: Hold, command_line: [Text]) -> Asker {
 }
 
 // Adds a hold that this wrapper has taken. Its next follows straight on, from the same script.
-pub fn Inheritance.add(edit self, hold: Hold, command_line: [Text]) {
+pub fn Inheritance.add_taken(edit self, hold: Hold, command_line: [Text]) {
   @chain.links.push(Link {
     folder: @chain.folder,
     hold,

@@ -60,7 +60,7 @@ fn OwnHolds.take_all(edit self, request: Request, holds: [Hold]) {
       :timed_out => fail @denial(:timed_out(hold.lock, reporter.in_its_way), hold)
     }
 
-    @inherited.add(hold, request.command_line)
+    @inherited.add_taken(hold, request.command_line)
   }
 
   // The command may look at the listing before it has been noted there.

@@ -50,7 +50,7 @@ pub fn run(request: Request) -> u8 {
   // have.
   claim before waiting.take_turn(_, _, _, _, _, _, _) {
     any rules.decide_all returned holds {
-      inheritance.Inheritance.first_presumed(_, request.folder, holds) returned none
+      inheritance.Inheritance.presumption(_, request.folder, holds) returned none
     }
   }
 
