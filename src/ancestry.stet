@@ -33,8 +33,8 @@ pub fn Ancestry.of(folder: Path, own: Stat, ancestors: [Int], inherited: [Flock]
     child = pid
   }
 
-  known = Set.of((inherited + flocks).map(flock => (flock.file, flock.owner)))
-  Ancestry { flocks, others: listed.filter(flock => not known.has((flock.file, flock.owner))) }
+  known = Set.of((inherited + flocks).map(flock => flock.key()))
+  Ancestry { flocks, others: listed.filter(flock => not known.has(flock.key())) }
 }
 
 // Returns the flocks that this process and all its ancestors have now, whether or not they were
@@ -86,14 +86,13 @@ pub fn Ancestry.presumed(self, folder: Path, matters: fn(Hold) -> Bool) -> List<
   if strays.is_empty() { return [] }
 
   seen = Census.among(files, processes.all_pids()).holdings
-  strays.retain(flock => not seen.any(holding => holding.is_for(flock)))
+  strays.retain(flock => not seen.any(holding => holding.flock.is_same_hold(flock)))
   if strays.is_empty() { return [] }
 
   // A hold may just have ended along with its taker. And an ancestor that was becoming a wrapper
   // has had time to say so.
-  remaining =
-    Set.of(proc_locks.all_flocks(is_thorough: true).map(flock => (flock.file, flock.owner)))
-  strays.retain(flock => remaining.has((flock.file, flock.owner)))
+  remaining = Set.of(proc_locks.all_flocks(is_thorough: true).map(flock => flock.key()))
+  strays.retain(flock => remaining.has(flock.key()))
   if has_presumed_holder() { strays } else { [] }
 }
 

@@ -49,11 +49,12 @@ pub fn Census.keeping_out(take self, wanted: Hold, ancestral: [Flock]) -> Census
       == (holding.hold.lock == wanted.lock
         and holding.hold.level == wanted.level
         and not (holding.hold.mode is :shared and wanted.mode is :shared)
-        and every flock in ancestral { not holding.is_for(flock) })
+        and every flock in ancestral { not holding.flock.is_same_hold(flock) })
   }
 
   @holdings.retain(holding => {
-    holding.hold.conflicts_with(wanted) and not ancestral.any(flock => holding.is_for(flock))
+    holding.hold.conflicts_with(wanted)
+      and not ancestral.any(flock => holding.flock.is_same_hold(flock))
   })
 
   self
@@ -83,7 +84,8 @@ fn Tally.look_at(edit self, pid: Int) {
 }
 
 fn Tally.has(self, flock: Flock) -> Bool {
-  @found.get(flock.file) is some(holdings) and holdings.any(holding => holding.is_for(flock))
+  @found.get(flock.file) is some(holdings)
+    and holdings.any(holding => holding.flock.is_same_hold(flock))
 }
 
 // An exclusive hold is the only one on its file.
@@ -96,7 +98,7 @@ fn Tally.has_all(self) -> Bool {
 fn Tally.add(edit self, flock: Flock, holder: Int?) {
   hold = @files.get(flock.file) else return
   edit holdings = @found.get_or_insert(flock.file, [])
-  at = holdings.find_where(holding => holding.is_for(flock)) else holdings.size
+  at = holdings.find_where(holding => holding.flock.is_same_hold(flock)) else holdings.size
   if at == holdings.size {
     holdings.push(Holding { hold: Hold { ..hold, mode: flock.mode }, flock, holders: Set() })
   }
@@ -109,11 +111,4 @@ fn Tally.add(edit self, flock: Flock, holder: Int?) {
 
 fn Tally.census(self) -> Census {
   Census { holdings: @found.values().flat_map(holdings => holdings), hidden: @hidden }
-}
-
-// Marks tell holds apart even where an ID was reused, or is given as 0.
-pub fn Holding.is_for(self, flock: Flock) -> Bool {
-  has_marks = @flock.mark is not none and flock.mark is not none
-  @flock.file == flock.file
-    and if has_marks { @flock.mark == flock.mark } else { @flock.owner == flock.owner }
 }

@@ -22,6 +22,18 @@ pub data Flock {
   mark: RecordMark? = none,
 }
 
+// All that /proc/locks gives to tell one hold from another. It shows no marks, so where either
+// flock came from there, a Set or a Map of these answers as `is_same_hold` would, and faster.
+pub data FlockKey { file: FileId, owner: Int }
+
+pub fn Flock.key(self) -> FlockKey { FlockKey { file: @file, owner: @owner } }
+
+// Marks tell holds apart even where an ID was reused, or is given as 0.
+pub fn Flock.is_same_hold(self, other: Flock) -> Bool {
+  if @mark is none or other.mark is none { return @key() == other.key() }
+  @file == other.file and @mark == other.mark
+}
+
 pub data LockedDescriptor { number: i32, flock: Flock }
 
 // Returns where the locked file is, or none if it's gone, or can't be reached from this process.

@@ -28,3 +28,16 @@ test "an open file with no flock holds nothing" {
 test "a request that's still waiting isn't a lock" {
   expect parse_flock("1: -> FLOCK  ADVISORY  WRITE 2371 fe:00:77 0 EOF") is none
 }
+
+test "holds on one file are told apart by their marks if both show one, and else by their owners" {
+  listed = Flock { file: FileId { device: 1, inode: 77 }, mode: :shared, owner: 2370 }
+  marked = Flock { ..listed, mark: 42 }
+  expect marked.is_same_hold(listed) and listed.is_same_hold(marked)
+  expect not marked.is_same_hold(Flock { ..listed, owner: 0 })
+  expect marked.is_same_hold(Flock { ..marked, owner: 0 })
+  expect not marked.is_same_hold(Flock { ..marked, mark: 43 })
+  expect not marked.is_same_hold(Flock {
+    ..each(listed, marked),
+    file: FileId { device: 1, inode: 78 },
+  })
+}

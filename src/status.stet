@@ -2,10 +2,10 @@
 import ./ancestry
 import ./census { Census, Holding }
 import ./descriptors { Descriptors }
-import ./file_id { FileId }
 import ./holders { Search }
 import ./listing { Entry }
 import ./lock_folder
+import ./proc_locks { FlockKey }
 import ./proc_locks
 import ./processes
 import ./queue
@@ -114,7 +114,7 @@ fn holds(folder: Path, seen: Census, is_thorough: Bool) -> List<Entry> {
     found = if holding.flock.mark is some(mark) {
       records.read_one(folder, :holding(holding.hold), mark)
     } else {
-      unclaimed.get((holding.flock.file, holding.flock.owner)).map(each => each)
+      unclaimed.get(holding.flock.key()).map(each => each)
     }
 
     entry = search.entry(holding, found)
@@ -130,13 +130,13 @@ fn holds(folder: Path, seen: Census, is_thorough: Bool) -> List<Entry> {
 
   // A hold that nobody was found to have has most likely just ended.
   remaining = proc_locks.all_flocks(is_thorough)
-  doubtful.retain(((holding, _)) => remaining.any(flock => holding.is_for(flock)))
+  doubtful.retain(((holding, _)) => remaining.any(flock => holding.flock.is_same_hold(flock)))
   entries + doubtful.map(((_, entry)) => entry)
 }
 
 // Where no descriptor showed a hold's mark, its record has to be found by its file and its wrapper.
-fn unclaimed_records(folder: Path, holdings: [Holding]) -> Map<(FileId, Int), Found> {
-  var unclaimed = Map<(FileId, Int), Found>()
+fn unclaimed_records(folder: Path, holdings: [Holding]) -> Map<FlockKey, Found> {
+  var unclaimed = Map<FlockKey, Found>()
   unmarked = holdings.filter(holding => holding.flock.mark is none)
   if unmarked.is_empty() { return unclaimed }
 
@@ -144,7 +144,8 @@ fn unclaimed_records(folder: Path, holdings: [Holding]) -> Map<(FileId, Int), Fo
   claimed = Set.of(holdings.filter_map(holding => holding.flock.mark))
   for file, hold in Map.of(unmarked, holding => (holding.flock.file, holding.hold)) {
     for found in shelf.current(:holding(hold)) {
-      if not claimed.has(found.mark) { unclaimed[(file, found.record.asker.wrapper)] = found }
+      key = FlockKey { file, owner: found.record.asker.wrapper }
+      if not claimed.has(found.mark) { unclaimed[key] = found }
     }
   }
 
