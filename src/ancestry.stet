@@ -65,10 +65,10 @@ fn taken_by(pid: Int, listed: [Flock], folder: Path) -> List<Flock> {
   if listed.is_empty() { return [] }
   if signatures.is_wrapper(pid) { return listed.filter(signatures.is_vouched_for) }
 
-  files = lock_folder.holds_by_file(folder)
+  files = lock_folder.files_by_id(folder)
   listed.filter(flock => {
-    hold = files.get(flock.file) else return true
-    not signatures.is_signed(flock, lock_folder.raw_path(folder, lock_folder.file_name(hold)))
+    file = files.get(flock.file) else return true
+    not signatures.is_signed(flock, lock_folder.raw_path(folder, file.name()))
   })
 }
 
@@ -77,9 +77,9 @@ fn taken_by(pid: Int, listed: [Flock], folder: Path) -> List<Flock> {
 pub fn Ancestry.presumed(self, folder: Path, matters: fn(Hold) -> Bool) -> List<Flock> {
   if @others.is_empty() or not has_presumed_holder() { return [] }
 
-  files = lock_folder.holds_by_file(folder)
+  files = lock_folder.files_by_id(folder)
   var strays = @others.filter(flock => {
-    files.get(flock.file) is some(hold) and matters(Hold { ..hold, mode: flock.mode })
+    files.get(flock.file) is some(file) and matters(file.hold(flock.mode))
   })
 
   strays.retain(flock => processes.living(flock.owner) is none)

@@ -4,7 +4,7 @@
 // container it leaves out those whose wrappers are gone. The processes' descriptors show those.
 import tasks
 import ./file_id { FileId }
-import ./lock_folder
+import ./lock_folder { LockFile }
 import ./proc_locks { Flock }
 import ./processes
 import ./rules { Hold }
@@ -16,7 +16,7 @@ pub data Holding { hold: Hold, flock: Flock, holders: Set<Int> }
 pub data Census { holdings: List<Holding>, hidden: Set<Int> }
 
 // `unlikely` processes are only looked at if the table says that they took a hold.
-pub fn Census.of(files: Map<FileId, Hold>, unlikely: Set<Int>, is_thorough: Bool) -> Census {
+pub fn Census.of(files: Map<FileId, LockFile>, unlikely: Set<Int>, is_thorough: Bool) -> Census {
   var tally = Tally.new(files)
   for pid in processes.all_pids() {
     if not unlikely.has(pid) { tally.look_at(pid) }
@@ -35,7 +35,7 @@ pub fn Census.of(files: Map<FileId, Hold>, unlikely: Set<Int>, is_thorough: Bool
 }
 
 // Only looks at these processes, so it's quick, but may miss holds and holders.
-pub fn Census.among(files: Map<FileId, Hold>, pids: [Int]) -> Census {
+pub fn Census.among(files: Map<FileId, LockFile>, pids: [Int]) -> Census {
   var tally = Tally.new(files)
   for pid in pids { tally.look_at(pid) }
   tally.census()
@@ -61,14 +61,14 @@ pub fn Census.keeping_out(take self, wanted: Hold, ancestral: [Flock]) -> Census
 }
 
 type Tally {
-  files: Map<FileId, Hold>,
+  files: Map<FileId, LockFile>,
   suffix: Text,
   found: Map<FileId, List<Holding>>,
   hidden: Set<Int>,
 }
 
-fn Tally.new(files: Map<FileId, Hold>) -> Tally {
-  suffix: Text = if files.values() is [only] { lock_folder.file_name(only) } else { ".lock" }
+fn Tally.new(files: Map<FileId, LockFile>) -> Tally {
+  suffix: Text = if files.values() is [only] { only.name() } else { ".lock" }
   Tally { files, suffix, found: Map(), hidden: Set() }
 }
 
@@ -96,11 +96,11 @@ fn Tally.has_all(self) -> Bool {
 }
 
 fn Tally.add(edit self, flock: Flock, holder: Int?) {
-  hold = @files.get(flock.file) else return
+  file = @files.get(flock.file) else return
   edit holdings = @found.get_or_insert(flock.file, [])
   at = holdings.find_where(holding => holding.flock.is_same_hold(flock)) else holdings.size
   if at == holdings.size {
-    holdings.push(Holding { hold: Hold { ..hold, mode: flock.mode }, flock, holders: Set() })
+    holdings.push(Holding { hold: file.hold(flock.mode), flock, holders: Set() })
   }
 
   // Its wrapper may have only just marked it.

@@ -28,6 +28,21 @@ pub fn identity(folder: Path) -> FileId {
   FileId.of(file_details.metadata(folder, true) else fail io.error(folder, :missing))
 }
 
+// The file for one level of one lock, which a hold of either mode may be on.
+pub data LockFile { lock: Text, level: Size }
+
+pub fn LockFile.of(hold: Hold) -> LockFile { LockFile { lock: hold.lock, level: hold.level } }
+
+pub fn LockFile.hold(self, mode: Mode) -> Hold { Hold { lock: @lock, level: @level, mode } }
+
+pub fn LockFile.name(self) -> Text { "{@lock}.{@level}.lock" }
+
+fn LockFile.named(name: Str) -> LockFile? {
+  (lock, some(digits)) = (try name.strip_suffix(".lock")).cut_last('.') else return none
+  file = LockFile { lock, level: try u32.of(try digits.to_int()) }
+  if file.name() == name { file } else { none }
+}
+
 // The name that README.md gives a hold's file, and that flock(1) would be given.
 spec fn is_file_of(name: Str, hold: Hold) -> Bool {
   name.bytes == hold.lock.bytes + "." + signed_decimal(hold.level) + ".lock"
@@ -36,7 +51,7 @@ spec fn is_file_of(name: Str, hold: Hold) -> Bool {
 pub fn file_name(hold: Hold) -> Text {
   claim is_file_of(result, hold)
 
-  "{hold.lock}.{hold.level}.lock"
+  LockFile.of(hold).name()
 }
 
 // Returns a path as C takes it.
@@ -62,9 +77,7 @@ pub proof fn each_hold_has_its_own_file(first: Hold, second: Hold) {
 fn hold_on_file(name: Str, mode: Mode) -> Hold? {
   claim if result is some(hold) { is_file_of(name, hold) and hold.mode == mode }
 
-  (lock, some(digits)) = (try name.strip_suffix(".lock")).cut_last('.') else return none
-  hold = Hold { lock, level: try u32.of(try digits.to_int()), mode }
-  if file_name(hold) == name { hold } else { none }
+  (try LockFile.named(name)).hold(mode)
 }
 
 // So a hold that was taken is recognized by its file's name.
@@ -83,16 +96,16 @@ pub fn holds_among(folder: Path, flocks: [Flock]) -> List<OwnedHold> {
     if flocks.is_empty() {
       result.is_empty()
     } else {
-      any lock_files(locks) returned names {
+      any names_by_id(locks) returned names {
         locks == folder and are_holds_of(result, flocks, names)
       }
     }
   }
 
-  if flocks.is_empty() { [] } else { holds_of(flocks, lock_files(folder)) }
+  if flocks.is_empty() { [] } else { holds_of(flocks, names_by_id(folder)) }
 }
 
-fn lock_files(folder: Path) -> Map<FileId, Text> {
+fn names_by_id(folder: Path) -> Map<FileId, Text> {
   var names = Map<FileId, Text>()
   for name in io.list_names(folder) {
     if not name.ends_with(".lock") { continue }
@@ -102,11 +115,8 @@ fn lock_files(folder: Path) -> Map<FileId, Text> {
   names
 }
 
-// Returns the exclusive hold that each of the folder's files stands for.
-pub fn holds_by_file(folder: Path) -> Map<FileId, Hold> {
-  Map.of_pairs(
-    lock_files(folder).filter_map((id, name) => (id, try hold_on_file(name, :exclusive)))
-  )
+pub fn files_by_id(folder: Path) -> Map<FileId, LockFile> {
+  Map.of_pairs(names_by_id(folder).filter_map((id, name) => (id, try LockFile.named(name))))
 }
 
 // Whether the flock is on this hold's own file, in its mode.
@@ -157,7 +167,7 @@ pub fn folders_among(flocks: [Flock]) -> List<Text> {
     located.add(flock.file)
 
     (folder, some(name)) = path.cut_last('/') else continue
-    if hold_on_file(name, flock.mode) is not none { folders.push_unique("{folder}/") }
+    if LockFile.named(name) is not none { folders.push_unique("{folder}/") }
   }
 
   folders
@@ -188,7 +198,7 @@ pub fn acquire(folder: Path, hold: Hold, timeout: Duration) -> i32? {
 
   // A file that the folder lists is only locked under the name by which it'll be recognized.
   claim before io.File.lock(file, _, _) {
-    any lock_files(locks) returned names {
+    any names_by_id(locks) returned names {
       locks == folder and any file_details.metadata_of<io.File>(asked) returned found {
         identical(asked, file)
           and (names.get(FileId.of(found)) else file_name(hold)) == file_name(hold)
@@ -215,7 +225,7 @@ pub fn acquire(folder: Path, hold: Hold, timeout: Duration) -> i32? {
     opened = file_details.metadata_of(file)
 
     // So would a hard link, or a disk that ignores case. Only one of a file's names may be used.
-    if lock_files(folder).get(FileId.of(opened)) is some(other) and other != name {
+    if names_by_id(folder).get(FileId.of(opened)) is some(other) and other != name {
       fail error.other("{file.name}: it's the same file as {other}, and each hold needs its own")
     }
 

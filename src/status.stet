@@ -4,7 +4,7 @@ import ./census { Census, Holding }
 import ./descriptors { Descriptors }
 import ./holders { Search }
 import ./listing { Entry }
-import ./lock_folder
+import ./lock_folder { LockFile }
 import ./proc_locks { FlockKey }
 import ./proc_locks
 import ./processes
@@ -14,13 +14,13 @@ import ./rules { Hold }
 
 // Returns the listing for these locks.
 pub fn lines(folder: Path, locks: [Text]) -> List<Text> {
-  var files = lock_folder.holds_by_file(folder)
+  var files = lock_folder.files_by_id(folder)
   wanted = Set.of(locks)
-  files.retain((_, hold) => wanted.has(hold.lock))
+  files.retain((_, file) => wanted.has(file.lock))
 
   held = holds(folder, Census.of(files, Set(), is_thorough: true), is_thorough: true)
   shelf = Shelf.of(folder)
-  waiting = files.values().flat_map(hold => waiters(folder, shelf, hold))
+  waiting = files.values().flat_map(file => waiters(folder, shelf, file))
 
   // A request that has just got in may not have traded its one record for the other yet.
   unrecorded = held.filter(entry => entry.age is none)
@@ -44,8 +44,8 @@ pub fn in_its_way(folder: Path, wanted: Hold, places_ahead: [Text]) -> List<Text
 }
 
 fn keeping_out(folder: Path, wanted: Hold) -> List<Entry> {
-  var files = lock_folder.holds_by_file(folder)
-  files.retain((_, hold) => hold.conflicts_with(wanted))
+  var files = lock_folder.files_by_id(folder)
+  files.retain((_, file) => file == LockFile.of(wanted))
 
   // An exclusive hold is the only one. If its command is running, no other process matters.
   shelf = Shelf.of(folder)
@@ -84,10 +84,10 @@ fn given_way_to(folder: Path, wanted: Hold, places_ahead: [Text]) -> List<Entry>
   ahead.map(writer => writer.entry(exclusive, :waits(writer.asker.program)))
 }
 
-// Returns the requests that wait for this hold's file, in either mode.
-fn waiters(folder: Path, shelf: Shelf, hold: Hold) -> List<Entry> {
-  exclusive = Hold { ..hold, mode: :exclusive }
-  shared = Hold { ..hold, mode: :shared }
+// Returns the requests that wait for this file, in either mode.
+fn waiters(folder: Path, shelf: Shelf, file: LockFile) -> List<Entry> {
+  exclusive = file.hold(:exclusive)
+  shared = file.hold(:shared)
   writers = shelf.current(:waiting(exclusive)).map(found => found.record)
   places = writers.flat_map(writer => writer.places)
   in_line = Set.of(places.filter(place => queue.is_renewed(folder, place)))
