@@ -4,10 +4,10 @@
 // gives way keeps watching the notices, and goes ahead as soon as it finds itself in a circle.
 import tasks
 import ./deadlock { Waiter }
-import ./lock_folder { time_left }
 import ./notices { Survey }
 import ./queue
 import ./rules { Hold }
+import ./timeouts { time_left }
 
 const quickest_look = 50ms
 const slowest_look = 1s

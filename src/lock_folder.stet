@@ -13,6 +13,7 @@ import ./ranking { Ranking }
 import ./rules { Hold, Mode }
 import ./sharing
 import ./signatures
+import ./timeouts { time_left }
 
 // Scripts name descriptors up to 9 themselves, and shells pick from 10 up and from 63 down.
 const lowest_lock_descriptor = 100
@@ -255,12 +256,6 @@ fn open_lock_file(locks: io.Folder, name: Str) -> io.File {
       locks.open(name)
     }
   }
-}
-
-pub fn time_left(timeout: Duration, started: MonotonicTime) -> Duration {
-  claim 0s <= result <= max(timeout, 0s)
-
-  max(min(timeout - (Clock.monotonic() - started), timeout), 0s)
 }
 
 fn pass_down(file: io.File) -> i32 {

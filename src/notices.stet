@@ -11,9 +11,9 @@ import system
 import unix { FileInfo }
 import ./deadlock { Waiter }
 import ./file_id { FileId }
-import ./lock_folder
 import ./reach { is_out_of_reach }
 import ./sharing
+import ./timeouts { time_left }
 
 // Anything on a board that has another kind of name is someone else's.
 pub type Name = Text where it.size == 32 and it.bytes.all(c => c is '0'..='9' | 'a'..='f')
@@ -159,10 +159,7 @@ pub fn lock_boards(boards: [Board], timeout: Duration) -> List<io.Lock>? {
   positions = List.filled_by(boards.size, at => at)
   for at in positions.sorted_by(at => (boards[at].id.device, boards[at].id.inode)) {
     board = boards[at]
-    lock = board.folder.lock(
-      lock_folder.time_left(timeout, started),
-      shared: not board.is_own,
-    ) catch e {
+    lock = board.folder.lock(time_left(timeout, started), shared: not board.is_own) catch e {
       if e.reason is :busy { return none }
       if board.may_skip(e) { continue } else { fail e }
     }

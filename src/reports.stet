@@ -1,9 +1,9 @@
 // What a call says about its waiting, for however many locks.
 import io
-import ./lock_folder { time_left }
 import ./messages
 import ./rules { Hold }
 import ./status
+import ./timeouts { time_left }
 
 // `due` is how long into its wait it has yet to say that it's still waiting. `in_its_way` has the
 // lines for its timeout's report.

@@ -7,12 +7,13 @@ import tasks
 import ./deadlock { Waiter }
 import ./giving_way { Turn }
 import ./inheritance
-import ./lock_folder { time_left }
+import ./lock_folder
 import ./notices
 import ./queue
 import ./records { Asker }
 import ./reports { Reporter }
 import ./rules { Hold }
+import ./timeouts { time_left }
 
 pub type Outcome = acquired(descriptor: i32) | timed_out | would_deadlock(others: List<Waiter>)
 
@@ -209,7 +210,7 @@ fn find_deadlock(own: Waiter, others: [Waiter]) -> List<Waiter>? {
 }
 
 spec fn has_run_out(timeout: Duration) -> Bool {
-  lock_folder.time_left(timeout, _) returned 0s or notices.lock_boards returned none
+  time_left(timeout, _) returned 0s or notices.lock_boards returned none
 }
 
 spec fn is_cleared(folder: Path, own: Waiter) -> Bool {
