@@ -18,8 +18,8 @@ import ./wrapper
 
 // There's no other way to take a hold or to run a command, so `wrapper.run`'s claims cover them
 // all.
-claim never uses lock_folder.acquire except [waiting.take_turn]
-claim never uses waiting.take_turn except [wrapper.run]
+claim never uses lock_folder.acquire except [waiting.Wait.take_hold]
+claim never uses waiting.Wait.take_hold except [wrapper.run]
 claim never uses command.run except [wrapper.run]
 
 claim never uses programs except [

@@ -4,9 +4,8 @@ import ./denial { Denial, Reason }
 import ./descriptors { Descriptors }
 import ./inheritance { Inheritance }
 import ./records { Posted }
-import ./reports { Reporter }
 import ./rules { Hold }
-import ./waiting
+import ./waiting { Wait }
 
 // Each hold that has been taken has a link at the end of `inherited`'s chain, and a record.
 pub type OwnHolds { pub readonly inherited: Inheritance, pub readonly posted: List<Posted> }
@@ -33,31 +32,22 @@ pub fn while_holding<E>(
 }
 
 fn OwnHolds.take_all(edit self, request: Request, holds: [Hold]) {
-  var reporter = Reporter.new(request.report_after, request.timeout)
-  started = Clock.monotonic()
+  var wait = Wait.start(request.folder, request.timeout, request.report_after)
   for at, hold in holds {
-    invariant waiting.take_turn.calls.size == at
+    invariant Wait.take_hold.calls.size == at
     invariant every i in 0..at {
-      any waiting.take_turn(_, taken) returned :acquired(_) { taken == holds[i] }
+      any Wait.take_hold(_, taken) returned :acquired(_) { taken == holds[i] }
     }
 
     records.note_awaited(@posted, hold.lock)
     asker = @inherited.asker(hold, request.command_line)
     lines = @inherited.lines(hold.lock, hold.mode)
-    match waiting.take_turn(
-      request.folder,
-      hold,
-      asker,
-      lines,
-      edit reporter,
-      request.timeout,
-      started,
-    ) {
+    match wait.take_hold(hold, asker, lines) {
       :acquired(descriptor) =>
         @posted.push(records.post_hold(request.folder, hold, descriptor, asker))
       :would_deadlock(circle) =>
         fail @denial(:would_deadlock(hold.lock, @inherited.chain.folder, circle), hold)
-      :timed_out => fail @denial(:timed_out(hold.lock, reporter.in_its_way), hold)
+      :timed_out => fail @denial(:timed_out(hold.lock, wait.reporter.in_its_way), hold)
     }
 
     @inherited.add_taken(hold, request.command_line)

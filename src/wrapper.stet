@@ -17,7 +17,7 @@ import ./records
 import ./reports { Reporter }
 import ./rules
 import ./signatures
-import ./waiting
+import ./waiting { Wait }
 
 // Returns the exit code.
 pub fn run(request: Request) -> u8 {
@@ -36,19 +36,19 @@ pub fn run(request: Request) -> u8 {
 
   // There's no waiting until the chain is verified and the rules have allowed every hold. Those are
   // then taken one at a time, in that order.
-  claim before waiting.take_turn(locks, wanted, _, _, _, _, _) {
-    locks == request.folder
+  claim before Wait.take_hold(wait, wanted, _, _) {
+    wait.folder == request.folder
       and (every inheritance.discover(_, told) returned inherited {
         (any inheritance.links_in_variable returned some(links) { links == told })
           and chain.Chain.unproven_link(inherited.chain) returned none
       })
-      and (every waiting.take_turn returned outcome { outcome is :acquired(_) })
-      and any rules.decide_all returned holds { holds.get(waiting.take_turn.calls.size) == wanted }
+      and (every Wait.take_hold returned outcome { outcome is :acquired(_) })
+      and any rules.decide_all returned holds { holds.get(Wait.take_hold.calls.size) == wanted }
   }
 
   // Nor until none of them has been found to be kept out by a hold that a caller is presumed to
   // have.
-  claim before waiting.take_turn(_, _, _, _, _, _, _) {
+  claim before Wait.take_hold {
     any rules.decide_all returned holds {
       inheritance.Inheritance.presumption(_, request.folder, holds) returned none
     }
@@ -56,15 +56,15 @@ pub fn run(request: Request) -> u8 {
 
   // The waits all count from one moment, and have one reporter.
   claim Reporter.new.calls.size <= 1
-  claim before waiting.take_turn(_, _, _, _, _, timeout, started) {
-    timeout == request.timeout
-      and every waiting.take_turn(started: earlier) returned _ { earlier == started }
+  claim before Wait.take_hold(wait, _, _, _) {
+    wait.timeout == request.timeout
+      and every Wait.take_hold(earlier) returned _ { earlier.started == wait.started }
   }
 
   // The command doesn't start without every lock that was named.
   claim before command.run(words, _, _) {
     words == request.command_line and every lock in request.locks {
-      any waiting.take_turn(_, hold) returned :acquired(_) {
+      any Wait.take_hold(_, hold) returned :acquired(_) {
         hold.lock == lock and hold.mode == request.mode
       }
     }
@@ -78,13 +78,11 @@ pub fn run(request: Request) -> u8 {
   claim before descriptors.Descriptors.close_copies() {
     command.run returned _
       or command.run failed _
-      or not (last waiting.take_turn returned :acquired(_) and last io.real_path returned _)
+      or not (last Wait.take_hold returned :acquired(_) and last io.real_path returned _)
   }
 
   // If it returns or fails, it keeps none that it took.
-  claim after waiting.take_turn returned :acquired(_) {
-    descriptors.Descriptors.close_copies called
-  }
+  claim after Wait.take_hold returned :acquired(_) { descriptors.Descriptors.close_copies called }
 
   // Unless it fails or runs the command, it prints a report that was given this request's chain.
   claim if succeeds {
