@@ -2,9 +2,6 @@
 import error
 import io
 
-// Linux's process IDs are all below this.
-pub const pid_limit = 1 << 22
-
 const nanos_per_tick = 10_000_000
 
 // Two of the flags in a stat line.
