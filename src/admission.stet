@@ -9,6 +9,10 @@ pub data Admitted { inherited: Inheritance, holds: List<Hold> }
 
 // Fails with a Denial if the request is refused.
 pub fn admit(request: Request) -> Admitted {
+  claim if succeeds {
+    every hold in result.holds { hold.mode == request.mode and request.locks.has(hold.lock) }
+  }
+
   Request { folder, mode, .. } = request
   ranking = lock_folder.read_ranking(folder)
   locks = ranking.in_order(request.locks)
@@ -20,12 +24,15 @@ pub fn admit(request: Request) -> Admitted {
   }
 
   holds = rules.decide_all(ranking, inherited.chain.held, locks, mode) catch refused {
+    prove request.locks.has(refused.lock)
     fail inherited.denial(:against_rules(refused, ranking), refused.lock, mode)
   }
 
+  prove every hold in holds { hold.mode == mode and request.locks.has(hold.lock) }
   if inherited.presumption(folder, holds) is some(presumption) {
     inherited.add_presumed(presumption)
     lock = presumption.kept_out.lock
+    prove request.locks.has(lock)
     fail inherited.denial(:presumed_hold(lock), lock, mode)
   }
 

@@ -168,6 +168,8 @@ fn placed_holds(folder: Path, id: FileId, flocks: [Flock]) -> List<PlacedHold> {
 
 // Returns the holds that an ancestor is presumed to have, if they'd keep any of these out.
 pub fn Inheritance.presumption(self, folder: Path, wanted: [Hold]) -> Presumption? {
+  claim if succeeds and result is some(found) { wanted.has(found.kept_out) }
+
   flocks = @ancestry.presumed(folder, held => wanted.any(hold => hold.conflicts_with(held)))
   holds = lock_folder.holds_among(folder, flocks)
   kept_out = try wanted.first_where(hold => holds.any(owned => hold.conflicts_with(owned.hold)))
