@@ -181,9 +181,11 @@ shared fcntl lock on one byte of the lock's file, or of the folder while it wait
 - **No ranking covers two folders of locks.** If scripts cross their locks in several, the request that
   would close the circle is refused. For that, they all have to be able to read those folders, at the
   same paths, and the descriptors of whichever callers hold the locks.
-- **Don't remove a lock's file while it's held,** or a stranger can lock a new one. Nor point a link to the
-  folder elsewhere while calls are using it.
-- **A request that holds a lock has to write a file in order to wait.** On a full disk it exits 125 instead.
+- **Don't remove a lock's file while it's held,** or a stranger can lock a new one, with no warning, and
+  `--status` leaves the hold out. Nor point a link to the folder elsewhere while calls are using it. A list can
+  then end up with locks in both folders. Its command gets the second, where it can't reenter the earlier ones.
+- **A request that holds a lock has to write a file in order to wait.** On a full disk, or under
+  `ulimit -f 0`, it exits 125 instead.
 - **Each lock needs files of its own.** A symbolic link is an error, and so is using one file under
   two names in a folder. Hard links between two folders, as `cp -al` makes, aren't noticed: the folders
   then share those locks, and scripts that cross them can hang.
@@ -348,4 +350,6 @@ the reports that they make after 30 s. While they give way, 200 siblings keep ha
 circle, and 1,000 two cores. `--status` takes 0.1 s among 200 waiters, 1 s for a chain 200 deep, and 12 s for
 one 700 deep. A record adds about 5% to an uncontended call, and so does a witness. 200 siblings that each run
 `true` take about 1.2 s, or 2 s beneath a caller that they can't read. A list of 200 free locks takes about a second, and
-one of 600 under 8 s. Each is a link in the chain, so a list of 800 is too long, and exits 126.
+one of 600 under 8 s. Each is a link in the chain, so a list of 800 is too long, and exits 126. It
+only fails once it has taken its locks, which takes 18 s for 900. Under `ulimit -n 1024`, a list exits 125 at
+about its 500th lock.
