@@ -210,9 +210,10 @@ is in their group.
 
 ## What's proved, and what's tested
 
-In short, it's proved that the rules allow just the right requests, that a command only starts once it has its
-locks, and that the search for a deadlock is exact. What depends on real processes, such as signals and how long
-a lock lasts, is only tested. `stet prove` checks the proofs, and `stet test --scripts` runs the tests.
+In short, it's proved that the rules allow just the right requests, that a command only starts once its locks
+have been taken, and that the search for a deadlock is exact among the requests that were read. What depends on
+real processes, such as signals and how long a lock lasts, is only tested. `stet prove` checks the proofs, and
+`stet test --scripts` runs the tests.
 
 The proofs take Stet's standard library, the kernel's flock and nestlock's few calls in C at their word. They
 start from what nestlock has read: the command line, the ranking, the folder and /proc. Reading those is only
